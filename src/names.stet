@@ -1,0 +1,96 @@
+// Reads a page number out of one filename.
+import ./order { File }
+
+const max_number = 999_999_999_999_999_999  // Longer strings of digits are read as words.
+
+const image_extensions: List<Text> = [
+  "tif", "tiff", "jpg", "jpeg", "jp2", "j2k", "jpf", "jpx", "jxl", "png", "gif", "bmp", "webp",
+  "avif", "heic", "heif", "pbm", "pgm", "ppm", "pnm", "pdf", "djvu", "psd", "raw", "dng", "cr2",
+  "cr3", "nef", "arw", "orf", "raf", "rw2", "iiq", "3fr",
+]
+
+pub type PageNumber = Int where 0 <= it <= max_number
+
+// Why a file is in no run.
+pub table Reason | text: Str {
+  not_image      | "it isn't named like an image"
+  no_number      | "it has no page number"
+}
+
+// What comes before the page number, without case or punctuation, and with # for each number.
+pub data Series { words: List<Text> }
+
+pub data Reading {
+  file: File,
+  series: Series,
+  section: List<Int>,  // The numbers that # stands for in the series
+  number: PageNumber,
+}
+
+// A stretch of letters or of digits, in lower case.
+data Token { text: Text, start: Size, end: Size, number: PageNumber? }
+
+pub fn read(file: File) -> Reading {
+  folder_size = folder_size_of(file.name)
+  (stem, extension) = split_extension(file.name, folder_size)
+
+  // Otherwise p12.xml or ._p12.tif could stand in for a page that was never scanned.
+  is_hidden = stem[folder_size..].starts_with(".")
+  if is_hidden or not (extension.is_empty() or image_extensions.has(extension)) {
+    fail Reason.not_image
+  }
+
+  tokens = tokenize(stem)
+  for at, token in reverse tokens {
+    if token.start >= folder_size and token.number is some(number) {
+      section = tokens[..at].filter_map(each => each.number.map(value => Int(value)))
+      return Reading { file, series: Series { words: masked(tokens[..at]) }, section, number }
+    }
+  }
+
+  fail Reason.no_number
+}
+
+fn folder_size_of(name: Str) -> Size {
+  slash = name.bytes.find_last_where(byte => byte is '/' | '\\') else return 0
+  slash + 1
+}
+
+// The extension is in lower case. It's empty if there's none, as in "f.12r".
+fn split_extension(name: Str, folder_size: Size) -> (Str, Text) {
+  dot = name.find_last('.') else return (name, "")
+  extension = name[dot + 1..].lower_ascii()
+  is_word = extension.get(0) is some(first) and first.is_letter()
+  if dot >= folder_size and (is_word or image_extensions.has(extension)) {
+    (name[..dot], extension)
+  } else {
+    (name, "")
+  }
+}
+
+type ByteKind = digit | letter | punctuation
+
+table kind_of(byte: u8) -> ByteKind {
+  '0'..='9'                             => :digit
+  'a'..='z' or 'A'..='Z' or 0x80..=0xff => :letter
+  else                                  => :punctuation
+}
+
+fn tokenize(stem: Str) -> List<Token> {
+  var tokens = List<Token>(), start: Size = 0
+  for stretch in stem.bytes.chunks_by(byte => kind_of(byte)) {
+    end = start + stretch.size
+    if kind_of(stretch[0]) != :punctuation {
+      number = if stretch.parse_digits(10) is some(value) { PageNumber.of(value) } else { none }
+      tokens.push(Token { text: stem[start..end].lower_ascii(), start, end, number })
+    }
+
+    start = end
+  }
+
+  tokens
+}
+
+fn masked(tokens: [Token]) -> List<Text> {
+  tokens.map(token => if token.number is none { token.text } else { "#" })
+}

@@ -1,0 +1,21 @@
+import ./batches { batch }
+
+// Returns each run's files in page order, and then the unplaced files.
+fn layout_of(names: Str) -> Text {
+  layout = infer(batch(names))
+  runs = layout.runs.map(run => run.scans.map(scan => scan.file.name).join(" "))
+  (runs + layout.unplaced.map(each => "{each.file.name}: {each.reason.name}")).join(" | ")
+}
+
+test "padding, case, punctuation and format can change within a run" {
+  expect layout_of("p8 p09 p010 P_0011 p12.jpg") == "p8 p09 p010 P_0011 p12.jpg"
+}
+
+test "a section with its own name or number is its own run" {
+  expect layout_of("fm1 fm2 p1 p2") == "fm1 fm2 | p1 p2"
+  expect layout_of("v1/p1 v1/p2 v2/p1 v2/p2") == "v1/p1 v1/p2 | v2/p1 v2/p2"
+}
+
+test "a file that isn't a numbered image is unplaced" {
+  expect layout_of("cover p1 p2 p3.xml") == "p1 p2 | cover: no_number | p3.xml: not_image"
+}
