@@ -5,10 +5,15 @@ import cli
 import io
 import system
 import ./order { Name }
+import ./report { Report }
+import ./runs
 
 // Finds the pages that are missing from a batch of scans. LIST has one filename on each line.
 // Without it, the names are read from standard input.
-data Options { list: cli.FileOrDash? }
+data Options {
+  list: cli.FileOrDash?,
+  files: Bool,  // list every file under its run
+}
 
 Options is cli.Cli { list as "LIST" }
 
@@ -45,8 +50,8 @@ fn main() -> u8 {
     return report_error(3, "strverscmp contradicts itself about {e.left} and {e.right}")
   }
 
-  text = files.map(file => "{file.name}\n").join("")
-  io.write_stdout(text) catch e { return report_error(3, "the report is incomplete: {e}") }
+  found = Report(runs.infer(files), options.files)
+  io.write_stdout(found.text()) catch e { return report_error(3, "the report is incomplete: {e}") }
 
-  0
+  if found.is_clean() { 0 } else { 1 }
 }

@@ -10,10 +10,43 @@ fn refusal(exit_code: u8, message: Str) -> CommandResult {
   CommandResult { exit_code, stderr: "missing-pages: {message}\n" }
 }
 
+test "a whole batch exits with 0, and still warns about its end" with scenarios {
+  with_tool(() => {
+    stdout = """
+      2 files: 2 in 1 run, 0 unplaced. 0 gaps found.
+
+      Pages lost from the end of a run leave no gap, and nor does a whole lost run.
+      Check in the book what comes after:
+        p2.tif (page 2)
+
+      Runs:
+        pages 1 to 2 in 2 files, from p1.tif to p2.tif
+          page 1: p1.tif
+          page 2: p2.tif
+
+      """
+    expect run_command("--files", input: "p2.tif\np1.tif\n") == CommandResult { stdout }
+  })
+}
+
+test "a gap, a doubt or an unplaced file exits with 1" with scenarios {
+  with_tool(() => {
+    expect run_command("", input: each("p1\np3", "p2\np3", "p1\np2\ncover")).exit_code == 1
+  })
+}
+
+test "a name that isn't UTF-8, or has control characters, is shown safely" with scenarios {
+  with_tool(() => {
+    output = run_command("", input: concat(["caf", [0xe9], "1\ncaf", [0xe9], "3\n\x1b\x07\n"]))
+    expect output.stdout.contains("page 2, between caf\u{fffd}1 and caf\u{fffd}3\n")
+    expect output.stdout.contains("\n  \u{fffd}\u{fffd}: it has no page number\n")
+  })
+}
+
 test "the list comes from a file or standard input, as any editor saves it" with scenarios {
   with_tool(() => {
     expected = run_command("list")
-    expect expected == CommandResult { stdout: "p9.tif\np10.tif\n" }
+    expect expected.stdout.contains("pages 9 to 10 in 2 files, from p9.tif to p10.tif")
     expect run_command("", input: "p9.tif\np10.tif") == expected
     expect run_command("-", input: "\u{feff}p10.tif \r\n\r\np9.tif\r\n") == expected
   })

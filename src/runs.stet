@@ -19,7 +19,7 @@ pub fn infer(files: [File]) -> Layout {
   layout
 }
 
-fn Layout.files(self) -> List<File> {
+pub fn Layout.files(self) -> List<File> {
   @runs.flat_map(run => run.scans.map(scan => scan.file)) + @unplaced.map(each => each.file)
 }
 

@@ -18,10 +18,13 @@ expect_text() {
   grep -qF -- "$2" "$1" || { echo "expected '$2' in $1, but got: $(cat "$1")"; exit 1; }
 }
 
-printf 'p10.tif\np9.tif\n' > in
-printf 'p9.tif\np10.tif\n' > expected
-expect_exit 0 "$PROGRAM" in
-diff expected out
+seq -f 'p%g.tif' 12 > whole
+expect_exit 0 "$PROGRAM" whole
+expect_text out '0 gaps found'
+
+grep -v p10 whole > short
+expect_exit 1 "$PROGRAM" < short
+expect_text out 'page 10, between p9.tif and p11.tif'
 
 expect_exit 2 "$PROGRAM" missing
 expect_text err 'no such file or folder'

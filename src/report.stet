@@ -1,0 +1,81 @@
+// Words the findings for the operator.
+import printf
+import ./gaps { Gap, Position, Scan }
+import ./runs { Layout, Run }
+
+const end_warning = "Pages lost from the end of a run leave no gap, and nor does a whole lost run."
+
+// The lines under each of the report's headings.
+pub type Report {
+  file_count: Int = 0,
+  missing: List<Text> = [],
+  doubtful: List<Text> = [],
+  unplaced: List<Text> = [],
+  ends: List<Text> = [],
+  runs: List<Text> = [],
+}
+
+pub fn Report.new(layout: Layout, lists_files: Bool) -> Report {
+  var report = Report { file_count: layout.files().size }
+  for each in layout.unplaced { report.unplaced.push("{each.file.name}: {each.reason.text}") }
+  for run in layout.runs {
+    findings = gaps.find(run.scans)
+    for gap in findings.gaps { report.missing.push(describe_gap(run, gap)) }
+    if late_start(run, layout.runs) is some(line) { report.doubtful.push(line) }
+    report.ends.push("{run.last().file.name} ({span(run, run.last().position)})")
+    report.runs.push(describe_run(run))
+    if lists_files {
+      for scan in run.scans {
+        report.runs.push("  {span(run, scan.position)}: {scan.file.name}")
+      }
+    }
+  }
+
+  report
+}
+
+// The ends don't count here, since they always need checking.
+pub fn Report.is_clean(self) -> Bool {
+  @missing.is_empty() and @doubtful.is_empty() and @unplaced.is_empty()
+}
+
+pub fn Report.text(self) -> Text {
+  placed = @file_count - @unplaced.size
+  "{@file_count.with_noun("file", "files")}: {placed} in {@ends.size.with_noun("run", "runs")}, "
+    + "{@unplaced.size} unplaced. {@missing.size.with_noun("gap", "gaps")} found.\n"
+    + section("Missing:", @missing)
+    + section("Doubtful:", @doubtful)
+    + section("Unplaced:", @unplaced)
+    + section("{end_warning}\nCheck in the book what comes after:", @ends)
+    + section("Runs:", @runs)
+}
+
+fn section(heading: Str, lines: [Text]) -> Text {
+  if lines.is_empty() { return "" }
+  "\n{heading}\n" + lines.map(line => "  {printf.replace_control_chars(line)}\n").join("")
+}
+
+fn describe_gap(run: Run, gap: Gap) -> Text {
+  lost = span(run, gap.before.position + 1, gap.after.position - 1)
+  "{lost}, between {gap.before.file.name} and {gap.after.file.name}"
+}
+
+fn late_start(run: Run, all_runs: [Run]) -> Text? {
+  first = run.first()
+  if first.position <= 1 { return none }
+
+  line = "{span(run, 1, first.position - 1)} may be missing before {first.file.name}"
+  earlier =
+    all_runs.first_where(other => other.last().position + 1 == first.position) else return line
+  "{line}, unless its numbering carries on from {earlier.last().file.name}"
+}
+
+fn describe_run(run: Run) -> Text {
+  (first, last) = (run.first(), run.last())
+  "{span(run, first.position, last.position)} in {run.scans.size.with_noun("file", "files")}, "
+    + "from {first.file.name} to {last.file.name}"
+}
+
+fn span(_run: Run, first: Position, last: Position? = none) -> Text {
+  if last is some(end) and end != first { "pages {first} to {end}" } else { "page {first}" }
+}
