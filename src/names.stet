@@ -9,12 +9,18 @@ const image_extensions: List<Text> = [
   "cr3", "nef", "arw", "orf", "raf", "rw2", "iiq", "3fr",
 ]
 
+const rescan_words: List<Text> = [
+  "rescan", "rescans", "rescanned", "redo", "retake", "retakes", "reshoot", "reshot", "copy", "dup",
+  "duplicate",
+]
+
 pub type PageNumber = Int where 0 <= it <= max_number
 
 // Why a file is in no run.
 pub table Reason | text: Str {
   not_image      | "it isn't named like an image"
   no_number      | "it has no page number"
+  stray_rescan   | "it's a rescan that matches no run"
 }
 
 // What comes before the page number, without case or punctuation, and with # for each number.
@@ -25,6 +31,7 @@ pub data Reading {
   series: Series,
   section: List<Int>,  // The numbers that # stands for in the series
   number: PageNumber,
+  is_rescan: Bool,
 }
 
 // A stretch of letters or of digits, in lower case.
@@ -40,11 +47,17 @@ pub fn read(file: File) -> Reading {
     fail Reason.not_image
   }
 
-  tokens = tokenize(stem)
+  all_tokens = tokenize(stem)
+  tokens = without_rescan_marks(all_tokens)
   for at, token in reverse tokens {
     if token.start >= folder_size and token.number is some(number) {
-      section = tokens[..at].filter_map(each => each.number.map(value => Int(value)))
-      return Reading { file, series: Series { words: masked(tokens[..at]) }, section, number }
+      return Reading {
+        file,
+        series: Series { words: masked(tokens[..at]) },
+        section: tokens[..at].filter_map(each => each.number.map(value => Int(value))),
+        number,
+        is_rescan: tokens.size < all_tokens.size,
+      }
     }
   }
 
@@ -89,6 +102,34 @@ fn tokenize(stem: Str) -> List<Token> {
   }
 
   tokens
+}
+
+// Drops a mark such as "rescan", "re-scan", "copy of" or "retake2", so that the name reads like its
+// original's.
+fn without_rescan_marks(tokens: [Token]) -> List<Token> {
+  var kept = List<Token>(), at = 0
+  while at < tokens.size {
+    size = rescan_mark_size(tokens[at..])
+    if size == 0 {
+      kept.push(tokens[at])
+      at += 1
+      continue
+    }
+
+    at += size
+
+    // One digit counts the attempts, unless nothing else could be the page, as in "rescan_5".
+    is_digit = tokens.get(at) is some(next) and next.number is not none and next.text.size == 1
+    if is_digit and (at + 1 < tokens.size or not kept.is_empty()) { at += 1 }
+  }
+
+  kept
+}
+
+fn rescan_mark_size(tokens: [Token]) -> Size {
+  words = tokens.first_items(2).map(token => token.text)
+  if words == ["re", "scan"] or words == ["copy", "of"] { return 2 }
+  if words.first() is some(word) and rescan_words.has(word) { 1 } else { 0 }
 }
 
 fn masked(tokens: [Token]) -> List<Text> {

@@ -1,7 +1,7 @@
 // Returns the series and the page number, or why there's none.
 fn summary(name: Str) -> Text {
   reading = read(File { rank: 0, name }) catch reason { return reason.name }
-  "{reading.series.words.join(" ")}: {reading.number}"
+  "{reading.series.words.join(" ")}: {reading.number}{if reading.is_rescan { " again" } else { "" }}"
 }
 
 test summary {
@@ -10,6 +10,13 @@ test summary {
   "f.12"                        => "f: 12"
   "Vol 2/Página-7.tif"          => "vol # página: 7"
   "p3_99999999999999999999.tif" => "p: 3"
+  "p012_rescan.tif"             => "p: 12 again"
+  "p012-RETAKE2.tif"            => "p: 12 again"
+  "p012 re-scan 2.tif"          => "p: 12 again"
+  "Copy of p012.tif"            => "p: 12 again"
+  "rescans2/p012.tif"           => "p: 12 again"
+  "rescan_5.tif"                => ": 5 again"
+  "copybook_012.tif"            => "copybook: 12"
   "vol2/cover.tif"              => "no_number"
   `vol2\cover.tif`              => "no_number"
   "vol2/"                       => "no_number"

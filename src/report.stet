@@ -13,25 +13,31 @@ pub type Report {
   unplaced: List<Text> = [],
   ends: List<Text> = [],
   runs: List<Text> = [],
+  repeats: List<Text> = [],
 }
 
 pub fn Report.new(layout: Layout, lists_files: Bool) -> Report {
   var report = Report { file_count: layout.files().size }
   for each in layout.unplaced { report.unplaced.push("{each.file.name}: {each.reason.text}") }
-  for run in layout.runs {
-    findings = gaps.find(run.scans)
-    for gap in findings.gaps { report.missing.push(describe_gap(run, gap)) }
-    if late_start(run, layout.runs) is some(line) { report.doubtful.push(line) }
-    report.ends.push("{run.last().file.name} ({span(run, run.last().position)})")
-    report.runs.push(describe_run(run))
-    if lists_files {
-      for scan in run.scans {
-        report.runs.push("  {span(run, scan.position)}: {scan.file.name}")
-      }
-    }
+  for run in layout.runs { report.add_run(run, layout.runs, lists_files) }
+  report
+}
+
+fn Report.add_run(edit self, run: Run, all_runs: [Run], lists_files: Bool) {
+  findings = gaps.find(run.scans)
+  for gap in findings.gaps { @missing.push(describe_gap(run, gap)) }
+  if late_start(run, all_runs) is some(line) { @doubtful.push(line) }
+  for scans in stretches(findings.lone_rescans) {
+    @doubtful.push(describe_lone_rescans(run, scans))
   }
 
-  report
+  @ends.push("{run.last().file.name} ({span(run, run.last().position)})")
+  @runs.push(describe_run(run))
+  for page in run.scans.chunks_by(scan => scan.position) {
+    line = "{span(run, page[0].position)}: {page.map(scan => scan.file.name).join(", ")}"
+    if page.size > 1 { @repeats.push(line) }
+    if lists_files { @runs.push("  {line}") }
+  }
 }
 
 // The ends don't count here, since they always need checking.
@@ -48,6 +54,7 @@ pub fn Report.text(self) -> Text {
     + section("Unplaced:", @unplaced)
     + section("{end_warning}\nCheck in the book what comes after:", @ends)
     + section("Runs:", @runs)
+    + section("Scanned more than once, and counted once:", @repeats)
 }
 
 fn section(heading: Str, lines: [Text]) -> Text {
@@ -68,6 +75,24 @@ fn late_start(run: Run, all_runs: [Run]) -> Text? {
   earlier =
     all_runs.first_where(other => other.last().position + 1 == first.position) else return line
   "{line}, unless its numbering carries on from {earlier.last().file.name}"
+}
+
+// Splits scans that are in page order wherever a page is skipped.
+fn stretches(scans: [Scan]) -> List<List<Scan>> {
+  var all = List<List<Scan>>()
+  for at, scan in scans {
+    if at == 0 or scan.position > scans[at - 1].position + 1 { all.push([]) }
+    all[all.size - 1].push(scan)
+  }
+
+  all
+}
+
+fn describe_lone_rescans(run: Run, scans: [Scan]) -> Text {
+  (first, last) = (scans[0], scans[scans.size - 1])
+  pages = span(run, first.position, last.position)
+  if scans.size == 1 { return "{pages}: no original, only {first.file.name}" }
+  "{pages}: no original, only {scans.size} files from {first.file.name} to {last.file.name}"
 }
 
 fn describe_run(run: Run) -> Text {

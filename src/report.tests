@@ -26,3 +26,18 @@ test "a run that starts late is doubtful" {
 test "the end of every run is named" {
   expect report_on("fm1 fm2 p1 p2 p3").ends == ["fm2 (page 2)", "p3 (page 3)"]
 }
+
+test "a rescan that makes the count come out right doesn't hide the gap" {
+  report = report_on("p1 p2 p2_rescan p4")
+  expect report.missing == ["page 3, between p2 and p4"]
+  expect report.repeats == ["page 2: p2, p2_rescan"]
+  expect places("p1 p2 p2 p4") == ["page 3, between p2 and p4"]
+}
+
+test "a rescan that took the next number doesn't hide it either" {
+  expect places("p1 p2 p3_rescan p4") == ["page 3: no original, only p3_rescan"]
+  expect places("p1 p2_redo p3_redo p4 p5_redo") == [
+    "pages 2 to 3: no original, only 2 files from p2_redo to p3_redo",
+    "page 5: no original, only p5_redo",
+  ]
+}

@@ -3,7 +3,7 @@ import ./gaps { Scan }
 import ./names { Reading, Reason }
 import ./order { File }
 
-// Its scans are in page order.
+// Its scans are in page order, and each page's originals come before its rescans.
 pub data Run { scans: List<Scan> } where not scans.is_empty()
 
 pub data Unplaced { file: File, reason: Reason }
@@ -34,18 +34,44 @@ fn propose(files: [File]) -> Layout {
     readings.push(reading)
   }
 
-  for _, section in readings.group_by(reading => (reading.series, reading.section)) {
-    layout.add_run(section)
+  // If the whole book was scanned again, these are the originals.
+  if readings.all(reading => reading.is_rescan) {
+    for edit reading in readings { reading.is_rescan = false }
   }
 
+  for _, series in readings.group_by(reading => reading.series) { layout.add_series(series) }
+  layout.runs.sort_by(run => run.first().file.rank)
+  layout.unplaced.sort_by(each => each.file.rank)
   layout
 }
 
+// The runs are drawn from the originals alone, so that a rescan can't start, split or join one.
+fn Layout.add_series(edit self, series: [Reading]) {
+  originals = series.filter(reading => not reading.is_rescan)
+  var groups = originals.group_by(reading => reading.section).values()
+  for rescan in series.filter(reading => reading.is_rescan) {
+    if groups.find_where(group => group[0].section == rescan.section) is some(at) {
+      groups[at].push(rescan)
+    } else {
+      @unplaced.push(Unplaced { file: rescan.file, reason: :stray_rescan })
+    }
+  }
+
+  for group in groups { @add_run(group) }
+}
+
 fn Layout.add_run(edit self, readings: [Reading]) {
-  var scans = readings.map(reading => Scan { file: reading.file, position: reading.number })
-  scans.sort_by(scan => (scan.position, scan.file.rank))
+  var scans = readings.map(reading => {
+    Scan { file: reading.file, position: reading.number, is_rescan: reading.is_rescan }
+  })
+
+  scans.sort_by(scan => (scan.position, scan.is_rescan, scan.file.rank))
   @runs.push(Run { scans })
 }
 
 pub fn Run.first(self) -> read Scan { @scans[0] }
-pub fn Run.last(self) -> read Scan { @scans[@scans.size - 1] }
+
+// The first scan of the last page, which is its original if it has one.
+pub fn Run.last(self) -> read Scan {
+  @scans[@scans.partition_point(scan => scan.position < @scans[@scans.size - 1].position)]
+}

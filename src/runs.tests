@@ -19,3 +19,12 @@ test "a section with its own name or number is its own run" {
 test "a file that isn't a numbered image is unplaced" {
   expect layout_of("cover p1 p2 p3.xml") == "p1 p2 | cover: no_number | p3.xml: not_image"
 }
+
+test "a rescan goes with its original, or is unplaced if its run isn't there" {
+  expect layout_of("p1 p2 rescans/p1 p2_redo") == "p1 rescans/p1 p2 p2_redo"
+  expect layout_of("v1/p1 v1/p2 v2/p3_redo") == "v1/p1 v1/p2 | v2/p3_redo: stray_rescan"
+}
+
+test "a batch of nothing but rescans still has runs" {
+  expect layout_of("rescan/p1 rescan/p2") == "rescan/p1 rescan/p2"
+}
