@@ -1,4 +1,4 @@
-// Reads a page number out of one filename.
+// Finds the ways to read a page number out of one filename.
 import ./order { File }
 
 const max_number = 999_999_999_999_999_999  // Longer strings of digits are read as words.
@@ -8,6 +8,8 @@ const image_extensions: List<Text> = [
   "avif", "heic", "heif", "pbm", "pgm", "ppm", "pnm", "pdf", "djvu", "psd", "raw", "dng", "cr2",
   "cr3", "nef", "arw", "orf", "raf", "rw2", "iiq", "3fr",
 ]
+
+const page_labels: List<Text> = ["p", "pp", "pg", "page", "f", "fo", "fol", "folio", "leaf"]
 
 const rescan_words: List<Text> = [
   "rescan", "rescans", "rescanned", "redo", "retake", "retakes", "reshoot", "reshot", "copy", "dup",
@@ -20,12 +22,16 @@ pub type PageNumber = Int where 0 <= it <= max_number
 pub table Reason | text: Str {
   not_image      | "it isn't named like an image"
   no_number      | "it has no page number"
+  alone          | "no other file is numbered in step with it"
   stray_rescan   | "it's a rescan that matches no run"
 }
 
 // What comes before the page number, without case or punctuation, and with # for each number.
 pub data Series { words: List<Text> }
 
+pub fn Series.is_labeled(self) -> Bool { @words.last() is some(word) and page_labels.has(word) }
+
+// A name, with one of its numbers taken as the page.
 pub data Reading {
   file: File,
   series: Series,
@@ -37,7 +43,8 @@ pub data Reading {
 // A stretch of letters or of digits, in lower case.
 data Token { text: Text, start: Size, end: Size, number: PageNumber? }
 
-pub fn read(file: File) -> Reading {
+// Returns a reading for each number that could be the page, from left to right.
+pub fn readings(file: File) -> List<Reading> {
   folder_size = folder_size_of(file.name)
   (stem, extension) = split_extension(file.name, folder_size)
 
@@ -49,19 +56,21 @@ pub fn read(file: File) -> Reading {
 
   all_tokens = tokenize(stem)
   tokens = without_rescan_marks(all_tokens)
-  for at, token in reverse tokens {
-    if token.start >= folder_size and token.number is some(number) {
-      return Reading {
-        file,
-        series: Series { words: masked(tokens[..at]) },
-        section: tokens[..at].filter_map(each => each.number.map(value => Int(value))),
-        number,
-        is_rescan: tokens.size < all_tokens.size,
-      }
-    }
+  var found = List<Reading>()
+  for at, token in tokens {
+    if token.start < folder_size { continue }
+    number = token.number else continue
+    found.push(Reading {
+      file,
+      series: Series { words: masked(tokens[..at]) },
+      section: tokens[..at].filter_map(each => each.number.map(value => Int(value))),
+      number,
+      is_rescan: tokens.size < all_tokens.size,
+    })
   }
 
-  fail Reason.no_number
+  if found.is_empty() { fail Reason.no_number }
+  found
 }
 
 fn folder_size_of(name: Str) -> Size {

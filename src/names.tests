@@ -1,7 +1,12 @@
-// Returns the series and the page number, or why there's none.
+// Returns the series and the page number of each reading, or why there's none.
 fn summary(name: Str) -> Text {
-  reading = read(File { rank: 0, name }) catch reason { return reason.name }
-  "{reading.series.words.join(" ")}: {reading.number}{if reading.is_rescan { " again" } else { "" }}"
+  found = readings(File { rank: 0, name }) catch reason { return reason.name }
+  found
+    .map(reading => {
+      mark = if reading.is_rescan { " again" } else { "" }
+      "{reading.series.words.join(" ")}: {reading.number}{mark}"
+    })
+    .join(", ")
 }
 
 test summary {
@@ -9,6 +14,7 @@ test summary {
   "P_0012.JP2"                  => "p: 12"
   "f.12"                        => "f: 12"
   "Vol 2/Página-7.tif"          => "vol # página: 7"
+  "v2_041_300dpi.tif"           => "v: 2, v #: 41, v # #: 300"
   "p3_99999999999999999999.tif" => "p: 3"
   "p012_rescan.tif"             => "p: 12 again"
   "p012-RETAKE2.tif"            => "p: 12 again"

@@ -1,4 +1,5 @@
 // Works out the numbering runs in a batch.
+import ./choice
 import ./gaps { Scan }
 import ./names { Reading, Reason }
 import ./order { File }
@@ -24,25 +25,40 @@ pub fn Layout.files(self) -> List<File> {
 }
 
 fn propose(files: [File]) -> Layout {
-  var layout = Layout { runs: [], unplaced: [] }, readings = List<Reading>()
+  var layout = Layout { runs: [], unplaced: [] }, options = List<List<Reading>>()
   for file in files {
-    reading = names.read(file) catch reason {
+    readings = names.readings(file) catch reason {
       layout.unplaced.push(Unplaced { file, reason })
       continue
     }
 
-    readings.push(reading)
+    options.push(readings)
   }
 
-  // If the whole book was scanned again, these are the originals.
-  if readings.all(reading => reading.is_rescan) {
-    for edit reading in readings { reading.is_rescan = false }
+  var all_series = choice.choose(options).group_by(reading => reading.series).values()
+  for edit series in all_series {
+    // If the whole book was scanned again, these are the originals.
+    if series.size * 2 > options.size and series.all(reading => reading.is_rescan) {
+      for edit reading in series { reading.is_rescan = false }
+    }
+
+    if is_numbering(series) {
+      layout.add_series(series)
+    } else {
+      for reading in series {
+        layout.unplaced.push(Unplaced { file: reading.file, reason: :alone })
+      }
+    }
   }
 
-  for _, series in readings.group_by(reading => reading.series) { layout.add_series(series) }
   layout.runs.sort_by(run => run.first().file.rank)
   layout.unplaced.sort_by(each => each.file.rank)
   layout
+}
+
+// A number that never changes, as in map_1890.tif, is only a page if it's labeled as one.
+fn is_numbering(series: [Reading]) -> Bool {
+  series[0].series.is_labeled() or series.any(reading => reading.number != series[0].number)
 }
 
 // The runs are drawn from the originals alone, so that a rescan can't start, split or join one.

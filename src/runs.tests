@@ -28,3 +28,8 @@ test "a rescan goes with its original, or is unplaced if its run isn't there" {
 test "a batch of nothing but rescans still has runs" {
   expect layout_of("rescan/p1 rescan/p2") == "rescan/p1 rescan/p2"
 }
+
+test "a number that stands alone isn't taken for a page, unless it's labeled" {
+  expect layout_of("map1890 ms7_1 ms7_2 ms7_cover ms7_spine p1")
+    == "ms7_1 ms7_2 | p1 | map1890: alone | ms7_cover: alone | ms7_spine: alone"
+}

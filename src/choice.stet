@@ -1,0 +1,48 @@
+// Picks the page number in a name that has several numbers, such as ms7_v2_0041_300dpi.tif, by how
+// each behaves across the batch.
+import ./names { Reading, Series }
+
+const max_step = 3  // Numbers still count upward if a leaf is lost here and there.
+
+data Behavior { distinct_numbers: Size, counts_upward: Bool }
+
+// Takes the possible readings of each file, from left to right, and returns one for each file.
+pub fn choose(options: [List<Reading>]) -> List<Reading> {
+  var behaviors = Map<Series, Behavior>()
+  for series, readings in options.flat_map(each => each).group_by(reading => reading.series) {
+    behaviors[series] = behavior_of(readings)
+  }
+
+  options.map(readings => readings[best(readings, behaviors)])
+}
+
+fn behavior_of(readings: [Reading]) -> Behavior {
+  var places = readings.map(reading => (reading.section, reading.number)).sorted()
+  places.dedup()
+
+  var steps_up = 0
+  for at in 1..places.size {
+    if 1 <= places[at].1 - places[at - 1].1 <= max_step { steps_up += 1 }
+  }
+
+  Behavior {
+    distinct_numbers: Set.of(readings.map(reading => reading.number)).size,
+    counts_upward: steps_up * 2 > places.size,
+  }
+}
+
+fn best(readings: [Reading], behaviors: Map<Series, Behavior>) -> Size {
+  seen = readings.map(reading => behaviors[reading.series])
+  most = seen.map(each => each.distinct_numbers).max() else panic("a file here has a reading")
+
+  // A label is believed unless its number hardly varies, as when p2_041.tif is in part 2.
+  for at, each in reverse seen {
+    varies = each.distinct_numbers > 1 and each.distinct_numbers * 3 > most
+    if readings[at].series.is_labeled() and varies { return at }
+  }
+
+  // Chapters and a scanner's counter go up too, but they come before the page.
+  seen.find_last_where(each => each.counts_upward)
+    else seen.find_last_where(each => each.distinct_numbers == most)
+    else panic("one of them has the most")
+}

@@ -1,0 +1,20 @@
+import ./batches { batch }
+
+// Returns the page numbers, in the order of the sorted names.
+fn pages_in(list: Str) -> Text {
+  options = batch(list).map(file => names.readings(file) catch _ { panic("each has a number") })
+  choose(options).map(reading => "{reading.number}").join(" ")
+}
+
+test pages_in {
+  "ms7_1_300dpi ms7_2_300dpi ms7_4_300dpi"              => "1 2 4"
+  "1_1 1_2 1_3 2_1 2_2 2_3 3_1 3_2 3_3 4_1 4_2 4_3"     => "1 2 3 1 2 3 1 2 3 1 2 3"
+  "1 2 2-2 2-3 4 5(1)"                                  => "1 2 2 2 4 5"
+  "1_2027-01-04 2_2027-01-05 3_2027-01-05 4_2027-01-06" => "1 2 3 4"
+  "1_101500 2_101512 3_101531"                          => "1 2 3"
+  "scan11_p5 scan12_p5 scan13_p7"                       => "5 5 7"
+  "p5_0011 p5_0012 p7_0013"                             => "5 5 7"
+  "p1_1 p1_2 p1_3 p1_4 p1_5 p1_6 p2_1"                  => "1 2 3 4 5 6 1"
+  "f12_1 f12_2"                                         => "1 2"
+  "1_1 1_2 2_1 2_2 4_1 4_2"                             => "1 1 2 2 4 4"
+}
