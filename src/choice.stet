@@ -17,16 +17,20 @@ pub fn choose(options: [List<Reading>]) -> List<Reading> {
 }
 
 fn behavior_of(readings: [Reading]) -> Behavior {
-  var places = readings.map(reading => (reading.section, reading.number)).sorted()
+  var places =
+    readings.map(reading => (reading.section, reading.number, reading.side == :back)).sorted()
   places.dedup()
 
   var steps_up = 0
   for at in 1..places.size {
-    if 1 <= places[at].1 - places[at - 1].1 <= max_step { steps_up += 1 }
+    (_, earlier, was_back) = places[at - 1]
+    (_, later, is_back) = places[at]
+    is_turned_over = later == earlier and is_back and not was_back
+    if is_turned_over or 1 <= later - earlier <= max_step { steps_up += 1 }
   }
 
   Behavior {
-    distinct_numbers: Set.of(readings.map(reading => reading.number)).size,
+    distinct_numbers: names.count_numbers(readings),
     counts_upward: steps_up * 2 > places.size,
   }
 }

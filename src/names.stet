@@ -18,11 +18,14 @@ const rescan_words: List<Text> = [
 
 pub type PageNumber = Int where 0 <= it <= max_number
 
+pub type Side = front | back
+
 // Why a file is in no run.
 pub table Reason | text: Str {
   not_image      | "it isn't named like an image"
   no_number      | "it has no page number"
   alone          | "no other file is numbered in step with it"
+  no_side        | "it doesn't say which side of the leaf it is"
   stray_rescan   | "it's a rescan that matches no run"
 }
 
@@ -37,7 +40,12 @@ pub data Reading {
   series: Series,
   section: List<Int>,  // The numbers that # stands for in the series
   number: PageNumber,
+  side: Side?,
   is_rescan: Bool,
+}
+
+pub fn count_numbers(readings: [Reading]) -> Size {
+  Set.of(readings.map(reading => reading.number)).size
 }
 
 // A stretch of letters or of digits, in lower case.
@@ -65,6 +73,7 @@ pub fn readings(file: File) -> List<Reading> {
       series: Series { words: masked(tokens[..at]) },
       section: tokens[..at].filter_map(each => each.number.map(value => Int(value))),
       number,
+      side: side_after(token, tokens[at + 1..]),
       is_rescan: tokens.size < all_tokens.size,
     })
   }
@@ -139,6 +148,23 @@ fn rescan_mark_size(tokens: [Token]) -> Size {
   words = tokens.first_items(2).map(token => token.text)
   if words == ["re", "scan"] or words == ["copy", "of"] { return 2 }
   if words.first() is some(word) and rescan_words.has(word) { 1 } else { 0 }
+}
+
+table side_named(word: Str) -> Side? {
+  "r" or "recto" or "a" or "f" or "front" => :front
+  "v" or "verso" or "b" or "back"         => :back
+  else                                    => none
+}
+
+fn side_after(page: Token, tail: [Token]) -> Side? {
+  for at, token in tail {
+    // The v in 12_v2 is a version, but the one in 12v2 is a side.
+    has_own_number =
+      token.start != page.end and tail.get(at + 1) is some(next) and next.start == token.end
+    if side_named(token.text) is some(side) and not has_own_number { return side }
+  }
+
+  none
 }
 
 fn masked(tokens: [Token]) -> List<Text> {

@@ -34,3 +34,16 @@ test summary {
 test "any name is read or refused, without a panic" (name: Text) {
   expect not summary(name).is_empty()
 }
+
+fn side_in(name: Str) -> Side? { readings(File { rank: 0, name })[0].side }
+
+test side_in {
+  "f12r.tif"          => :front
+  "f12_Verso.tif"     => :back
+  "12a.tif"           => :front
+  "12_color_back.tif" => :back
+  "f12v2.tif"         => :back
+  "f12r_v2.tif"       => :front
+  "f12_v2.tif"        => none
+  "back_12.tif"       => none
+}

@@ -2,6 +2,7 @@
 import printf
 import ./gaps { Gap, Position, Scan }
 import ./runs { Layout, Run }
+import ./sides
 
 const end_warning = "Pages lost from the end of a run leave no gap, and nor does a whole lost run."
 
@@ -31,6 +32,7 @@ fn Report.add_run(edit self, run: Run, all_runs: [Run], lists_files: Bool) {
     @doubtful.push(describe_lone_rescans(run, scans))
   }
 
+  if absent_side(run) is some(line) { @doubtful.push(line) }
   @ends.push("{run.last().file.name} ({span(run, run.last().position)})")
   @runs.push(describe_run(run))
   for page in run.scans.chunks_by(scan => scan.position) {
@@ -68,13 +70,25 @@ fn describe_gap(run: Run, gap: Gap) -> Text {
 }
 
 fn late_start(run: Run, all_runs: [Run]) -> Text? {
-  first = run.first()
-  if first.position <= 1 { return none }
+  (first, usual_start) = (run.first(), run.unit.position(1, :front))
+  if first.position <= usual_start { return none }
 
-  line = "{span(run, 1, first.position - 1)} may be missing before {first.file.name}"
-  earlier =
-    all_runs.first_where(other => other.last().position + 1 == first.position) else return line
+  line = "{span(run, usual_start, first.position - 1)} may be missing before {first.file.name}"
+  earlier = all_runs.first_where(other => {
+    other.unit.number_at(other.last().position) + 1 == run.unit.number_at(first.position)
+  }) else return line
+
   "{line}, unless its numbering carries on from {earlier.last().file.name}"
+}
+
+fn absent_side(run: Run) -> Text? {
+  (first, last) = (run.first(), run.last())
+  match run.unit {
+    :page => none
+    :leaf if sides.side_at(last.position) == :back => none
+    :leaf => "{span(run, last.position + 1)} may be missing after {last.file.name}"
+    :half_leaf => "only one side of each leaf is here, from {first.file.name} to {last.file.name}"
+  }
 }
 
 // Splits scans that are in page order wherever a page is skipped.
@@ -101,6 +115,15 @@ fn describe_run(run: Run) -> Text {
     + "from {first.file.name} to {last.file.name}"
 }
 
-fn span(_run: Run, first: Position, last: Position? = none) -> Text {
-  if last is some(end) and end != first { "pages {first} to {end}" } else { "page {first}" }
+// Names the positions from `first` to `last`, such as "pages 3 to 4" or "leaf 2 back".
+fn span(run: Run, first: Position, last: Position? = none) -> Text {
+  end = last else first
+  (low, high) = (run.unit.number_at(first), run.unit.number_at(end))
+  if run.unit == :leaf and (sides.side_at(first) == :back or sides.side_at(end) == :front) {
+    from = "leaf {low} {sides.side_at(first).name}"
+    return if first == end { from } else { "{from} to leaf {high} {sides.side_at(end).name}" }
+  }
+
+  (one, many) = if run.unit == :page { ("page", "pages") } else { ("leaf", "leaves") }
+  if low == high { "{one} {low}" } else { "{many} {low} to {high}" }
 }

@@ -41,3 +41,31 @@ test "a rescan that took the next number doesn't hide it either" {
     "page 5: no original, only p5_redo",
   ]
 }
+
+test "a lost side is told apart from a lost leaf" {
+  expect places("f1r f1v f2r f3r f3v") == ["leaf 2 back, between f2r and f3r"]
+  expect places("1a 1b 3a 3b") == ["leaf 2, between 1b and 3a"]
+  expect places("f1r f1v f4r f4v") == ["leaves 2 to 3, between f1v and f4r"]
+  expect places("f1_recto f3_recto f3_verso")
+    == ["leaf 1 back to leaf 2 back, between f1_recto and f3_recto"]
+  expect places("f1 f1v f2v f3 f3v") == ["leaf 2 front, between f1v and f2v"]
+}
+
+test "a rescan of the front, or of no stated side, doesn't stand in for the back" {
+  expect places("f1r f1r_rescan f2r f2v") == ["leaf 1 back, between f1r and f2r"]
+  expect places("f1r f1_rescan f2r f2v") == [
+    "leaf 1 back, between f1r and f2r",
+    "f1_rescan: it doesn't say which side of the leaf it is",
+  ]
+}
+
+test "a side that's absent at either end, or throughout, is doubtful" {
+  expect places("f1v f2r f2v f3r")
+    == ["leaf 1 front may be missing before f1v", "leaf 3 back may be missing after f3r"]
+  expect places("f1r f2r f3r") == ["only one side of each leaf is here, from f1r to f3r"]
+}
+
+test "sides that have their own numbers, or that few files have, don't make leaves" {
+  expect places("1r 2v 3r 4v 6v") == ["page 5, between 4v and 6v"]
+  expect places("p1 p2 p2b p3").is_empty()
+}

@@ -3,9 +3,10 @@ import ./choice
 import ./gaps { Scan }
 import ./names { Reading, Reason }
 import ./order { File }
+import ./sides { Unit }
 
 // Its scans are in page order, and each page's originals come before its rescans.
-pub data Run { scans: List<Scan> } where not scans.is_empty()
+pub data Run { unit: Unit, scans: List<Scan> } where not scans.is_empty()
 
 pub data Unplaced { file: File, reason: Reason }
 pub data Layout { runs: List<Run>, unplaced: List<Unplaced> }
@@ -77,12 +78,23 @@ fn Layout.add_series(edit self, series: [Reading]) {
 }
 
 fn Layout.add_run(edit self, readings: [Reading]) {
-  var scans = readings.map(reading => {
-    Scan { file: reading.file, position: reading.number, is_rescan: reading.is_rescan }
-  })
+  originals = readings.filter(reading => not reading.is_rescan)
+  unit = sides.unit_of(originals)
+
+  // Some bureaus mark only the backs, as in f12 and f12v.
+  marks_fronts = originals.any(reading => reading.side == :front)
+  var scans = List<Scan>()
+  for reading in readings {
+    if unit == :leaf and marks_fronts and reading.side is none {
+      @unplaced.push(Unplaced { file: reading.file, reason: :no_side })
+    } else {
+      position = unit.position(reading.number, reading.side else :front)
+      scans.push(Scan { file: reading.file, position, is_rescan: reading.is_rescan })
+    }
+  }
 
   scans.sort_by(scan => (scan.position, scan.is_rescan, scan.file.rank))
-  @runs.push(Run { scans })
+  @runs.push(Run { unit, scans })
 }
 
 pub fn Run.first(self) -> read Scan { @scans[0] }

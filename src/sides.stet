@@ -1,0 +1,50 @@
+// Decides whether a run numbers its pages or its leaves.
+import ./gaps { Position }
+import ./names { PageNumber, Reading, Side }
+
+// With fewer numbers than this, every leaf could have lost a side by chance.
+const min_numbered_sides = 4
+
+pub type Unit =
+  | page
+  | leaf       // Each number has a front and a back.
+  | half_leaf  // The names speak of sides, but only one side is ever there.
+
+pub fn unit_of(originals: [Reading]) -> Unit {
+  marked = originals.filter(reading => reading.side is not none)
+  if names.count_numbers(marked) * 2 <= names.count_numbers(originals) { return :page }
+  if sides_have_own_numbers(marked) { return :page }
+
+  has_fronts = originals.any(reading => reading.side != :back)
+  has_backs = originals.any(reading => reading.side == :back)
+  if has_fronts and has_backs { :leaf } else { :half_leaf }
+}
+
+// In 1r 2v 3r 4v, each side has a number of its own.
+fn sides_have_own_numbers(marked: [Reading]) -> Bool {
+  (fronts, backs) = (numbers_with(marked, :front), numbers_with(marked, :back))
+  not fronts.is_empty()
+    and not backs.is_empty()
+    and not fronts.has_any(backs)
+    and fronts.size + backs.size >= min_numbered_sides
+}
+
+fn numbers_with(readings: [Reading], side: Side) -> Set<PageNumber> {
+  Set.of(readings.filter(reading => reading.side == side).map(reading => reading.number))
+}
+
+pub fn Unit.position(self, number: PageNumber, side: Side) -> Position {
+  claim @number_at(result) == number
+  claim if self == :leaf { side_at(result) == side }
+
+  if self != :leaf { number } else if side == :front { number * 2 } else { number * 2 + 1 }
+}
+
+pub fn Unit.number_at(self, position: Position) -> Int {
+  if self == :leaf { position / 2 } else { position }
+}
+
+// This is for a run of leaves.
+pub fn side_at(position: Position) -> Side {
+  if position % 2 == 0 { :front } else { :back }
+}
