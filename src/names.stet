@@ -1,5 +1,6 @@
 // Finds the ways to read a page number out of one filename.
 import ./order { File }
+import ./roman { Roman }
 
 const max_number = 999_999_999_999_999_999  // Longer strings of digits are read as words.
 
@@ -19,6 +20,7 @@ const rescan_words: List<Text> = [
 pub type PageNumber = Int where 0 <= it <= max_number
 
 pub type Side = front | back
+pub type Numerals = arabic | roman
 
 // Why a file is in no run.
 pub table Reason | text: Str {
@@ -30,7 +32,7 @@ pub table Reason | text: Str {
 }
 
 // What comes before the page number, without case or punctuation, and with # for each number.
-pub data Series { words: List<Text> }
+pub data Series { words: List<Text>, numerals: Numerals }
 
 pub fn Series.is_labeled(self) -> Bool { @words.last() is some(word) and page_labels.has(word) }
 
@@ -67,13 +69,13 @@ pub fn readings(file: File) -> List<Reading> {
   var found = List<Reading>()
   for at, token in tokens {
     if token.start < folder_size { continue }
-    number = token.number else continue
+    numeral = numeral_in(token) else continue
     found.push(Reading {
       file,
-      series: Series { words: masked(tokens[..at]) },
+      series: Series { words: masked(tokens[..at]) + numeral.label, numerals: numeral.numerals },
       section: tokens[..at].filter_map(each => each.number.map(value => Int(value))),
-      number,
-      side: side_after(token, tokens[at + 1..]),
+      number: numeral.number,
+      side: numeral.side else side_after(token, tokens[at + 1..]),
       is_rescan: tokens.size < all_tokens.size,
     })
   }
@@ -148,6 +150,40 @@ fn rescan_mark_size(tokens: [Token]) -> Size {
   words = tokens.first_items(2).map(token => token.text)
   if words == ["re", "scan"] or words == ["copy", "of"] { return 2 }
   if words.first() is some(word) and rescan_words.has(word) { 1 } else { 0 }
+}
+
+// No punctuation need part a Roman numeral from its label or its side, as in "pxii" and "iir".
+data Numeral { numerals: Numerals, number: PageNumber, label: List<Text> = [], side: Side? = none }
+
+fn numeral_in(token: Token) -> Numeral? {
+  if token.number is some(number) { return Numeral { numerals: :arabic, number } }
+  if roman_with_side(token.text) is some(numeral) { return numeral }
+  for label in page_labels {
+    if token.text.strip_prefix(label) is some(rest) and roman_with_side(rest) is some(numeral) {
+      return Numeral { ..numeral, label: [label] }
+    }
+  }
+
+  none
+}
+
+fn roman_with_side(word: Str) -> Numeral? {
+  if roman.parse(word) is some(number) { return Numeral { numerals: :roman, number } }
+  stem = try (word.strip_suffix("r") else word.strip_suffix("v"))
+  Numeral { numerals: :roman, number: try roman.parse(stem), side: side_named(word[stem.size..]) }
+}
+
+// Beside "ir", "iv" is the back of leaf i and not the number 4.
+pub fn find_roman_backs(edit series: [Reading]) {
+  if not series.any(reading => reading.side == :front) { return }
+  for edit reading in series {
+    if reading.series.numerals != :roman or reading.side is not none { continue }
+    numeral = roman.text(Roman(reading.number))
+    if numeral.strip_suffix("v") is some(stem) and roman.parse(stem) is some(leaf) {
+      reading.number = leaf
+      reading.side = :back
+    }
+  }
 }
 
 table side_named(word: Str) -> Side? {

@@ -14,7 +14,9 @@ test summary {
   "P_0012.JP2"                  => "p: 12"
   "f.12"                        => "f: 12"
   "Vol 2/Página-7.tif"          => "vol # página: 7"
-  "v2_041_300dpi.tif"           => "v: 2, v #: 41, v # #: 300"
+  "t2_041_300dpi.tif"           => "t: 2, t #: 41, t # #: 300"
+  "book_XIV.tif"                => "book: 14"
+  "pxii.tif"                    => "p: 12"
   "p3_99999999999999999999.tif" => "p: 3"
   "p012_rescan.tif"             => "p: 12 again"
   "p012-RETAKE2.tif"            => "p: 12 again"

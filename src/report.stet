@@ -1,6 +1,7 @@
 // Words the findings for the operator.
 import printf
 import ./gaps { Gap, Position, Scan }
+import ./roman { Roman }
 import ./runs { Layout, Run }
 import ./sides
 
@@ -118,7 +119,7 @@ fn describe_run(run: Run) -> Text {
 // Names the positions from `first` to `last`, such as "pages 3 to 4" or "leaf 2 back".
 fn span(run: Run, first: Position, last: Position? = none) -> Text {
   end = last else first
-  (low, high) = (run.unit.number_at(first), run.unit.number_at(end))
+  (low, high) = (numeral(run, first), numeral(run, end))
   if run.unit == :leaf and (sides.side_at(first) == :back or sides.side_at(end) == :front) {
     from = "leaf {low} {sides.side_at(first).name}"
     return if first == end { from } else { "{from} to leaf {high} {sides.side_at(end).name}" }
@@ -126,4 +127,12 @@ fn span(run: Run, first: Position, last: Position? = none) -> Text {
 
   (one, many) = if run.unit == :page { ("page", "pages") } else { ("leaf", "leaves") }
   if low == high { "{one} {low}" } else { "{many} {low} to {high}" }
+}
+
+fn numeral(run: Run, position: Position) -> Text {
+  number = run.unit.number_at(position)
+  match run.numerals {
+    :arabic => "{number}"
+    :roman => roman.text(Roman(number))
+  }
 }

@@ -69,3 +69,14 @@ test "sides that have their own numbers, or that few files have, don't make leav
   expect places("1r 2v 3r 4v 6v") == ["page 5, between 4v and 6v"]
   expect places("p1 p2 p2b p3").is_empty()
 }
+
+test "front matter in Roman numerals is a run of its own" {
+  expect places("b_i b_ii b_v b_vi b_ix b_1 b_2")
+    == ["pages iii to iv, between b_ii and b_v", "pages vii to viii, between b_vi and b_ix"]
+  expect places("v1_pi v1_piii v1_p1 v1_p2") == ["page ii, between v1_pi and v1_piii"]
+}
+
+test "flyleaves have Roman numerals and sides" {
+  expect places("f_ir f_iv f_iir f_iiir f_iiiv") == ["leaf ii back, between f_iir and f_iiir"]
+  expect places("i_r i_v ii_v") == ["leaf ii front, between i_v and ii_v"]
+}

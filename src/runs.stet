@@ -1,12 +1,13 @@
 // Works out the numbering runs in a batch.
 import ./choice
 import ./gaps { Scan }
-import ./names { Reading, Reason }
+import ./names { Numerals, Reading, Reason }
 import ./order { File }
+import ./roman { Roman }
 import ./sides { Unit }
 
 // Its scans are in page order, and each page's originals come before its rescans.
-pub data Run { unit: Unit, scans: List<Scan> } where not scans.is_empty()
+pub data Run { numerals: Numerals, unit: Unit, scans: List<Scan> } where not scans.is_empty()
 
 pub data Unplaced { file: File, reason: Reason }
 pub data Layout { runs: List<Run>, unplaced: List<Unplaced> }
@@ -43,6 +44,7 @@ fn propose(files: [File]) -> Layout {
       for edit reading in series { reading.is_rescan = false }
     }
 
+    names.find_roman_backs(edit series)
     if is_numbering(series) {
       layout.add_series(series)
     } else {
@@ -57,9 +59,14 @@ fn propose(files: [File]) -> Layout {
   layout
 }
 
-// A number that never changes, as in map_1890.tif, is only a page if it's labeled as one.
 fn is_numbering(series: [Reading]) -> Bool {
-  series[0].series.is_labeled() or series.any(reading => reading.number != series[0].number)
+  varies = names.count_numbers(series) > 1
+  match series[0].series.numerals {
+    // A number that never changes, as in map_1890.tif, is only a page if it's labeled as one.
+    :arabic => varies or series[0].series.is_labeled()
+    // Single letters may be an alphabet, as in appendix_c.tif and appendix_d.tif.
+    :roman => varies and series.any(reading => roman.text(Roman(reading.number)).size > 1)
+  }
 }
 
 // The runs are drawn from the originals alone, so that a rescan can't start, split or join one.
@@ -94,7 +101,7 @@ fn Layout.add_run(edit self, readings: [Reading]) {
   }
 
   scans.sort_by(scan => (scan.position, scan.is_rescan, scan.file.rank))
-  @runs.push(Run { unit, scans })
+  @runs.push(Run { numerals: readings[0].series.numerals, unit, scans })
 }
 
 pub fn Run.first(self) -> read Scan { @scans[0] }

@@ -33,3 +33,9 @@ test "a number that stands alone isn't taken for a page, unless it's labeled" {
   expect layout_of("map1890 ms7_1 ms7_2 ms7_cover ms7_spine p1")
     == "ms7_1 ms7_2 | p1 | map1890: alone | ms7_cover: alone | ms7_spine: alone"
 }
+
+test "letters and words aren't mistaken for Roman numerals" {
+  expect layout_of("app_c app_d mix") == "app_c: alone | app_d: alone | mix: alone"
+  expect layout_of("1_r 1_v 2_r 2_v") == "1_r 1_v 2_r 2_v"
+  expect layout_of("1 2 2_fix 3") == "1 2 2_fix 3"
+}
