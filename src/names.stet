@@ -44,6 +44,15 @@ pub data Reading {
   number: PageNumber,
   side: Side?,
   is_rescan: Bool,
+  prefix: Text,      // The name up to the number, as it's written
+  digits: Text,      // The number as it's written, in lower case
+  tail: List<Text>,  // The words and numbers after it, in lower case
+  extension: Text,
+}
+
+// The number's width, if it has leading zeros.
+pub fn Reading.padding(self) -> Size? {
+  if @digits.size > 1 and @digits.starts_with("0") { @digits.size } else { none }
 }
 
 pub fn count_numbers(readings: [Reading]) -> Size {
@@ -77,6 +86,10 @@ pub fn readings(file: File) -> List<Reading> {
       number: numeral.number,
       side: numeral.side else side_after(token, tokens[at + 1..]),
       is_rescan: tokens.size < all_tokens.size,
+      prefix: stem[..token.start],
+      digits: token.text,
+      tail: tokens[at + 1..].map(each => each.text),
+      extension,
     })
   }
 
@@ -186,7 +199,7 @@ pub fn find_roman_backs(edit series: [Reading]) {
   }
 }
 
-table side_named(word: Str) -> Side? {
+pub table side_named(word: Str) -> Side? {
   "r" or "recto" or "a" or "f" or "front" => :front
   "v" or "verso" or "b" or "back"         => :back
   else                                    => none

@@ -3,6 +3,7 @@ import ./choice
 import ./gaps { Scan }
 import ./names { Numerals, Reading, Reason }
 import ./order { File }
+import ./restarts
 import ./roman { Roman }
 import ./sides { Unit }
 
@@ -72,16 +73,40 @@ fn is_numbering(series: [Reading]) -> Bool {
 // The runs are drawn from the originals alone, so that a rescan can't start, split or join one.
 fn Layout.add_series(edit self, series: [Reading]) {
   originals = series.filter(reading => not reading.is_rescan)
-  var groups = originals.group_by(reading => reading.section).values()
+  sections = originals.group_by(reading => reading.section).values()
+  groups = sections.flat_map(section => restarts.split_by_style(section))
+  var with_rescans = copy groups
   for rescan in series.filter(reading => reading.is_rescan) {
-    if groups.find_where(group => group[0].section == rescan.section) is some(at) {
-      groups[at].push(rescan)
+    if home_of(rescan, groups) is some(at) {
+      with_rescans[at].push(rescan)
     } else {
       @unplaced.push(Unplaced { file: rescan.file, reason: :stray_rescan })
     }
   }
 
-  for group in groups { @add_run(group) }
+  for group in with_rescans { @add_run(group) }
+}
+
+// A rescan goes with the original in its section whose name is most like its own.
+fn home_of(rescan: Reading, groups: [List<Reading>]) -> Size? {
+  var home: Size? = none, best = (false, false, false, false)
+  for at, group in groups {
+    for original in group {
+      if original.section != rescan.section { continue }
+      likeness = (
+        original.digits.size == rescan.digits.size,
+        original.tail == rescan.tail,
+        original.number == rescan.number,
+        original.prefix == rescan.prefix and original.extension == rescan.extension,
+      )
+      if home is none or likeness > best {
+        home = at
+        best = likeness
+      }
+    }
+  }
+
+  home
 }
 
 fn Layout.add_run(edit self, readings: [Reading]) {

@@ -39,3 +39,21 @@ test "letters and words aren't mistaken for Roman numerals" {
   expect layout_of("1_r 1_v 2_r 2_v") == "1_r 1_v 2_r 2_v"
   expect layout_of("1 2 2_fix 3") == "1 2 2_fix 3"
 }
+
+test "a section that starts over is its own run, even if only its style is different" {
+  expect layout_of("p01 p03 p001 p002 p004") == "p001 p002 p004 | p01 p03"
+  expect layout_of("1_body 2_body 3_body 1_front 2_front")
+    == "1_body 2_body 3_body | 1_front 2_front"
+  expect layout_of("m1 m2 m1r m1v m2r m2v") == "m1 m2 | m1r m1v m2r m2v"
+  expect layout_of("1.jpg 2.jpg 1.tif 2.tif") == "1.jpg 2.jpg | 1.tif 2.tif"
+}
+
+test "neither an overlap where the padding changes, nor scattered repeats, start a run" {
+  expect layout_of("p01 p02 p03 p003 p004 p005 p006") == "p01 p02 p003 p03 p004 p005 p006"
+  expect layout_of("p1 p2 p3 p4 p5 p1-2 p5-2") == "p1 p1-2 p2 p3 p4 p5 p5-2"
+}
+
+test "a rescan goes to the section that has its style" {
+  expect layout_of("p01 p02 p001 p002 p003 p02_redo p03_redo")
+    == "p001 p002 p003 | p01 p02 p02_redo p03_redo"
+}
