@@ -105,9 +105,8 @@ fn stretches(scans: [Scan]) -> List<List<Scan>> {
 
 fn describe_lone_rescans(run: Run, scans: [Scan]) -> Text {
   (first, last) = (scans[0], scans[scans.size - 1])
-  pages = span(run, first.position, last.position)
-  if scans.size == 1 { return "{pages}: no original, only {first.file.name}" }
-  "{pages}: no original, only {scans.size} files from {first.file.name} to {last.file.name}"
+  files = if scans.size == 1 { first.file.name } else { "{first.file.name} to {last.file.name}" }
+  "{span(run, first.position, last.position)}: only what may be a rescan or an insert, {files}"
 }
 
 fn describe_run(run: Run) -> Text {

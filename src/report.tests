@@ -35,10 +35,11 @@ test "a rescan that makes the count come out right doesn't hide the gap" {
 }
 
 test "a rescan that took the next number doesn't hide it either" {
-  expect places("p1 p2 p3_rescan p4") == ["page 3: no original, only p3_rescan"]
+  expect places("p1 p2 p3_rescan p4")
+    == ["page 3: only what may be a rescan or an insert, p3_rescan"]
   expect places("p1 p2_redo p3_redo p4 p5_redo") == [
-    "pages 2 to 3: no original, only 2 files from p2_redo to p3_redo",
-    "page 5: no original, only p5_redo",
+    "pages 2 to 3: only what may be a rescan or an insert, p2_redo to p3_redo",
+    "page 5: only what may be a rescan or an insert, p5_redo",
   ]
 }
 
@@ -79,4 +80,16 @@ test "front matter in Roman numerals is a run of its own" {
 test "flyleaves have Roman numerals and sides" {
   expect places("f_ir f_iv f_iir f_iiir f_iiiv") == ["leaf ii back, between f_iir and f_iiir"]
   expect places("i_r i_v ii_v") == ["leaf ii front, between i_v and ii_v"]
+}
+
+test "an oddly named file doesn't pass for a page's original" {
+  odd = each("p3b", "p3-2", "p3(1)", "p3_v2", "p3_blurry", "p3bis")
+  expect places("p1 p2 {odd} p4") == ["page 3: only what may be a rescan or an insert, {odd}"]
+  expect places("p1 p2 p3 {odd} p5") == ["page 4, between p3 and p5"]
+  expect places("f1r f1v f2r f2b f3r f3v")
+    == ["leaf 2 back: only what may be a rescan or an insert, f2b"]
+}
+
+test "an ending that every name has isn't odd" {
+  expect places("p1_300dpi p2_600dpi p3_300dpi").is_empty()
 }

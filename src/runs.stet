@@ -1,7 +1,8 @@
 // Works out the numbering runs in a batch.
 import ./choice
+import ./endings
 import ./gaps { Scan }
-import ./names { Numerals, Reading, Reason }
+import ./names { Numerals, Reading, Reason, Side }
 import ./order { File }
 import ./restarts
 import ./roman { Roman }
@@ -115,12 +116,20 @@ fn Layout.add_run(edit self, readings: [Reading]) {
 
   // Some bureaus mark only the backs, as in f12 and f12v.
   marks_fronts = originals.any(reading => reading.side == :front)
-  var scans = List<Scan>()
+  var by_side = Map<Side, List<Reading>>()
   for reading in readings {
     if unit == :leaf and marks_fronts and reading.side is none {
       @unplaced.push(Unplaced { file: reading.file, reason: :no_side })
     } else {
-      position = unit.position(reading.number, reading.side else :front)
+      side = if unit == :leaf and reading.side == :back { Side.back } else { :front }
+      by_side.get_or_insert(side, []).push(reading)
+    }
+  }
+
+  var scans = List<Scan>()
+  for side, one_side in by_side {
+    for reading in endings.mark_odd(one_side) {
+      position = unit.position(reading.number, side)
       scans.push(Scan { file: reading.file, position, is_rescan: reading.is_rescan })
     }
   }
