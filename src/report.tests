@@ -93,3 +93,19 @@ test "an oddly named file doesn't pass for a page's original" {
 test "an ending that every name has isn't odd" {
   expect places("p1_300dpi p2_600dpi p3_300dpi").is_empty()
 }
+
+test "numbering can carry on from one chapter to the next, with a gap between them" {
+  expect places("c9_p1 c9_p2 c10_p3 c10_p4 c11_p7 c11_p8")
+    == ["pages 5 to 6, between c10_p4 and c11_p7"]
+}
+
+test "where chapters start over, one that lost its first pages doesn't carry on" {
+  expect places("c1_p1 c1_p2 c2_p1 c2_p2 c3_p4 c3_p5")
+    == ["pages 1 to 3 may be missing before c3_p4"]
+}
+
+test "a scanner's unbroken counter doesn't hide a gap in the pages" {
+  expect places("s1_p1 s2_p2 s3_p2 s4_p4 s5_p1 s6_p2") == ["page 3, between s2_p2 and s4_p4"]
+  expect places("s1_f1r s2_f1v s3_f2r s4_f2r s5_f3r s6_f3v")
+    == ["leaf 2 back, between s3_f2r and s5_f3r"]
+}

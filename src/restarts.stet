@@ -5,9 +5,45 @@ import ./names { PageNumber, Reading }
 // All that two names in a series can differ by, apart from their numbers and sides.
 data Style { padding: Size, prefix: List<u8>, tail: List<Text>, extension: Text, has_side: Bool }
 
+// Takes the originals of a series, and returns those of each of its runs.
+pub fn split(originals: [Reading]) -> List<List<Reading>> {
+  split_by_section(originals).flat_map(stretch => split_by_style(stretch))
+}
+
+// The files that have the same numbers before their page numbers.
+data Section { readings: List<Reading>, first: PageNumber, last: PageNumber }
+
+// A number before the page may be a chapter, a date or a scanner's counter. Where it changes, the
+// page numbers show whether they carry on.
+fn split_by_section(originals: [Reading]) -> List<List<Reading>> {
+  in_order = originals.sorted_by(reading => (reading.section, reading.number))
+  sections = in_order.chunks_by(reading => reading.section).map(readings => {
+    Section { readings, first: readings[0].number, last: readings[readings.size - 1].number }
+  })
+
+  // If a second section begins at 1, then one that begins at 40 has more likely lost its start.
+  each_starts_over =
+    sections.count(section => section.first <= 1 and section.last > section.first) > 1
+  var stretches = List<List<Reading>>()
+  for at, section in sections {
+    if at == 0 or each_starts_over or not carries_on(sections[at - 1], section) {
+      stretches.push([])
+    }
+
+    stretches[stretches.size - 1].extend(section.readings)
+  }
+
+  stretches
+}
+
+// Under a counter, a page's other side or its second shot is a section with the same number.
+fn carries_on(earlier: Section, later: Section) -> Bool {
+  later.first > earlier.last or later.first == later.last == earlier.last
+}
+
 // Tells a change of style partway through, as in p98 p99 p0100, from a new section, as in p01 p02
-// p001 p002. Returns the originals of each run.
-pub fn split_by_style(originals: [Reading]) -> List<List<Reading>> {
+// p001 p002.
+fn split_by_style(originals: [Reading]) -> List<List<Reading>> {
   var runs = List<List<Reading>>(), taken = List<Set<PageNumber>>()
   for strand in strands(originals) {
     numbers = Set.of(strand.map(reading => reading.number))

@@ -73,9 +73,7 @@ fn is_numbering(series: [Reading]) -> Bool {
 
 // The runs are drawn from the originals alone, so that a rescan can't start, split or join one.
 fn Layout.add_series(edit self, series: [Reading]) {
-  originals = series.filter(reading => not reading.is_rescan)
-  sections = originals.group_by(reading => reading.section).values()
-  groups = sections.flat_map(section => restarts.split_by_style(section))
+  groups = restarts.split(series.filter(reading => not reading.is_rescan))
   var with_rescans = copy groups
   for rescan in series.filter(reading => reading.is_rescan) {
     if home_of(rescan, groups) is some(at) {
