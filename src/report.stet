@@ -16,6 +16,7 @@ pub type Report {
   ends: List<Text> = [],
   runs: List<Text> = [],
   repeats: List<Text> = [],
+  misorders: List<Text> = [],
 }
 
 pub fn Report.new(layout: Layout, lists_files: Bool) -> Report {
@@ -36,6 +37,10 @@ fn Report.add_run(edit self, run: Run, all_runs: [Run], lists_files: Bool) {
   if absent_side(run) is some(line) { @doubtful.push(line) }
   @ends.push("{run.last().file.name} ({span(run, run.last().position)})")
   @runs.push(describe_run(run))
+  for pair in run.misorders {
+    @misorders.push("{pair.first.name} sorts before {pair.second.name}")
+  }
+
   for page in run.scans.chunks_by(scan => scan.position) {
     line = "{span(run, page[0].position)}: {page.map(scan => scan.file.name).join(", ")}"
     if page.size > 1 { @repeats.push(line) }
@@ -58,6 +63,7 @@ pub fn Report.text(self) -> Text {
     + section("{end_warning}\nCheck in the book what comes after:", @ends)
     + section("Runs:", @runs)
     + section("Scanned more than once, and counted once:", @repeats)
+    + section("Leading zeros put these out of order, so they were read by number:", @misorders)
 }
 
 fn section(heading: Str, lines: [Text]) -> Text {

@@ -7,9 +7,11 @@ import ./order { File }
 import ./restarts
 import ./roman { Roman }
 import ./sides { Unit }
+import ./zeros { Misorder }
 
 // Its scans are in page order, and each page's originals come before its rescans.
-pub data Run { numerals: Numerals, unit: Unit, scans: List<Scan> } where not scans.is_empty()
+pub data Run { numerals: Numerals, unit: Unit, scans: List<Scan>, misorders: List<Misorder> }
+  where not scans.is_empty()
 
 pub data Unplaced { file: File, reason: Reason }
 pub data Layout { runs: List<Run>, unplaced: List<Unplaced> }
@@ -133,7 +135,12 @@ fn Layout.add_run(edit self, readings: [Reading]) {
   }
 
   scans.sort_by(scan => (scan.position, scan.is_rescan, scan.file.rank))
-  @runs.push(Run { numerals: readings[0].series.numerals, unit, scans })
+  @runs.push(Run {
+    numerals: readings[0].series.numerals,
+    unit,
+    scans,
+    misorders: zeros.find(readings),
+  })
 }
 
 pub fn Run.first(self) -> read Scan { @scans[0] }
