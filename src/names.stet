@@ -74,11 +74,16 @@ pub fn readings(file: File) -> List<Reading> {
   }
 
   all_tokens = tokenize(stem)
-  tokens = without_rescan_marks(all_tokens)
+  tokens = without_rescan_marks(all_tokens, folder_size)
   var found = List<Reading>()
   for at, token in tokens {
     if token.start < folder_size { continue }
     numeral = numeral_in(token) else continue
+
+    // The letters in 12v and c3 aren't Roman numerals.
+    touches_digits = tokens.any(other => other.end == token.start or other.start == token.end)
+    if numeral.numerals == :roman and touches_digits { continue }
+
     found.push(Reading {
       file,
       series: Series { words: masked(tokens[..at]) + numeral.label, numerals: numeral.numerals },
@@ -139,7 +144,7 @@ fn tokenize(stem: Str) -> List<Token> {
 
 // Drops a mark such as "rescan", "re-scan", "copy of" or "retake2", so that the name reads like its
 // original's.
-fn without_rescan_marks(tokens: [Token]) -> List<Token> {
+fn without_rescan_marks(tokens: [Token], folder_size: Size) -> List<Token> {
   var kept = List<Token>(), at = 0
   while at < tokens.size {
     size = rescan_mark_size(tokens[at..])
@@ -151,9 +156,17 @@ fn without_rescan_marks(tokens: [Token]) -> List<Token> {
 
     at += size
 
-    // One digit counts the attempts, unless nothing else could be the page, as in "rescan_5".
-    is_digit = tokens.get(at) is some(next) and next.number is not none and next.text.size == 1
-    if is_digit and (at + 1 < tokens.size or not kept.is_empty()) { at += 1 }
+    // A digit counts the attempts in "p5_rescan_2" and "rescan2/p5", but not in "rescan_5".
+    next = tokens.get(at) else break
+    follows_page = kept.any(token => token.start >= folder_size and numeral_in(token) is not none)
+    precedes_page = tokens[at + 1..].any(token => token.number is not none)
+    is_attempt = if at + 1 == tokens.size {
+      follows_page
+    } else {
+      precedes_page and tokens[at - 1].end == next.start
+    }
+
+    if is_attempt and next.number is not none and next.text.size == 1 { at += 1 }
   }
 
   kept

@@ -24,6 +24,9 @@ test summary {
   "Copy of p012.tif"            => "p: 12 again"
   "rescans2/p012.tif"           => "p: 12 again"
   "rescan_5.tif"                => ": 5 again"
+  "rescans/1v.tif"              => ": 1 again"
+  "vol1/rescans/5.tif"          => "vol #: 5 again"
+  "c3_12v.tif"                  => "c: 3, c #: 12"
   "copybook_012.tif"            => "copybook: 12"
   "vol2/cover.tif"              => "no_number"
   `vol2\cover.tif`              => "no_number"

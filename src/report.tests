@@ -122,3 +122,15 @@ test "zeros aren't blamed when the order is right, or is upset by something else
     each("p008 p009 p10 p11", "P2 p1 p3", "viii ix", "p01 p02 p001 p002 p003")
   ).misorders.is_empty()
 }
+
+test "lost backs are found where only backs are marked, even if half are lost" {
+  expect places("1 1v 2 3 4 4v") == ["leaf 2 back, between 2 and 3", "leaf 3 back, between 3 and 4"]
+}
+
+test "more rescans don't turn stray ones into a run" {
+  expect report_on("p1_redo p3_redo a1 a2 redo/p1 redo/p3").missing.is_empty()
+}
+
+test "numbered second shots of most pages aren't a section with gaps of its own" {
+  expect places("p1 p2 p3 p4 p1(2) p2(2) p4(2)").is_empty()
+}

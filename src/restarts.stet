@@ -47,7 +47,9 @@ fn split_by_style(originals: [Reading]) -> List<List<Reading>> {
   var runs = List<List<Reading>>(), taken = List<Set<PageNumber>>()
   for strand in strands(originals) {
     numbers = Set.of(strand.map(reading => reading.number))
-    if taken.find_where(other => not starts_over(numbers, other)) is some(at) {
+    home = runs.find_where(run => counts_attempts(strand[0], run[0]))
+      else taken.find_where(other => not starts_over(numbers, other))
+    if home is some(at) {
       runs[at].extend(strand)
       taken[at].add_all(numbers)
     } else {
@@ -66,12 +68,24 @@ fn strands(originals: [Reading]) -> List<List<Reading>> {
   by_style = originals.group_by(reading => Style {
     padding: padding_of(reading, paddings),
     prefix: reading.prefix.bytes.filter(byte => not byte.is_digit()),
-    tail: reading.tail.filter(word => names.side_named(word) is none),
+    tail: tail_without_side(reading),
     extension: reading.extension,
     has_side: marks_fronts and reading.side is not none,
   })
 
-  by_style.values().sorted_by(strand => -strand.size)
+  by_style.values().sorted_by(strand => (-strand.size, strand[0].tail.size))
+}
+
+fn tail_without_side(reading: Reading) -> List<Text> {
+  reading.tail.filter(word => names.side_named(word) is none)
+}
+
+// Beside p1, names such as p1-2 and "p1 (2)" are more shots, however many pages have them.
+fn counts_attempts(reading: Reading, plain: Reading) -> Bool {
+  (tail, plain_tail) = (tail_without_side(reading), tail_without_side(plain))
+  tail.size == plain_tail.size + 1
+    and tail[..plain_tail.size] == plain_tail
+    and tail[plain_tail.size][0].is_digit()
 }
 
 // 100 has no zeros to show its padding, and belongs with 099 sooner than with 09 or 9.

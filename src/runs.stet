@@ -41,10 +41,12 @@ fn propose(files: [File]) -> Layout {
     options.push(readings)
   }
 
-  var all_series = choice.choose(options).group_by(reading => reading.series).values()
+  chosen = choice.choose(options)
+  original_count = chosen.count(reading => not reading.is_rescan)
+  var all_series = chosen.group_by(reading => reading.series).values()
   for edit series in all_series {
     // If the whole book was scanned again, these are the originals.
-    if series.size * 2 > options.size and series.all(reading => reading.is_rescan) {
+    if series.all(reading => reading.is_rescan) and names.count_numbers(series) > original_count {
       for edit reading in series { reading.is_rescan = false }
     }
 

@@ -12,12 +12,20 @@ pub type Unit =
 
 pub fn unit_of(originals: [Reading]) -> Unit {
   marked = originals.filter(reading => reading.side is not none)
-  if names.count_numbers(marked) * 2 <= names.count_numbers(originals) { return :page }
+  are_most_marked = names.count_numbers(marked) * 2 > names.count_numbers(originals)
+  if not are_most_marked and not marks_only_versos(marked) { return :page }
   if sides_have_own_numbers(marked) { return :page }
 
   has_fronts = originals.any(reading => reading.side != :back)
   has_backs = originals.any(reading => reading.side == :back)
   if has_fronts and has_backs { :leaf } else { :half_leaf }
+}
+
+// Where only backs are marked, each lost back is a lost mark. But "b" may mean a second shot, so
+// just a few marks are only believed if they say "verso".
+fn marks_only_versos(marked: [Reading]) -> Bool {
+  versos = marked.filter(reading => reading.tail.last() is some(word) and word is "v" | "verso")
+  names.count_numbers(versos) > 1 and marked.all(reading => reading.side == :back)
 }
 
 // In 1r 2v 3r 4v, each side has a number of its own.
