@@ -13,7 +13,24 @@ pub fn choose(options: [List<Reading>]) -> List<Reading> {
     behaviors[series] = behavior_of(readings)
   }
 
-  options.map(readings => readings[best(readings, behaviors)])
+  options.map(readings => {
+    candidates = after_sections(readings, behaviors)
+    candidates[best(candidates, behaviors)]
+  })
+}
+
+// Many short chapters count upward better than their pages do, so a chapter's number is passed over
+// if a later one varies.
+fn after_sections(readings: [Reading], behaviors: Map<Series, Behavior>) -> List<Reading> {
+  for at, reading in reverse readings {
+    later = readings[at + 1..]
+    if reading.series.names_a_section()
+        and later.any(each => behaviors[each.series].distinct_numbers > 1) {
+      return later
+    }
+  }
+
+  readings
 }
 
 fn behavior_of(readings: [Reading]) -> Behavior {

@@ -16,6 +16,8 @@ test pages_in {
   "p5_0011 p5_0012 p7_0013"                             => "5 5 7"
   "p1_1 p1_2 p1_3 p1_4 p1_5 p1_6 p2_1"                  => "1 2 3 4 5 6 1"
   "01_1r 02_1v 03_2r 04_2v"                             => "1 1 2 2"
+  "ch1_1 ch1_2 ch2_1 ch2_2 ch3_1 ch3_3"                 => "1 2 1 2 1 3"
+  "vol1_i vol1_ii vol2_i vol2_ii vol3_i vol3_ii"        => "1 2 1 2 1 2"
   "f12_1 f12_2"                                         => "1 2"
   "1_1 1_2 2_1 2_2 4_1 4_2"                             => "1 1 2 2 4 4"
 }

@@ -12,6 +12,10 @@ const image_extensions: List<Text> = [
 
 const page_labels: List<Text> = ["p", "pp", "pg", "page", "f", "fo", "fol", "folio", "leaf"]
 
+const section_labels: List<Text> = [
+  "ch", "chap", "chapter", "part", "pt", "sec", "section", "vol", "volume",
+]
+
 const rescan_words: List<Text> = [
   "rescan", "rescans", "rescanned", "redo", "retake", "retakes", "reshoot", "reshot", "copy", "dup",
   "duplicate",
@@ -35,6 +39,10 @@ pub table Reason | text: Str {
 pub data Series { words: List<Text>, numerals: Numerals }
 
 pub fn Series.is_labeled(self) -> Bool { @words.last() is some(word) and page_labels.has(word) }
+
+pub fn Series.names_a_section(self) -> Bool {
+  @words.last() is some(word) and section_labels.has(word)
+}
 
 // A name, with one of its numbers taken as the page.
 pub data Reading {
