@@ -4,6 +4,8 @@ import ./roman { Roman }
 
 const max_number = 999_999_999_999_999_999  // Longer strings of digits are read as words.
 
+const max_path_bytes = 4096  // Linux's PATH_MAX
+
 const image_extensions: List<Text> = [
   "tif", "tiff", "jpg", "jpeg", "jp2", "j2k", "jpf", "jpx", "jxl", "png", "gif", "bmp", "webp",
   "avif", "heic", "heif", "pbm", "pgm", "ppm", "pnm", "pdf", "djvu", "psd", "raw", "dng", "cr2",
@@ -28,6 +30,7 @@ pub type Numerals = arabic | roman
 
 // Why a file is in no run.
 pub table Reason | text: Str {
+  too_long       | "it's too long for one filename, so put each on its own line"
   not_image      | "it isn't named like an image"
   no_number      | "it has no page number"
   alone          | "no other file is numbered in step with it"
@@ -72,6 +75,8 @@ data Token { text: Text, start: Size, end: Size, number: PageNumber? }
 
 // Returns a reading for each number that could be the page, from left to right.
 pub fn readings(file: File) -> List<Reading> {
+  if file.name.size > max_path_bytes { fail Reason.too_long }
+
   folder_size = folder_size_of(file.name)
   (stem, extension) = split_extension(file.name, folder_size)
 

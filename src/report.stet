@@ -55,8 +55,8 @@ pub fn Report.is_clean(self) -> Bool {
 
 pub fn Report.text(self) -> Text {
   placed = @file_count - @unplaced.size
-  "{@file_count.with_noun("file", "files")}: {placed} in {@ends.size.with_noun("run", "runs")}, "
-    + "{@unplaced.size} unplaced. {@missing.size.with_noun("gap", "gaps")} found.\n"
+  "{@file_count.with_noun("file", "files")}: {placed.with_commas()} in {@ends.size.with_noun("run", "runs")}, "
+    + "{@unplaced.size.with_commas()} unplaced. {@missing.size.with_noun("gap", "gaps")} found.\n"
     + section("Missing:", @missing)
     + section("Doubtful:", @doubtful)
     + section("Unplaced:", @unplaced)

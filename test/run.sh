@@ -26,6 +26,19 @@ grep -v p10 whole > short
 expect_exit 1 "$PROGRAM" < short
 expect_text out 'page 10, between p9.tif and p11.tif'
 
+# A very thick book, in no order, with a rescan that makes the count come out right.
+{ seq -f 'ms7_p%03g.tif' 999; seq -f 'ms7_p%05g.tif' 1000 5000; echo ms7_p776_rescan.tif; } |
+  grep -v p777 | sort -R > thick
+expect_exit 1 "$PROGRAM" thick
+expect_text out '5,000 files: 5,000 in 1 run, 0 unplaced. 1 gap found.'
+expect_text out 'page 777, between ms7_p776.tif and ms7_p778.tif'
+expect_text out 'Leading zeros'
+
+# Read as one name, this would have thousands of numbers to choose among.
+tr '\n' ' ' < thick > one_line
+expect_exit 1 "$PROGRAM" one_line
+expect_text out 'put each on its own line'
+
 expect_exit 2 "$PROGRAM" missing
 expect_text err 'no such file or folder'
 
