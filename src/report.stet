@@ -35,6 +35,7 @@ fn Report.add_run(edit self, run: Run, all_runs: [Run], lists_files: Bool) {
   }
 
   if absent_side(run) is some(line) { @doubtful.push(line) }
+  if listed_twice(run) is some(line) { @doubtful.push(line) }
   @ends.push("{run.last().file.name} ({span(run, run.last().position)})")
   @runs.push(describe_run(run))
   for pair in run.misorders {
@@ -96,6 +97,20 @@ fn absent_side(run: Run) -> Text? {
     :leaf => "{span(run, last.position + 1)} may be missing after {last.file.name}"
     :half_leaf => "only one side of each leaf is here, from {first.file.name} to {last.file.name}"
   }
+}
+
+// One folder can't hold a name twice, so these may be two sections that fill each other's gaps.
+fn listed_twice(run: Run) -> Text? {
+  var seen = Set<Text>()
+  for scan in run.scans {
+    if seen.has(scan.file.name) {
+      return "{scan.file.name} is listed twice. If that's two sections, give each name its folder"
+    }
+
+    seen.add(scan.file.name)
+  }
+
+  none
 }
 
 // Splits scans that are in page order wherever a page is skipped.

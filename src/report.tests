@@ -31,7 +31,7 @@ test "a rescan that makes the count come out right doesn't hide the gap" {
   report = report_on("p1 p2 p2_rescan p4")
   expect report.missing == ["page 3, between p2 and p4"]
   expect report.repeats == ["page 2: p2, p2_rescan"]
-  expect places("p1 p2 p2 p4") == ["page 3, between p2 and p4"]
+  expect report_on("p1 p2 p2 p4").missing == ["page 3, between p2 and p4"]
 }
 
 test "a rescan that took the next number doesn't hide it either" {
@@ -133,4 +133,9 @@ test "more rescans don't turn stray ones into a run" {
 
 test "numbered second shots of most pages aren't a section with gaps of its own" {
   expect places("p1 p2 p3 p4 p1(2) p2(2) p4(2)").is_empty()
+}
+
+test "sections with the very same names can't be told apart, and that's said" {
+  expect places("p1 p3 p1 p2 p3")
+    == ["p1 is listed twice. If that's two sections, give each name its folder"]
 }
