@@ -51,6 +51,7 @@ pub fn find(scans: [Scan]) -> Findings {
       0 <= previous < at and scans[previous].position == scans[at - 1].position
     }
 
+    // Every page so far has a file or is in a gap.
     invariant every page: Int {
       if at > 0 and scans[0].position <= page <= scans[at - 1].position {
         is_in_gap(gaps, page) or any i in 0..at { scans[i].position == page }
