@@ -16,3 +16,31 @@
 6. I get no report if strverscmp's answers contradict each other, and leading zeros never make or
    hide a gap.
 7. I'm always warned that pages lost from the end of a run leave no gap.
+
+## Other rules
+- The list's own order doesn't matter. Blank lines and spaces around a name are ignored. A list
+  that's empty or has a zero byte is refused.
+- A name whose extension isn't an image's, a hidden file and a line of over 4,096 bytes are unplaced.
+  A name with no extension is taken for an image.
+- The page number is in the last part of the path, and has a value of at most 18 digits.
+- Of several numbers, the page is one that follows a label such as `p` or `fol` and varies. Otherwise
+  it's the last that counts upward across the batch, or else the one that varies most. A number
+  after `ch`, `vol` or the like is passed over if a later one varies.
+- An unlabeled number that's the same in all such names (`map_1890`) is unplaced. So are Roman
+  numerals that never vary, or are all single letters (`appendix_c`).
+- Names with different words before the page number are in different runs.
+- Where a number before the page changes (a chapter, a date, a counter), the run goes on if the page
+  number rises, and a new one starts if it doesn't. If two such sections begin at 0 or 1, each is its
+  own run. So of just two chapters, a second that lost exactly as many opening pages as the first
+  has is read as carrying on. A late, unmarked rescan under a counter starts a run of its own.
+- Names that differ only in padding, punctuation, ending or format are a separate run if they cover
+  over half the numbers from 1 to their last, and at least half of those are already taken.
+- `rescan`, `re-scan`, `redo`, `retake`, `reshoot`, `copy`, `dup` and the like mark a rescan, anywhere
+  in the path. A rescan that matches no run is unplaced, unless most of the batch is such rescans.
+- A name that ends unlike the rest of its run (`p12b`, `p12-2`, `p12_plate`) counts as a rescan.
+  Beside `p1`, `p1-2` and `p1 (2)` are always further shots, and never a second section.
+- `r`, `recto`, `a`, `f` and `front` after the number mean a front, and `v`, `verso`, `b` and `back` a
+  back. A run counts leaves if most numbers have a side, or if only backs are marked and two say
+  `v` or `verso`. It counts pages if each side has its own number (`1r 2v 3r 4v`).
+- In a run of leaves, a name with no side is the front if no fronts are marked, and else unplaced.
+- Bytes that aren't UTF-8, and control characters, are printed as U+FFFD.
