@@ -7,3 +7,9 @@ pub fn batch(names: Str) -> List<File> {
     panic("the real strverscmp is consistent")
   }
 }
+
+// Returns the lines under one of a report's headings, sorted and without their indentation.
+pub fn lines_under(heading: Str, report: Str) -> List<Text> {
+  rest = report.cut_text("\n{heading}\n").1 else return []
+  rest.cut_text("\n\n").0.lines().map(line => "{line.trim()}").sorted()
+}

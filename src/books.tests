@@ -1,11 +1,19 @@
-// These tests make up a book, lose and rescan some of its pages, and compare the report with what
-// was really done.
-import ./batches { batch }
-import ./report { Report }
-import ./runs
+// These tests make up a book, lose and rescan some of its pages, run the real main on its names,
+// and compare the report with what was really done.
+import server/scenarios { run_command }
+import ./batches { lines_under }
+import ./main { with_tool }
 
-type Fate = kept | lost | rescanned | rescanned_without_a_word
+type Fate = kept | lost | rescanned | rescanned_without_a_word | only_rescanned
 type Fates = List<Fate> where it.size <= 16
+type Edge = List<Fate> where it.size <= 3
+
+// A few pages are always kept, so that there's a numbering to find.
+data Section { opening: Edge, middle: Fates, closing: Edge }
+
+fn Section.fates(self) -> List<Fate> {
+  @opening + List.filled(4, Fate.kept) + @middle + [Fate.kept, :kept] + @closing
+}
 
 // How a bureau names a book's two sections, each of which is numbered from 1.
 type Scheme =
@@ -18,112 +26,164 @@ type Scheme =
   | unmarked_fronts
   | dated
 
-const numerals = "i ii iii iv v vi vii viii ix x xi xii xiii xiv xv xvi xvii xviii xix xx xxi xxii"
+// One section's naming. Its pages are counted from 0, and a leaf has two.
+data Naming { scheme: Scheme, is_front: Bool }
 
-fn stem(scheme: Scheme, is_front: Bool, at: Int) -> Text {
+fn Naming.has_leaves(self) -> Bool { @scheme is :leaves | :unmarked_fronts }
+
+fn Naming.numeral(self, number: Int) -> Text {
+  if @scheme != :roman_front or not @is_front { return "{number}" }
+  "x".repeat(number / 10)
+    + ["", "i", "ii", "iii", "iv", "v", "vi", "vii", "viii", "ix"][number % 10]
+}
+
+fn Naming.stem(self, at: Int) -> Text {
   (page, leaf, is_back) = (at + 1, at / 2 + 1, at % 2 == 1)
-  (part, title) = if is_front { (1, "prelim") } else { (2, "text") }
-  match scheme {
+  (part, title) = if @is_front { (1, "prelim") } else { (2, "text") }
+  match @scheme {
     :named => "{title}_{page.zero_pad(3)}"
     :folders => "ms7/vol{part}/p{page}"
     :bare_numbers => "{part}_{page.zero_pad(4)}"
     :padding_changes => "{title}{page.zero_pad(if page < 8 { 1 } else { 3 })}"
-    :roman_front if is_front => "book_{numerals.words().get(at) else panic("a section is short")}"
-    :roman_front => "book_{page}"
+    :roman_front => "book_{@numeral(page)}"
     :leaves => "{title}_f{leaf.zero_pad(2)}{if is_back { "v" } else { "r" }}"
     :unmarked_fronts => "{title}_{leaf}{if is_back { "_verso" } else { "" }}"
     :dated => "{title}_{page}_2027-01-0{page / 6 + 1}"
   }
 }
 
-test "the gaps are exactly where pages were lost" (scheme: Scheme, front: Fates, body: Fates) {
-  var files = List<Text>(), expected = List<Text>()
-  for (is_front, fates) in [(true, front[..]), (false, body[..])] {
-    var previous = "", is_in_gap = false
+// What the operator would call the pages from `first` to `last`.
+fn Naming.pages(self, first: Int, last: Int) -> Text {
+  if not @has_leaves() {
+    (low, high) = (@numeral(first + 1), @numeral(last + 1))
+    return if first == last { "page {low}" } else { "pages {low} to {high}" }
+  }
 
-    // What's lost from either end leaves no gap, so the ends are kept.
-    for at, fate in List.filled(4, Fate.kept) + fates + [Fate.kept, :kept] {
-      if fate == :lost {
-        is_in_gap = true
-        continue
-      }
+  if first == last { return side(first) }
+  if first % 2 == 1 or last % 2 == 0 { return "{side(first)} to {side(last)}" }
+  if last == first + 1 {
+    "leaf {first / 2 + 1}"
+  } else {
+    "leaves {first / 2 + 1} to {last / 2 + 1}"
+  }
+}
 
-      name = stem(scheme, is_front, at)
-      files.push("{name}.tif")
-      if fate == :rescanned { files.push("{name}_rescan.tif") }
-      if fate == :rescanned_without_a_word { files.push("{name}_(2).tif") }
-      if is_in_gap { expected.push("between {previous}.tif and {name}.tif") }
-      previous = name
-      is_in_gap = false
+fn side(at: Int) -> Text { "leaf {at / 2 + 1} {["front", "back"][at % 2]}" }
+
+// A page that has a file. Its original comes first, if it has one.
+data Page { at: Int, files: List<Text>, has_original: Bool }
+
+table endings_of(fate: Fate) -> [Str] {
+  :kept                     => [""]
+  :lost                     => []
+  :rescanned                => ["", "_rescan"]
+  :rescanned_without_a_word => ["", "_(2)"]
+  :only_rescanned           => ["_rescan"]
+}
+
+// The names of a batch, and the lines that its report should have.
+data Book {
+  files: List<Text> = [],
+  missing: List<Text> = [],
+  doubtful: List<Text> = [],
+  ends: List<Text> = [],
+  runs: List<Text> = [],
+  repeats: List<Text> = [],
+}
+
+fn Book.scan(edit self, naming: Naming, fates: [Fate]) {
+  var pages = List<Page>()
+  for at, fate in fates {
+    endings = endings_of(fate)
+    files = endings.map(ending => "{naming.stem(at)}{ending}.tif")
+    @files.extend(files)
+    if fate != :lost {
+      pages.push(Page { at, files, has_original: endings.has("") })
     }
   }
 
-  text = Report(runs.infer(batch(files.join(" "))), false).text()
-  reported =
-    text.lines().filter_map(line => line.cut_text(", between ").1.map(rest => "between {rest}"))
-  expect reported.sorted() == expected.sorted()
-  expect text.contains(" in 2 runs, 0 unplaced.")
+  @note_losses(naming, pages)
+  @note_run(naming, pages)
 }
 
-// Names made of these are far messier than any bureau's.
-table Head  | text: Str {
-  bare      | ""
-  page      | "p"
-  chapter_1 | "c1_"
-  chapter_2 | "c2_p"
-}
-
-table Number | text: Str {
-  zero       | "0"
-  one        | "1"
-  two        | "2"
-  padded     | "02"
-  three      | "003"
-  five       | "5"
-  huge       | "999999999999999999"
-  roman_one  | "i"
-  roman_four | "iv"
-  absent     | "cover"
-}
-
-table Tail | text: Str {
-  plain    | ""
-  recto    | "r"
-  verso    | "v"
-  second   | "-2"
-  rescan   | "_redo"
-  sidecar  | ".xml"
-}
-
-type Mess = List<(Head, Number, Tail)> where 1 <= it.size <= 24
-type Picks = List<u8> where it.size <= 24
-
-fn names_in(mess: Mess) -> List<Text> {
-  mess.map(((head, number, tail)) => "{head.text}{number.text}{tail.text}")
-}
-
-// Returns the lines under a heading, without their indentation.
-fn lines_under(heading: Str, names: [Text]) -> List<Text> {
-  text = Report(runs.infer(batch(names.join(" "))), true).text()
-  rest = text.cut_text("\n{heading}\n").1 else return []
-  rest.cut_text("\n\n").0.lines().map(line => "{line.trim()}")
-}
-
-test "every name is printed once, in a run or as unplaced" (mess: Mess) {
-  names = names_in(mess)
-  var shown = lines_under("Unplaced:", names).map(line => "{line.cut(':').0}")
-  for line in lines_under("Runs:", names) {
-    if line.cut(':').1 is some(files) {
-      shown.extend(files.split(',').map(name => "{name.trim()}"))
-    }
+fn Book.note_losses(edit self, naming: Naming, pages: [Page]) {
+  for at in 1..pages.size {
+    (before, after) = (pages[at - 1], pages[at])
+    if after.at == before.at + 1 { continue }
+    lost = naming.pages(before.at + 1, after.at - 1)
+    @missing.push("{lost}, between {before.files[0]} and {after.files[0]}")
   }
 
-  expect shown.sorted() == names.sorted()
+  var lone = List<Page>()
+  for at, page in pages {
+    if page.has_original { continue }
+    lone.push(page)
+    if pages.get(at + 1) is some(next) and next.at == page.at + 1 and not next.has_original {
+      continue
+    }
+
+    files = if lone.size == 1 { page.files[0] } else { "{lone[0].files[0]} to {page.files[0]}" }
+    @doubtful.push(
+      "{naming.pages(lone[0].at, page.at)}: only what may be a rescan or an insert, {files}"
+    )
+    lone.clear()
+  }
 }
 
-test "rescanning any of the files changes no gap" (mess: Mess, picks: Picks) {
-  names = names_in(mess)
-  rescans = picks.map(pick => "rescans/{names[Int(pick) % names.size]}")
-  expect lines_under("Missing:", names + rescans).sorted()
-    == lines_under("Missing:", names).sorted()
+fn Book.note_run(edit self, naming: Naming, pages: [Page]) {
+  (first, last) = (pages[0], pages[pages.size - 1])
+  if first.at > 0 {
+    @doubtful.push("{naming.pages(0, first.at - 1)} may be missing before {first.files[0]}")
+  }
+
+  if naming.has_leaves() and last.at % 2 == 0 {
+    @doubtful.push("{side(last.at + 1)} may be missing after {last.files[0]}")
+  }
+
+  @ends.push("{last.files[0]} ({naming.pages(last.at, last.at)})")
+  @runs.push(
+    "{naming.pages(first.at, last.at)} in {pages.sum(page => page.files.size)} files, "
+      + "from {first.files[0]} to {last.files[0]}"
+  )
+  for page in pages {
+    if page.files.size > 1 {
+      @repeats.push("{naming.pages(page.at, page.at)}: {page.files.join(", ")}")
+    }
+  }
+}
+
+fn Book.expect_report(self) {
+  with_tool(() => {
+    output = run_command("", input: @files.join("\n"))
+    text = output.stdout
+    expect lines_under("Unplaced:", text) == []
+    expect lines_under("Missing:", text) == @missing.sorted()
+    expect lines_under("Doubtful:", text) == @doubtful.sorted()
+    expect lines_under("Check in the book what comes after:", text) == @ends.sorted()
+    expect lines_under("Runs:", text) == @runs.sorted()
+    expect lines_under("Scanned more than once, and counted once:", text) == @repeats.sorted()
+    expect text.lines()[0]
+      == "{@files.size} files: {@files.size} in 2 runs, 0 unplaced. "
+        + "{@missing.size.with_noun("gap", "gaps")} found."
+    expect output.exit_code == if @missing.is_empty() and @doubtful.is_empty() { 0 } else { 1 }
+  })
+}
+
+fn book_of(scheme: Scheme, front: [Fate], body: [Fate]) -> Book {
+  var book = Book {}
+  book.scan(Naming { scheme, is_front: true }, front)
+  book.scan(Naming { scheme, is_front: false }, body)
+  book
+}
+
+test "the report says exactly what was lost" (scheme: Scheme, front: Section, body: Section)
+    with scenarios {
+  book_of(scheme, front.fates(), body.fates()).expect_report()
+}
+
+// Generated books seldom have just one thing wrong, and only then does it decide the exit code.
+test "one page's fate decides the exit code" with scenarios {
+  var body = List.filled(8, Fate.kept)
+  body[each(0, 4, 7)] = each(Fate.all)
+  book_of(each(Scheme.all), List.filled(4, Fate.kept), body).expect_report()
 }

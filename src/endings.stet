@@ -25,10 +25,6 @@ pub fn mark_odd(take readings: List<Reading>) -> List<Reading> {
   readings
 }
 
-// Numbers are left out, since a time or a counter differs in every name.
 fn ending_of(reading: Reading) -> Ending {
-  Ending {
-    side: reading.side,
-    words: reading.tail.map(word => if word[0].is_digit() { "#" } else { word }),
-  }
+  Ending { side: reading.side, words: reading.tail_pattern() }
 }

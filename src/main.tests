@@ -2,7 +2,7 @@
 import server/scenarios { CommandResult, run_command }
 import ./libc { Libc }
 
-fn with_tool(scene: fn()) {
+pub fn with_tool(scene: fn()) {
   scenarios.run(main, autostart: false, files: [("list", "p10.tif\np9.tif\n")], scene)
 }
 

@@ -139,3 +139,8 @@ test "sections with the very same names can't be told apart, and that's said" {
   expect places("p1 p3 p1 p2 p3")
     == ["p1 is listed twice. If that's two sections, give each name its folder"]
 }
+
+test "second shots aren't a section of their own in names that end with a date" {
+  expect report_on("p1_0104 p2_0104 p1_0104(2) p2_0104(2) p3_0105 p4_0105 p5_0105").ends
+    == ["p5_0105 (page 5)"]
+}

@@ -68,7 +68,7 @@ fn strands(originals: [Reading]) -> List<List<Reading>> {
   by_style = originals.group_by(reading => Style {
     padding: padding_of(reading, paddings),
     prefix: reading.prefix.bytes.filter(byte => not byte.is_digit()),
-    tail: tail_without_side(reading),
+    tail: without_side(reading.tail),
     extension: reading.extension,
     has_side: marks_fronts and reading.side is not none,
   })
@@ -76,16 +76,11 @@ fn strands(originals: [Reading]) -> List<List<Reading>> {
   by_style.values().sorted_by(strand => (-strand.size, strand[0].tail.size))
 }
 
-fn tail_without_side(reading: Reading) -> List<Text> {
-  reading.tail.filter(word => names.side_named(word) is none)
-}
+fn without_side(tail: [Text]) -> List<Text> { tail.filter(word => names.side_named(word) is none) }
 
 // Beside p1, names such as p1-2 and "p1 (2)" are more shots, however many pages have them.
 fn counts_attempts(reading: Reading, plain: Reading) -> Bool {
-  (tail, plain_tail) = (tail_without_side(reading), tail_without_side(plain))
-  tail.size == plain_tail.size + 1
-    and tail[..plain_tail.size] == plain_tail
-    and tail[plain_tail.size][0].is_digit()
+  without_side(reading.tail_pattern()) == without_side(plain.tail_pattern()) + ["#"]
 }
 
 // 100 has no zeros to show its padding, and belongs with 099 sooner than with 09 or 9.

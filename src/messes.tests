@@ -1,0 +1,63 @@
+// These tests check the rules that have to hold however the names are read.
+import ./batches { batch, lines_under }
+import ./report { Report }
+import ./runs
+
+// Names made of these are far messier than any bureau's.
+table Head  | text: Str {
+  bare      | ""
+  page      | "p"
+  chapter_1 | "c1_"
+  chapter_2 | "c2_p"
+}
+
+table Number | text: Str {
+  zero       | "0"
+  one        | "1"
+  two        | "2"
+  padded     | "02"
+  three      | "003"
+  five       | "5"
+  huge       | "999999999999999999"
+  roman_one  | "i"
+  roman_four | "iv"
+  absent     | "cover"
+}
+
+table Tail | text: Str {
+  plain    | ""
+  recto    | "r"
+  verso    | "v"
+  second   | "-2"
+  rescan   | "_redo"
+  sidecar  | ".xml"
+}
+
+type Mess = List<(Head, Number, Tail)> where 1 <= it.size <= 24
+type Picks = List<u8> where it.size <= 24
+
+fn names_in(mess: Mess) -> List<Text> {
+  mess.map(((head, number, tail)) => "{head.text}{number.text}{tail.text}")
+}
+
+fn report_on(names: [Text]) -> Text { Report(runs.infer(batch(names.join(" "))), true).text() }
+
+test "every name is printed once, in a run or as unplaced" (mess: Mess) {
+  names = names_in(mess)
+  text = report_on(names)
+  var shown = lines_under("Unplaced:", text).map(line => "{line.cut(':').0}")
+  for line in lines_under("Runs:", text) {
+    if line.cut(':').1 is some(files) {
+      shown.extend(files.split(',').map(name => "{name.trim()}"))
+    }
+  }
+
+  expect shown.sorted() == names.sorted()
+}
+
+test "rescanning any of the files changes no gap" (mess: Mess, picks: Picks) {
+  names = names_in(mess)
+  rescans = picks.map(pick => "rescans/{names[Int(pick) % names.size]}")
+  expect lines_under("Missing:", report_on(names + rescans))
+    == lines_under("Missing:", report_on(names))
+}
