@@ -4,7 +4,16 @@ import server/scenarios { run_command }
 import ./batches { lines_under }
 import ./main { with_tool }
 
-type Fate = kept | lost | rescanned | rescanned_without_a_word | only_rescanned
+// What follows the stem in each of a page's files. An original has nothing there.
+table Fate                      | endings: [Str] {
+  kept                          | [""]
+  lost                          | []
+  rescanned                     | ["", "_rescan"]
+  rescanned_without_a_word      | ["", "_(2)"]
+  only_rescanned                | ["_rescan"]
+  only_rescanned_without_a_word | ["_(2)"]
+}
+
 type Fates = List<Fate> where it.size <= 16
 type Edge = List<Fate> where it.size <= 3
 
@@ -73,14 +82,6 @@ fn side(at: Int) -> Text { "leaf {at / 2 + 1} {["front", "back"][at % 2]}" }
 // A page that has a file. Its original comes first, if it has one.
 data Page { at: Int, files: List<Text>, has_original: Bool }
 
-table endings_of(fate: Fate) -> [Str] {
-  :kept                     => [""]
-  :lost                     => []
-  :rescanned                => ["", "_rescan"]
-  :rescanned_without_a_word => ["", "_(2)"]
-  :only_rescanned           => ["_rescan"]
-}
-
 // The names of a batch, and the lines that its report should have.
 data Book {
   files: List<Text> = [],
@@ -94,11 +95,10 @@ data Book {
 fn Book.scan(edit self, naming: Naming, fates: [Fate]) {
   var pages = List<Page>()
   for at, fate in fates {
-    endings = endings_of(fate)
-    files = endings.map(ending => "{naming.stem(at)}{ending}.tif")
+    files = fate.endings.map(ending => "{naming.stem(at)}{ending}.tif")
     @files.extend(files)
     if fate != :lost {
-      pages.push(Page { at, files, has_original: endings.has("") })
+      pages.push(Page { at, files, has_original: fate.endings.has("") })
     }
   }
 

@@ -3,6 +3,26 @@ import ./names { Reading, Side }
 
 data Ending { side: Side?, words: List<Text> }
 
+// Beside p1, names such as p1-2 and "p1 (2)" are further shots, however many pages have them. A
+// longer number may be a date or a counter, so that's only a shot if plain names are as common.
+pub fn mark_further_shots(take originals: List<Reading>) -> List<Reading> {
+  var counts = Map<List<Text>, Int>()
+  for reading in originals {
+    counts.increment(names.pattern_of(reading.tail_without_side()))
+  }
+
+  for edit reading in originals {
+    tail = reading.tail_without_side()
+    last = tail.last() else continue
+    plain_count = counts.get(names.pattern_of(tail[..tail.size - 1])) else continue
+    if last[0].is_digit() and (last.size == 1 or plain_count >= counts[names.pattern_of(tail)]) {
+      reading.is_rescan = true
+    }
+  }
+
+  originals
+}
+
 // Takes the files of a run, or of one side of its leaves. A name that ends unlike most of them is
 // marked as a rescan, so that it can't pass for the page's original.
 pub fn mark_odd(take readings: List<Reading>) -> List<Reading> {
@@ -26,5 +46,5 @@ pub fn mark_odd(take readings: List<Reading>) -> List<Reading> {
 }
 
 fn ending_of(reading: Reading) -> Ending {
-  Ending { side: reading.side, words: reading.tail_pattern() }
+  Ending { side: reading.side, words: names.pattern_of(reading.tail) }
 }

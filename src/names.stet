@@ -66,9 +66,13 @@ pub fn Reading.padding(self) -> Size? {
   if @digits.size > 1 and @digits.starts_with("0") { @digits.size } else { none }
 }
 
-// The tail with # for each number, since a date, a time or a counter changes from name to name.
-pub fn Reading.tail_pattern(self) -> List<Text> {
-  @tail.map(word => if word[0].is_digit() { "#" } else { word })
+pub fn Reading.tail_without_side(self) -> List<Text> {
+  @tail.filter(word => side_named(word) is none)
+}
+
+// Puts # for each number, since a date, a time or a counter changes from name to name.
+pub fn pattern_of(tail: [Text]) -> List<Text> {
+  tail.map(word => if word[0].is_digit() { "#" } else { word })
 }
 
 pub fn count_numbers(readings: [Reading]) -> Size {

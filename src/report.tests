@@ -144,3 +144,14 @@ test "second shots aren't a section of their own in names that end with a date" 
   expect report_on("p1_0104 p2_0104 p1_0104(2) p2_0104(2) p3_0105 p4_0105 p5_0105").ends
     == ["p5_0105 (page 5)"]
 }
+
+test "numbered second shots don't pass for originals, even where they outnumber them" {
+  doubt = "pages 2 to 3: only what may be a rescan or an insert, p2(2) to p3(2)"
+  expect places("p1 p2(2) p3(2) p4") == [doubt]
+  expect places("p1 p1(2) p2(2) p3(2) p4 p4(2) p5 p5(2)") == [doubt]
+  expect places("p1.tif p2.tif p3.tif p4.tif p1(2).jpg p2(2).jpg p4(2).jpg").is_empty()
+}
+
+test "one plain name doesn't make second shots of names that end with a counter" {
+  expect places("p1_0011 p2_0012 p2 p3_0013").is_empty()
+}

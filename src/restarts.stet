@@ -1,5 +1,6 @@
 // Finds where the numbering starts over within one series. Left as one run, two sections would fill
 // each other's gaps.
+import ./endings
 import ./names { PageNumber, Reading }
 
 // All that two names in a series can differ by, apart from their numbers and sides.
@@ -7,7 +8,8 @@ data Style { padding: Size, prefix: List<u8>, tail: List<Text>, extension: Text,
 
 // Takes the originals of a series, and returns those of each of its runs.
 pub fn split(originals: [Reading]) -> List<List<Reading>> {
-  split_by_section(originals).flat_map(stretch => split_by_style(stretch))
+  split_by_section(originals)
+    .flat_map(stretch => split_by_style(endings.mark_further_shots(stretch)))
 }
 
 // The files that have the same numbers before their page numbers.
@@ -47,9 +49,8 @@ fn split_by_style(originals: [Reading]) -> List<List<Reading>> {
   var runs = List<List<Reading>>(), taken = List<Set<PageNumber>>()
   for strand in strands(originals) {
     numbers = Set.of(strand.map(reading => reading.number))
-    home = runs.find_where(run => counts_attempts(strand[0], run[0]))
-      else taken.find_where(other => not starts_over(numbers, other))
-    if home is some(at) {
+    has_originals = strand.any(reading => not reading.is_rescan)
+    if taken.find_where(other => not (has_originals and starts_over(numbers, other))) is some(at) {
       runs[at].extend(strand)
       taken[at].add_all(numbers)
     } else {
@@ -61,26 +62,27 @@ fn split_by_style(originals: [Reading]) -> List<List<Reading>> {
   runs
 }
 
-// Groups the files by style, with the commonest first.
+// Groups the files by style, with the most originals first.
 fn strands(originals: [Reading]) -> List<List<Reading>> {
   paddings = Set.of(originals.filter_map(reading => reading.padding())).keys()
   marks_fronts = originals.any(reading => reading.side == :front)
   by_style = originals.group_by(reading => Style {
     padding: padding_of(reading, paddings),
     prefix: reading.prefix.bytes.filter(byte => not byte.is_digit()),
-    tail: without_side(reading.tail),
+    tail: plain_tail(reading),
     extension: reading.extension,
     has_side: marks_fronts and reading.side is not none,
   })
 
-  by_style.values().sorted_by(strand => (-strand.size, strand[0].tail.size))
+  by_style.values()
+    .sorted_by(strand => (-strand.count(reading => not reading.is_rescan), strand[0].tail.size))
 }
 
-fn without_side(tail: [Text]) -> List<Text> { tail.filter(word => names.side_named(word) is none) }
-
-// Beside p1, names such as p1-2 and "p1 (2)" are more shots, however many pages have them.
-fn counts_attempts(reading: Reading, plain: Reading) -> Bool {
-  without_side(reading.tail_pattern()) == without_side(plain.tail_pattern()) + ["#"]
+// A further shot has its original's style, once its number is dropped.
+fn plain_tail(reading: Reading) -> List<Text> {
+  var tail = reading.tail_without_side()
+  if reading.is_rescan { _ = tail.pop() }
+  tail
 }
 
 // 100 has no zeros to show its padding, and belongs with 099 sooner than with 09 or 9.
