@@ -35,8 +35,18 @@ type Scheme =
   | unmarked_fronts
   | dated
 
+// What every name in a book begins with. Most of these have a word that could mark a rescan.
+table Title  | text: Str {
+  untitled   | ""
+  folder     | "copy_book/"
+  twice      | "copy_book/copy_book_"
+  numbered   | "ms9 copy2/"
+  copied     | "Copy of "
+  done_again | "rescan/"
+}
+
 // One section's naming. Its pages are counted from 0, and a leaf has two.
-data Naming { scheme: Scheme, is_front: Bool }
+data Naming { title: Title, scheme: Scheme, is_front: Bool }
 
 fn Naming.has_leaves(self) -> Bool { @scheme is :leaves | :unmarked_fronts }
 
@@ -48,16 +58,16 @@ fn Naming.numeral(self, number: Int) -> Text {
 
 fn Naming.stem(self, at: Int) -> Text {
   (page, leaf, is_back) = (at + 1, at / 2 + 1, at % 2 == 1)
-  (part, title) = if @is_front { (1, "prelim") } else { (2, "text") }
+  (part, name) = if @is_front { (1, "prelim") } else { (2, "text") }
   match @scheme {
-    :named => "{title}_{page.zero_pad(3)}"
+    :named => "{name}_{page.zero_pad(3)}"
     :folders => "ms7/vol{part}/p{page}"
     :bare_numbers => "{part}_{page.zero_pad(4)}"
-    :padding_changes => "{title}{page.zero_pad(if page < 8 { 1 } else { 3 })}"
+    :padding_changes => "{name}{page.zero_pad(if page < 8 { 1 } else { 3 })}"
     :roman_front => "book_{@numeral(page)}"
-    :leaves => "{title}_f{leaf.zero_pad(2)}{if is_back { "v" } else { "r" }}"
-    :unmarked_fronts => "{title}_{leaf}{if is_back { "_verso" } else { "" }}"
-    :dated => "{title}_{page}_2027-01-0{page / 6 + 1}"
+    :leaves => "{name}_f{leaf.zero_pad(2)}{if is_back { "v" } else { "r" }}"
+    :unmarked_fronts => "{name}_{leaf}{if is_back { "_verso" } else { "" }}"
+    :dated => "{name}_{page}_2027-01-0{page / 6 + 1}"
   }
 }
 
@@ -95,7 +105,7 @@ data Book {
 fn Book.scan(edit self, naming: Naming, fates: [Fate]) {
   var pages = List<Page>()
   for at, fate in fates {
-    files = fate.endings.map(ending => "{naming.stem(at)}{ending}.tif")
+    files = fate.endings.map(ending => "{naming.title.text}{naming.stem(at)}{ending}.tif")
     @files.extend(files)
     if fate != :lost {
       pages.push(Page { at, files, has_original: fate.endings.has("") })
@@ -169,21 +179,26 @@ fn Book.expect_report(self) {
   })
 }
 
-fn book_of(scheme: Scheme, front: [Fate], body: [Fate]) -> Book {
+fn book_of(title: Title, scheme: Scheme, front: [Fate], body: [Fate]) -> Book {
   var book = Book {}
-  book.scan(Naming { scheme, is_front: true }, front)
-  book.scan(Naming { scheme, is_front: false }, body)
+  book.scan(Naming { title, scheme, is_front: true }, front)
+  book.scan(Naming { title, scheme, is_front: false }, body)
   book
 }
 
-test "the report says exactly what was lost" (scheme: Scheme, front: Section, body: Section)
-    with scenarios {
-  book_of(scheme, front.fates(), body.fates()).expect_report()
+test "the report says exactly what was lost" (
+  title: Title,
+  scheme: Scheme,
+  front: Section,
+  body: Section,
+) with scenarios {
+  book_of(title, scheme, front.fates(), body.fates()).expect_report()
 }
 
 // Generated books seldom have just one thing wrong, and only then does it decide the exit code.
 test "one page's fate decides the exit code" with scenarios {
   var body = List.filled(8, Fate.kept)
   body[each(0, 4, 7)] = each(Fate.all)
-  book_of(each(Scheme.all), List.filled(4, Fate.kept), body).expect_report()
+  book_of(each(:untitled, :folder), each(Scheme.all), List.filled(4, Fate.kept), body)
+    .expect_report()
 }

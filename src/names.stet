@@ -55,9 +55,10 @@ pub data Reading {
   number: PageNumber,
   side: Side?,
   is_rescan: Bool,
-  prefix: Text,      // The name up to the number, as it's written
-  digits: Text,      // The number as it's written, in lower case
-  tail: List<Text>,  // The words and numbers after it, in lower case
+  marks: List<Text>,  // The words that say it's a rescan, in lower case
+  prefix: Text,       // The name up to the number, as it's written
+  digits: Text,       // The number as it's written, in lower case
+  tail: List<Text>,   // The words and numbers after it, in lower case
   extension: Text,
 }
 
@@ -82,8 +83,9 @@ pub fn count_numbers(readings: [Reading]) -> Size {
 // A stretch of letters or of digits, in lower case.
 data Token { text: Text, start: Size, end: Size, number: PageNumber? }
 
-// Returns a reading for each number that could be the page, from left to right.
-pub fn readings(file: File) -> List<Reading> {
+// Returns a reading for each number that could be the page, from left to right. Each of the
+// `title_words` is an ordinary word where it first appears, though it could mark a rescan.
+pub fn readings(file: File, title_words: [Text] = []) -> List<Reading> {
   if file.name.size > max_path_bytes { fail Reason.too_long }
 
   folder_size = folder_size_of(file.name)
@@ -95,8 +97,7 @@ pub fn readings(file: File) -> List<Reading> {
     fail Reason.not_image
   }
 
-  all_tokens = tokenize(stem)
-  tokens = without_rescan_marks(all_tokens, folder_size)
+  (tokens, marks) = split_off_marks(tokenize(stem), folder_size, title_words)
   var found = List<Reading>()
   for at, token in tokens {
     if token.start < folder_size { continue }
@@ -112,7 +113,8 @@ pub fn readings(file: File) -> List<Reading> {
       section: tokens[..at].filter_map(each => each.number.map(value => Int(value))),
       number: numeral.number,
       side: numeral.side else side_after(token, tokens[at + 1..]),
-      is_rescan: tokens.size < all_tokens.size,
+      is_rescan: not marks.is_empty(),
+      marks,
       prefix: stem[..token.start],
       digits: token.text,
       tail: tokens[at + 1..].map(each => each.text),
@@ -164,10 +166,14 @@ fn tokenize(stem: Str) -> List<Token> {
   tokens
 }
 
-// Drops a mark such as "rescan", "re-scan", "copy of" or "retake2", so that the name reads like its
-// original's.
-fn without_rescan_marks(tokens: [Token], folder_size: Size) -> List<Token> {
-  var kept = List<Token>(), at = 0
+// Takes out each mark such as "rescan", "re-scan", "copy of" or "retake2", so that the name reads
+// like its original's. Returns the other tokens, and the first word of each mark.
+fn split_off_marks(
+  tokens: [Token],
+  folder_size: Size,
+  take title_words: List<Text>,
+) -> (List<Token>, List<Text>) {
+  var kept = List<Token>(), marks = List<Text>(), at = 0
   while at < tokens.size {
     size = rescan_mark_size(tokens[at..])
     if size == 0 {
@@ -176,6 +182,14 @@ fn without_rescan_marks(tokens: [Token], folder_size: Size) -> List<Token> {
       continue
     }
 
+    if title_words.find(tokens[at].text) is some(used) {
+      title_words.remove(used)
+      kept.extend(tokens[at..at + size])
+      at += size
+      continue
+    }
+
+    marks.push(tokens[at].text)
     at += size
 
     // A digit counts the attempts in "p5_rescan_2" and "rescan2/p5", but not in "rescan_5".
@@ -191,7 +205,7 @@ fn without_rescan_marks(tokens: [Token], folder_size: Size) -> List<Token> {
     if is_attempt and next.number is not none and next.text.size == 1 { at += 1 }
   }
 
-  kept
+  (kept, marks)
 }
 
 fn rescan_mark_size(tokens: [Token]) -> Size {

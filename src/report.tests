@@ -149,9 +149,29 @@ test "numbered second shots don't pass for originals, even where they outnumber 
   doubt = "pages 2 to 3: only what may be a rescan or an insert, p2(2) to p3(2)"
   expect places("p1 p2(2) p3(2) p4") == [doubt]
   expect places("p1 p1(2) p2(2) p3(2) p4 p4(2) p5 p5(2)") == [doubt]
+  expect places("1(2) 1v 2 2v 3(2) 3v") == [
+    "leaf 1 front: only what may be a rescan or an insert, 1(2)",
+    "leaf 3 front: only what may be a rescan or an insert, 3(2)",
+  ]
   expect places("p1.tif p2.tif p3.tif p4.tif p1(2).jpg p2(2).jpg p4(2).jpg").is_empty()
 }
 
 test "one plain name doesn't make second shots of names that end with a counter" {
   expect places("p1_0011 p2_0012 p2 p3_0013").is_empty()
+}
+
+test "a title with a rescan word of its own doesn't disguise the real rescans" {
+  rescan = each("copy_book/p3_rescan", "copy_book/p3_copy", "redo/copy_book/p3")
+  expect places("copy_book/p1 copy_book/p2 {rescan} copy_book/p4")
+    == ["page 3: only what may be a rescan or an insert, {rescan}"]
+}
+
+test "a title's rescan word doesn't make a run of stray rescans" {
+  expect report_on("copy_book/p1 copy_book/p2 copy_book/p3 redo/x1 redo/x3").missing.is_empty()
+}
+
+test "a number after a title's rescan word is a page or a volume, and not an attempt" {
+  expect places("ms7_copy_1 ms7_copy_2 ms7_copy_4") == ["page 3, between ms7_copy_2 and ms7_copy_4"]
+  expect places("copy1/p1 copy1/p3 copy2/p1 copy2/p2 copy2/p3")
+    == ["page 2, between copy1/p1 and copy1/p3"]
 }

@@ -7,6 +7,7 @@ import ./order { File }
 import ./restarts
 import ./roman { Roman }
 import ./sides { Unit }
+import ./titles
 import ./zeros { Misorder }
 
 // Its scans are in page order, and each page's originals come before its rescans.
@@ -31,25 +32,14 @@ pub fn Layout.files(self) -> List<File> {
 }
 
 fn propose(files: [File]) -> Layout {
-  var layout = Layout { runs: [], unplaced: [] }, options = List<List<Reading>>()
-  for file in files {
-    readings = names.readings(file) catch reason {
-      layout.unplaced.push(Unplaced { file, reason })
-      continue
-    }
-
-    options.push(readings)
+  var batch = read_batch(files, []), title_words = List<Text>()
+  while titles.find_words(batch.series) is some(words) {
+    title_words.append(words)
+    batch = read_batch(files, title_words)
   }
 
-  chosen = choice.choose(options)
-  original_count = chosen.count(reading => not reading.is_rescan)
-  var all_series = chosen.group_by(reading => reading.series).values()
-  for edit series in all_series {
-    // If the whole book was scanned again, these are the originals.
-    if series.all(reading => reading.is_rescan) and names.count_numbers(series) > original_count {
-      for edit reading in series { reading.is_rescan = false }
-    }
-
+  var layout = Layout { runs: [], unplaced: batch.unreadable }
+  for edit series in batch.series {
     names.find_roman_backs(edit series)
     if is_numbering(series) {
       layout.add_series(series)
@@ -63,6 +53,22 @@ fn propose(files: [File]) -> Layout {
   layout.runs.sort_by(run => run.first().file.rank)
   layout.unplaced.sort_by(each => each.file.rank)
   layout
+}
+
+data Batch { series: List<List<Reading>>, unreadable: List<Unplaced> }
+
+fn read_batch(files: [File], title_words: [Text]) -> Batch {
+  var unreadable = List<Unplaced>(), options = List<List<Reading>>()
+  for file in files {
+    readings = names.readings(file, title_words) catch reason {
+      unreadable.push(Unplaced { file, reason })
+      continue
+    }
+
+    options.push(readings)
+  }
+
+  Batch { series: choice.choose(options).group_by(reading => reading.series).values(), unreadable }
 }
 
 fn is_numbering(series: [Reading]) -> Bool {

@@ -39,6 +39,10 @@ tr '\n' ' ' < thick > one_line
 expect_exit 1 "$PROGRAM" one_line
 expect_text out 'put each on its own line'
 
+# The names are read again when a title has a rescan word, but not once for each time it's there.
+seq -f 'dup %g' 500 | tr '\n' ' ' > many_marks
+expect_exit 1 timeout 20 "$PROGRAM" many_marks
+
 expect_exit 2 "$PROGRAM" missing
 expect_text err 'no such file or folder'
 
