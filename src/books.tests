@@ -17,11 +17,24 @@ table Fate                      | endings: [Str] {
 type Fates = List<Fate> where it.size <= 16
 type Edge = List<Fate> where it.size <= 3
 
+// A long section goes on to just short of page 100 or leaf 100, where numbers outgrow their
+// padding.
+table Length | pages: Size {
+  to_page_92 | 92
+  to_leaf_96 | 192
+}
+
 // A few pages are always kept, so that there's a numbering to find.
-data Section { opening: Edge, middle: Fates, closing: Edge }
+data Section { opening: Edge, early: Fates, late: (Length, Fates)?, closing: Edge }
 
 fn Section.fates(self) -> List<Fate> {
-  @opening + List.filled(4, Fate.kept) + @middle + [Fate.kept, :kept] + @closing
+  var fates = @opening + List.filled(4, Fate.kept) + @early
+  if @late is some((length, late)) {
+    fates.grow_to(length.pages, :kept)
+    fates.extend(late)
+  }
+
+  fates + [Fate.kept, :kept] + @closing
 }
 
 // How a bureau names a book's two sections, each of which is numbered from 1.
@@ -30,10 +43,17 @@ type Scheme =
   | folders
   | bare_numbers
   | padding_changes
+  | padding_outgrown
   | roman_front
   | leaves
   | unmarked_fronts
   | dated
+  | padded_front  // In these two, the sections differ by padding alone.
+  | padded_body
+
+const distinct_schemes = Scheme.all.filter(scheme => scheme is not :padded_front | :padded_body)
+
+type DistinctScheme = Scheme where distinct_schemes.has(it)
 
 // What every name in a book begins with. Most of these have a word that could mark a rescan.
 table Title  | text: Str {
@@ -52,8 +72,9 @@ fn Naming.has_leaves(self) -> Bool { @scheme is :leaves | :unmarked_fronts }
 
 fn Naming.numeral(self, number: Int) -> Text {
   if @scheme != :roman_front or not @is_front { return "{number}" }
-  "x".repeat(number / 10)
-    + ["", "i", "ii", "iii", "iv", "v", "vi", "vii", "viii", "ix"][number % 10]
+  tens = ["", "x", "xx", "xxx", "xl", "l", "lx", "lxx", "lxxx", "xc"]
+  units = ["", "i", "ii", "iii", "iv", "v", "vi", "vii", "viii", "ix"]
+  "c".repeat(number / 100) + tens[number / 10 % 10] + units[number % 10]
 }
 
 fn Naming.stem(self, at: Int) -> Text {
@@ -64,10 +85,13 @@ fn Naming.stem(self, at: Int) -> Text {
     :folders => "ms7/vol{part}/p{page}"
     :bare_numbers => "{part}_{page.zero_pad(4)}"
     :padding_changes => "{name}{page.zero_pad(if page < 8 { 1 } else { 3 })}"
+    :padding_outgrown => "{name}{page.zero_pad(2)}"
     :roman_front => "book_{@numeral(page)}"
     :leaves => "{name}_f{leaf.zero_pad(2)}{if is_back { "v" } else { "r" }}"
     :unmarked_fronts => "{name}_{leaf}{if is_back { "_verso" } else { "" }}"
-    :dated => "{name}_{page}_2027-01-0{page / 6 + 1}"
+    :dated => "{name}_{page}_2027-0{page / 168 + 1}-{(page / 6 % 28 + 1).zero_pad(2)}"
+    :padded_front => page.zero_pad(if @is_front { 3 } else { 1 })
+    :padded_body => page.zero_pad(if @is_front { 1 } else { 3 })
   }
 }
 
@@ -188,7 +212,7 @@ fn book_of(title: Title, scheme: Scheme, front: [Fate], body: [Fate]) -> Book {
 
 test "the report says exactly what was lost" (
   title: Title,
-  scheme: Scheme,
+  scheme: DistinctScheme,
   front: Section,
   body: Section,
 ) with scenarios {
@@ -201,4 +225,27 @@ test "one page's fate decides the exit code" with scenarios {
   body[each(0, 4, 7)] = each(Fate.all)
   book_of(each(:untitled, :folder), each(Scheme.all), List.filled(4, Fate.kept), body)
     .expect_report()
+}
+
+// By NOTES.md, such a section has to keep over half its pages, and share half with the other. So
+// the front gets 40 more. It stops short of 100, where the two would have the very same names.
+test "sections that differ by padding alone don't fill each other's gaps" (
+  title: Title,
+  is_front_padded: Bool,
+  front: Section,
+  body: Section,
+  late: Fates,
+) with scenarios {
+  book_of(
+    title,
+    if is_front_padded { :padded_front } else { :padded_body },
+    Section { ..front, late: none }.fates() + List.filled(40, Fate.kept) + front.closing,
+    Section { ..body, late: (:to_page_92, late) }.fates(),
+  ).expect_report()
+}
+
+test "after 001 to 012, a page that's lost from 1 to 199 is found" with scenarios {
+  var body = List.filled(199, Fate.kept)
+  body[each(1, 5, 12, 100) - 1] = each(:lost, :only_rescanned)
+  book_of(:untitled, :padded_front, List.filled(12, Fate.kept), body).expect_report()
 }

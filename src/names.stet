@@ -67,6 +67,11 @@ pub fn Reading.padding(self) -> Size? {
   if @digits.size > 1 and @digits.starts_with("0") { @digits.size } else { none }
 }
 
+// 100 may be padded like 099 or like 99, but those two aren't padded alike.
+pub fn Reading.may_be_padded_like(self, other: Reading) -> Bool {
+  (@padding() else 1) <= other.digits.size and (other.padding() else 1) <= @digits.size
+}
+
 pub fn Reading.tail_without_side(self) -> List<Text> {
   @tail.filter(word => side_named(word) is none)
 }

@@ -175,3 +175,9 @@ test "a number after a title's rescan word is a page or a volume, and not an att
   expect places("copy1/p1 copy1/p3 copy2/p1 copy2/p2 copy2/p3")
     == ["page 2, between copy1/p1 and copy1/p3"]
 }
+
+test "two formats of a long book don't fill each other's gaps, though only one is padded" {
+  tiffs = List.filled_by(120, at => "{(at + 1).zero_pad(3)}.tif")
+  jpegs = List.filled_by(120, at => "{at + 1}.jpg").filter(name => name != "110.jpg")
+  expect places((tiffs + jpegs).join(" ")) == ["page 110, between 109.jpg and 111.jpg"]
+}

@@ -3,8 +3,8 @@
 import ./endings
 import ./names { PageNumber, Reading }
 
-// All that two names in a series can differ by, apart from their numbers and sides.
-data Style { padding: Size, prefix: List<u8>, tail: List<Text>, extension: Text, has_side: Bool }
+// All that two names in a series can differ by, apart from their numbers, padding and sides.
+data Style { prefix: List<u8>, tail: List<Text>, extension: Text, has_side: Bool }
 
 // Takes the originals of a series, and returns those of each of its runs.
 pub fn split(originals: [Reading]) -> List<List<Reading>> {
@@ -62,12 +62,10 @@ fn split_by_style(originals: [Reading]) -> List<List<Reading>> {
   runs
 }
 
-// Groups the files by style, with the most originals first.
+// Groups the files by style and padding, with the most originals first.
 fn strands(originals: [Reading]) -> List<List<Reading>> {
-  paddings = Set.of(originals.filter_map(reading => reading.padding())).keys()
   marks_fronts = originals.any(reading => reading.side == :front)
   by_style = originals.group_by(reading => Style {
-    padding: padding_of(reading, paddings),
     prefix: reading.prefix.bytes.filter(byte => not byte.is_digit()),
     tail: plain_tail(reading),
     extension: reading.extension,
@@ -75,6 +73,7 @@ fn strands(originals: [Reading]) -> List<List<Reading>> {
   })
 
   by_style.values()
+    .flat_map(alike => split_by_padding(alike))
     .sorted_by(strand => (-strand.count(reading => not reading.is_rescan), strand[0].tail.size))
 }
 
@@ -85,9 +84,21 @@ fn plain_tail(reading: Reading) -> List<Text> {
   tail
 }
 
-// 100 has no zeros to show its padding, and belongs with 099 sooner than with 09 or 9.
-fn padding_of(reading: Reading, paddings: [Size]) -> Size {
-  paddings.filter(width => width <= reading.digits.size).max() else 1
+// 100 has no zeros to show its padding, so it goes with the padding that came nearest to it: with
+// 099 sooner than with 12, and with 99 sooner than with 012.
+fn split_by_padding(alike: [Reading]) -> List<List<Reading>> {
+  var by_width = Map<Size, List<Reading>>(), highest = Map<Size, PageNumber>()
+  for reading in alike.sorted_by(reading => reading.number) {
+    width = reading.padding()
+      else highest.keys()
+        .filter(each => each <= reading.digits.size)
+        .max_by(each => (highest[each], each))
+      else 1
+    by_width.get_or_insert(width, []).push(reading)
+    highest[width] = reading.number
+  }
+
+  by_width.values()
 }
 
 // A new section covers most numbers from 1 to its last, and mostly repeats those already taken.

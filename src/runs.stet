@@ -98,15 +98,16 @@ fn Layout.add_series(edit self, series: [Reading]) {
 
 // A rescan goes with the original in its section whose name is most like its own.
 fn home_of(rescan: Reading, groups: [List<Reading>]) -> Size? {
-  var home: Size? = none, best = (false, false, false, false)
+  var home: Size? = none, best = (false, false, false, false, 0)
   for at, group in groups {
     for original in group {
       if original.section != rescan.section { continue }
       likeness = (
-        original.digits.size == rescan.digits.size,
+        original.may_be_padded_like(rescan),
         original.tail == rescan.tail,
         original.number == rescan.number,
         original.prefix == rescan.prefix and original.extension == rescan.extension,
+        -(original.number - rescan.number).abs(),
       )
       if home is none or likeness > best {
         home = at

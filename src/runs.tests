@@ -57,3 +57,7 @@ test "a rescan goes to the section that has its style" {
   expect layout_of("p01 p02 p001 p002 p003 p02_redo p03_redo")
     == "p001 p002 p003 | p01 p02 p02_redo p03_redo"
 }
+
+test "a rescan that has outgrown its padding goes to the section that comes nearest to it" {
+  expect layout_of("01 02 03 1 2 3 4 5 6 7 8 9 10_redo") == "01 02 03 | 1 2 3 4 5 6 7 8 9 10_redo"
+}
