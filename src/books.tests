@@ -50,10 +50,14 @@ type Scheme =
   | dated
   | padded_front  // In these two, the sections differ by padding alone.
   | padded_body
+  | counter_first  // In these three, they differ only by a counter that goes up with each shot.
+  | counter_last
+  | counted_leaves
 
-const distinct_schemes = Scheme.all.filter(scheme => scheme is not :padded_front | :padded_body)
+const distinct_schemes = Scheme.all.filter(scheme => Int(scheme) < Int(Scheme.padded_front))
 
 type DistinctScheme = Scheme where distinct_schemes.has(it)
+type CounterScheme = Scheme where it is :counter_first | :counter_last | :counted_leaves
 
 // What every name in a book begins with. Most of these have a word that could mark a rescan.
 table Title  | text: Str {
@@ -68,7 +72,7 @@ table Title  | text: Str {
 // One section's naming. Its pages are counted from 0, and a leaf has two.
 data Naming { title: Title, scheme: Scheme, is_front: Bool }
 
-fn Naming.has_leaves(self) -> Bool { @scheme is :leaves | :unmarked_fronts }
+fn Naming.has_leaves(self) -> Bool { @scheme is :leaves | :unmarked_fronts | :counted_leaves }
 
 fn Naming.numeral(self, number: Int) -> Text {
   if @scheme != :roman_front or not @is_front { return "{number}" }
@@ -77,7 +81,7 @@ fn Naming.numeral(self, number: Int) -> Text {
   "c".repeat(number / 100) + tens[number / 10 % 10] + units[number % 10]
 }
 
-fn Naming.stem(self, at: Int) -> Text {
+fn Naming.stem(self, at: Int, shot: Int) -> Text {
   (page, leaf, is_back) = (at + 1, at / 2 + 1, at % 2 == 1)
   (part, name) = if @is_front { (1, "prelim") } else { (2, "text") }
   match @scheme {
@@ -92,6 +96,9 @@ fn Naming.stem(self, at: Int) -> Text {
     :dated => "{name}_{page}_2027-0{page / 168 + 1}-{(page / 6 % 28 + 1).zero_pad(2)}"
     :padded_front => page.zero_pad(if @is_front { 3 } else { 1 })
     :padded_body => page.zero_pad(if @is_front { 1 } else { 3 })
+    :counter_first => "scan{shot.zero_pad(4)}_p{page}"
+    :counter_last => "p{page}_{shot.zero_pad(4)}"
+    :counted_leaves => "scan{shot}_f{leaf}{if is_back { "v" } else { "r" }}"
   }
 }
 
@@ -129,7 +136,13 @@ data Book {
 fn Book.scan(edit self, naming: Naming, fates: [Fate]) {
   var pages = List<Page>()
   for at, fate in fates {
-    files = fate.endings.map(ending => "{naming.title.text}{naming.stem(at)}{ending}.tif")
+    var files = List<Text>()
+    for ending in fate.endings {
+      files.push(
+        "{naming.title.text}{naming.stem(at, shot: @files.size + files.size + 1)}{ending}.tif"
+      )
+    }
+
     @files.extend(files)
     if fate != :lost {
       pages.push(Page { at, files, has_original: fate.endings.has("") })
@@ -223,8 +236,12 @@ test "the report says exactly what was lost" (
 test "one page's fate decides the exit code" with scenarios {
   var body = List.filled(8, Fate.kept)
   body[each(0, 4, 7)] = each(Fate.all)
-  book_of(each(:untitled, :folder), each(Scheme.all), List.filled(4, Fate.kept), body)
-    .expect_report()
+  book_of(
+    each(:untitled, :folder),
+    each(distinct_schemes + [Scheme.padded_front, :padded_body]),
+    List.filled(4, Fate.kept),
+    body,
+  ).expect_report()
 }
 
 // By NOTES.md, such a section has to keep over half its pages, and share half with the other. So
@@ -248,4 +265,25 @@ test "after 001 to 012, a page that's lost from 1 to 199 is found" with scenario
   var body = List.filled(199, Fate.kept)
   body[each(1, 5, 12, 100) - 1] = each(:lost, :only_rescanned)
   book_of(:untitled, :padded_front, List.filled(12, Fate.kept), body).expect_report()
+}
+
+// A shot between two sections could belong to either, so here each begins and ends with an
+// original. Where only a counter follows the page, NOTES.md's rule about half the pages applies as
+// above.
+test "a scanner's unbroken counter hides nothing" (
+  title: Title,
+  scheme: CounterScheme,
+  front: Section,
+  body: Section,
+) with scenarios {
+  ending = List.filled(if scheme == :counter_last { 40 } else { 1 }, Fate.kept)
+  (front_fates, body_fates) =
+    ([Fate.kept] + front.fates() + ending, [Fate.kept] + body.fates() + ending)
+  book_of(title, scheme, front_fates, body_fates).expect_report()
+}
+
+test "under a counter, rescanning every page doesn't hide a lost one" with scenarios {
+  fates = List.filled(9, each(Fate.rescanned, :rescanned_without_a_word))
+  scheme = each(Scheme.counter_first, :counter_last, :counted_leaves)
+  book_of(:untitled, scheme, fates, fates + [Fate.lost] + fates.first_items(2)).expect_report()
 }

@@ -1,10 +1,11 @@
 // Picks the page number in a name that has several numbers, such as ms7_v2_0041_300dpi.tif, by how
 // each behaves across the batch.
-import ./names { Reading, Series }
+import ./counters
+import ./names { PageNumber, Reading, Series }
 
 const max_step = 3  // Numbers still count upward if a leaf is lost here and there.
 
-data Behavior { distinct_numbers: Size, counts_upward: Bool }
+data Behavior { distinct_numbers: Size, counts_upward: Bool, keeps_up_with_counter: Bool }
 
 // Takes the possible readings of each file, from left to right, and returns one for each file.
 pub fn choose(options: [List<Reading>]) -> List<Reading> {
@@ -34,22 +35,36 @@ fn after_sections(readings: [Reading], behaviors: Map<Series, Behavior>) -> List
 }
 
 fn behavior_of(readings: [Reading]) -> Behavior {
+  // Rescans repeat their pages' numbers, and would make a counter look more like the page.
+  has_originals = readings.any(reading => not reading.is_rescan)
+  originals = readings.filter(reading => not (has_originals and reading.is_rescan))
   var places =
-    readings.map(reading => (reading.section, reading.number, reading.side == :back)).sorted()
+    originals.map(reading => (reading.section, reading.number, reading.side == :back)).sorted()
   places.dedup()
 
-  var steps_up = 0
+  shots = originals
+    .map(reading => (reading.other_numbers(), reading.number, reading.side == :back))
+    .sorted()
+  Behavior {
+    distinct_numbers: names.count_numbers(readings),
+    counts_upward: steps_up(places) * 2 > places.size,
+    // This still holds if every page was shot twice.
+    keeps_up_with_counter: steps_up(shots) * 3 > shots.size
+      and counters.find(originals) is not none,
+  }
+}
+
+// Each place has the numbers that order it, its own number, and whether it's a back.
+fn steps_up(places: [(List<Int>, PageNumber, Bool)]) -> Int {
+  var count = 0
   for at in 1..places.size {
     (_, earlier, was_back) = places[at - 1]
     (_, later, is_back) = places[at]
     is_turned_over = later == earlier and is_back and not was_back
-    if is_turned_over or 1 <= later - earlier <= max_step { steps_up += 1 }
+    if is_turned_over or 1 <= later - earlier <= max_step { count += 1 }
   }
 
-  Behavior {
-    distinct_numbers: names.count_numbers(readings),
-    counts_upward: steps_up * 2 > places.size,
-  }
+  count
 }
 
 fn best(readings: [Reading], behaviors: Map<Series, Behavior>) -> Size {
@@ -59,7 +74,7 @@ fn best(readings: [Reading], behaviors: Map<Series, Behavior>) -> Size {
   // A label is believed unless its number hardly varies, as when p2_041.tif is in part 2.
   for at, each in reverse seen {
     varies = each.distinct_numbers > 1 and each.distinct_numbers * 3 > most
-    if readings[at].series.is_labeled() and varies { return at }
+    if readings[at].series.is_labeled() and (varies or each.keeps_up_with_counter) { return at }
   }
 
   // Chapters and a scanner's counter go up too, but they come before the page.

@@ -72,6 +72,11 @@ pub fn Reading.may_be_padded_like(self, other: Reading) -> Bool {
   (@padding() else 1) <= other.digits.size and (other.padding() else 1) <= @digits.size
 }
 
+// The numbers before the page, and then those after it.
+pub fn Reading.other_numbers(self) -> List<Int> { @section + numbers_in(@tail) }
+
+pub fn numbers_in(tail: [Text]) -> List<Int> { tail.filter_map(word => word.to_int()) }
+
 pub fn Reading.tail_without_side(self) -> List<Text> {
   @tail.filter(word => side_named(word) is none)
 }

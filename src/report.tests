@@ -181,3 +181,22 @@ test "two formats of a long book don't fill each other's gaps, though only one i
   jpegs = List.filled_by(120, at => "{at + 1}.jpg").filter(name => name != "110.jpg")
   expect places((tiffs + jpegs).join(" ")) == ["page 110, between 109.jpg and 111.jpg"]
 }
+
+test "a rescan with a counter of its own goes to the run that has its page" {
+  expect places("s1_p1 s2_p2 s3_p3 s4_p5 s5_p1 s6_p2 s7_p3 s8_p4_redo s9_p6_redo") == [
+    "page 4: only what may be a rescan or an insert, s8_p4_redo",
+    "page 6: only what may be a rescan or an insert, s9_p6_redo",
+  ]
+  expect places("v1/s1_p1 v1/s2_p2 v1/s3_p3 v2/s4_p2_redo")
+    == ["v2/s4_p2_redo: it's a rescan that matches no run"]
+}
+
+test "rescans don't make a counter pass for a page number that has no label" {
+  expect places("1_1 2_1_redo 3_2 4_2_redo 5_4 6_4_redo 7_5 8_5_redo")
+    == ["page 3, between 3_2 and 5_4"]
+}
+
+test "late shots aren't a section of their own where a counter or a time follows the page" {
+  expect places("p1_11 p2_12 p3_13 p4_14 p5_15 p6_16 p2_17 p6_18").is_empty()
+  expect places("p1_1658 p2_1659 p3_1700 p4_0900 p5_0901").is_empty()
+}

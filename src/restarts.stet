@@ -62,18 +62,19 @@ fn split_by_style(originals: [Reading]) -> List<List<Reading>> {
   runs
 }
 
-// Groups the files by style and padding, with the most originals first.
+// Groups the files by style, padding and pass, with the most originals first.
 fn strands(originals: [Reading]) -> List<List<Reading>> {
   marks_fronts = originals.any(reading => reading.side == :front)
   by_style = originals.group_by(reading => Style {
     prefix: reading.prefix.bytes.filter(byte => not byte.is_digit()),
-    tail: plain_tail(reading),
+    tail: names.pattern_of(plain_tail(reading)),
     extension: reading.extension,
     has_side: marks_fronts and reading.side is not none,
   })
 
   by_style.values()
     .flat_map(alike => split_by_padding(alike))
+    .flat_map(alike => split_by_pass(alike))
     .sorted_by(strand => (-strand.count(reading => not reading.is_rescan), strand[0].tail.size))
 }
 
@@ -99,6 +100,19 @@ fn split_by_padding(alike: [Reading]) -> List<List<Reading>> {
   }
 
   by_width.values()
+}
+
+// A number after the page may be a date or a scanner's counter. Taken in that order, the files make
+// a new pass through the numbers wherever the page falls.
+fn split_by_pass(alike: [Reading]) -> List<List<Reading>> {
+  in_order = alike.sorted_by(reading => (names.numbers_in(plain_tail(reading)), reading.number))
+  var passes = List<List<Reading>>()
+  for at, reading in in_order {
+    if at == 0 or reading.number < in_order[at - 1].number { passes.push([]) }
+    passes[passes.size - 1].push(reading)
+  }
+
+  passes
 }
 
 // A new section covers most numbers from 1 to its last, and mostly repeats those already taken.

@@ -1,5 +1,6 @@
 // Works out the numbering runs in a batch.
 import ./choice
+import ./counters { Counter }
 import ./endings
 import ./gaps { Scan }
 import ./names { Numerals, Reading, Reason, Side }
@@ -84,9 +85,10 @@ fn is_numbering(series: [Reading]) -> Bool {
 // The runs are drawn from the originals alone, so that a rescan can't start, split or join one.
 fn Layout.add_series(edit self, series: [Reading]) {
   groups = restarts.split(series.filter(reading => not reading.is_rescan))
+  group_counters = groups.map(group => counters.find(group))
   var with_rescans = copy groups
   for rescan in series.filter(reading => reading.is_rescan) {
-    if home_of(rescan, groups) is some(at) {
+    if home_of(rescan, groups, group_counters) is some(at) {
       with_rescans[at].push(rescan)
     } else {
       @unplaced.push(Unplaced { file: rescan.file, reason: :stray_rescan })
@@ -97,14 +99,19 @@ fn Layout.add_series(edit self, series: [Reading]) {
 }
 
 // A rescan goes with the original in its section whose name is most like its own.
-fn home_of(rescan: Reading, groups: [List<Reading>]) -> Size? {
-  var home: Size? = none, best = (false, false, false, false, 0)
+fn home_of(rescan: Reading, groups: [List<Reading>], group_counters: [Counter?]) -> Size? {
+  var home: Size? = none, best = (false, false, (0, 0), false, false, 0)
   for at, group in groups {
+    counter = group_counters[at]
+    fit = counter?.fit(rescan) else (0, 0)
     for original in group {
-      if original.section != rescan.section { continue }
+      is_same_section =
+        counter?.is_same_section(original, rescan) else (original.section == rescan.section)
+      if not is_same_section { continue }
       likeness = (
         original.may_be_padded_like(rescan),
         original.tail == rescan.tail,
+        fit,
         original.number == rescan.number,
         original.prefix == rescan.prefix and original.extension == rescan.extension,
         -(original.number - rescan.number).abs(),
