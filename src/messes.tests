@@ -1,7 +1,7 @@
 // These tests check the rules that have to hold however the names are read.
-import ./batches { batch, lines_under }
-import ./report { Report }
-import ./runs
+import server/scenarios { run_command }
+import ./batches { lines_under }
+import ./main { with_tool }
 
 // Names made of these are far messier than any bureau's.
 table Head  | text: Str {
@@ -40,24 +40,28 @@ fn names_in(mess: Mess) -> List<Text> {
   mess.map(((head, number, tail)) => "{head.text}{number.text}{tail.text}")
 }
 
-fn report_on(names: [Text]) -> Text { Report(runs.infer(batch(names.join(" "))), true).text() }
+fn report_on(names: [Text]) -> Text { run_command("--files", input: names.join("\n")).stdout }
 
-test "every name is printed once, in a run or as unplaced" (mess: Mess) {
-  names = names_in(mess)
-  text = report_on(names)
-  var shown = lines_under("Unplaced:", text).map(line => "{line.cut(':').0}")
-  for line in lines_under("Runs:", text) {
-    if line.cut(':').1 is some(files) {
-      shown.extend(files.split(',').map(name => "{name.trim()}"))
+test "every name is printed once, in a run or as unplaced" (mess: Mess) with scenarios {
+  with_tool(() => {
+    names = names_in(mess)
+    text = report_on(names)
+    var shown = lines_under("Unplaced:", text).map(line => "{line.cut(':').0}")
+    for line in lines_under("Runs:", text) {
+      if line.cut(':').1 is some(files) {
+        shown.extend(files.split(',').map(name => "{name.trim()}"))
+      }
     }
-  }
 
-  expect shown.sorted() == names.sorted()
+    expect shown.sorted() == names.sorted()
+  })
 }
 
-test "rescanning any of the files changes no gap" (mess: Mess, picks: Picks) {
-  names = names_in(mess)
-  rescans = picks.map(pick => "rescans/{names[Int(pick) % names.size]}")
-  expect lines_under("Missing:", report_on(names + rescans))
-    == lines_under("Missing:", report_on(names))
+test "rescanning any of the files changes no gap" (mess: Mess, picks: Picks) with scenarios {
+  with_tool(() => {
+    names = names_in(mess)
+    rescans = picks.map(pick => "rescans/{names[Int(pick) % names.size]}")
+    expect lines_under("Missing:", report_on(names + rescans))
+      == lines_under("Missing:", report_on(names))
+  })
 }
