@@ -35,6 +35,11 @@ pub fn find(scans: [Scan]) -> Findings {
     }
   }
 
+  // A lone rescan is one of the run's files, and its page really has no original.
+  claim every lone in result.lone_rescans {
+    scans.has(lone) and not scans.any(scan => scan.position == lone.position and not scan.is_rescan)
+  }
+
   // No number of rescans can keep a page that has no original from the operator's attention.
   claim every page: Int {
     if is_within(scans, page)

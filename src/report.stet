@@ -2,7 +2,7 @@
 import printf
 import ./gaps { Gap, Position, Scan }
 import ./roman { Roman }
-import ./runs { Layout, Run }
+import ./runs { Layout, Run, Unplaced }
 import ./sides
 
 const end_warning = "Pages lost from the end of a run leave no gap, and nor does a whole lost run."
@@ -20,23 +20,37 @@ pub type Report {
 }
 
 pub fn Report.new(layout: Layout, lists_files: Bool) -> Report {
+  // There's a line for each gap, doubt, unplaced file and end, and for nothing else.
+  claim result.missing == layout.runs.flat_map(run => gap_lines(run))
+  claim result.doubtful == layout.runs.flat_map(run => doubt_lines(run, layout.runs))
+  claim result.unplaced == layout.unplaced.map(each => describe_unplaced(each))
+  claim result.ends == layout.runs.map(run => describe_end(run))
+
+  // A book is never passed with a page to look for, and never held back without a reason.
+  claim result.is_clean() == is_complete(layout)
+
   var report = Report { file_count: layout.files().size }
-  for each in layout.unplaced { report.unplaced.push("{each.file.name}: {each.reason.text}") }
-  for run in layout.runs { report.add_run(run, layout.runs, lists_files) }
+  for each in layout.unplaced { report.unplaced.push(describe_unplaced(each)) }
+  for at, run in layout.runs {
+    invariant (report.missing.is_empty() and report.doubtful.is_empty())
+      == every i in 0..at { is_whole(layout.runs[i]) }
+
+    report.add_run(run, layout.runs, lists_files)
+  }
+
   report
 }
 
 fn Report.add_run(edit self, run: Run, all_runs: [Run], lists_files: Bool) {
-  findings = gaps.find(run.scans)
-  for gap in findings.gaps { @missing.push(describe_gap(run, gap)) }
-  if late_start(run, all_runs) is some(line) { @doubtful.push(line) }
-  for scans in stretches(findings.lone_rescans) {
-    @doubtful.push(describe_lone_rescans(run, scans))
-  }
+  claim @missing == old @missing + gap_lines(run)
+  claim @doubtful == old @doubtful + doubt_lines(run, all_runs)
+  claim @ends == old @ends + [describe_end(run)]
+  claim (@missing.size == old @missing.size and @doubtful.size == old @doubtful.size)
+    == is_whole(run)
 
-  if absent_side(run) is some(line) { @doubtful.push(line) }
-  if listed_twice(run) is some(line) { @doubtful.push(line) }
-  @ends.push("{run.last().file.name} ({span(run, run.last().position)})")
+  @missing.append(gap_lines(run))
+  @doubtful.append(doubt_lines(run, all_runs))
+  @ends.push(describe_end(run))
   @runs.push(describe_run(run))
   for pair in run.misorders {
     @misorders.push("{pair.first.name} sorts before {pair.second.name}")
@@ -55,6 +69,9 @@ pub fn Report.is_clean(self) -> Bool {
 }
 
 pub fn Report.text(self) -> Text {
+  claim every line in @missing + @doubtful + @unplaced + @ends { result.contains(item(line)) }
+  claim if not @ends.is_empty() { result.contains(end_warning) }
+
   placed = @file_count - @unplaced.size
   "{@file_count.with_noun("file", "files")}: {placed.with_commas()} in {@ends.size.with_noun("run", "runs")}, "
     + "{@unplaced.size.with_commas()} unplaced. {@missing.size.with_noun("gap", "gaps")} found.\n"
@@ -68,16 +85,59 @@ pub fn Report.text(self) -> Text {
 }
 
 fn section(heading: Str, lines: [Text]) -> Text {
+  claim every line in lines { result.contains(item(line)) }
+  claim if not lines.is_empty() { result.contains(heading) }
+
   if lines.is_empty() { return "" }
-  "\n{heading}\n" + lines.map(line => "  {printf.replace_control_chars(line)}\n").join("")
+  "\n{heading}\n" + lines.map(line => item(line)).join("")
 }
 
+fn item(line: Str) -> Text { "  {printf.replace_control_chars(line)}\n" }
+
+fn gap_lines(run: Run) -> List<Text> {
+  claim every gap in gaps.find(run.scans).gaps { result.has(describe_gap(run, gap)) }
+
+  gaps.find(run.scans).gaps.map(gap => describe_gap(run, gap))
+}
+
+fn doubt_lines(run: Run, all_runs: [Run]) -> List<Text> {
+  // Each page that has only a rescan is among those that some line names.
+  claim every scan in gaps.find(run.scans).lone_rescans {
+    any scans in stretches(gaps.find(run.scans).lone_rescans) {
+      scans.has(scan) and result.has(describe_lone_rescans(run, scans))
+    }
+  }
+
+  claim (result.is_empty() and gaps.find(run.scans).gaps.is_empty()) == is_whole(run)
+
+  var lines = List<Text>()
+  if late_start(run, all_runs) is some(line) { lines.push(line) }
+  lines.append(
+    stretches(gaps.find(run.scans).lone_rescans).map(scans => describe_lone_rescans(run, scans))
+  )
+  if absent_side(run) is some(line) { lines.push(line) }
+  if listed_twice(run) is some(line) { lines.push(line) }
+  lines
+}
+
+fn describe_unplaced(each: Unplaced) -> Text {
+  claim result.starts_with(each.file.name)
+
+  "{each.file.name}: {each.reason.text}"
+}
+
+fn describe_end(run: Run) -> Text { "{run.last().file.name} ({span(run, run.last().position)})" }
+
 fn describe_gap(run: Run, gap: Gap) -> Text {
+  claim result.ends_with(", between {gap.before.file.name} and {gap.after.file.name}")
+
   lost = span(run, gap.before.position + 1, gap.after.position - 1)
   "{lost}, between {gap.before.file.name} and {gap.after.file.name}"
 }
 
 fn late_start(run: Run, all_runs: [Run]) -> Text? {
+  claim (result is none) == (run.scans[0].position <= first_page(run))
+
   (first, usual_start) = (run.first(), run.unit.position(1, :front))
   if first.position <= usual_start { return none }
 
@@ -90,6 +150,8 @@ fn late_start(run: Run, all_runs: [Run]) -> Text? {
 }
 
 fn absent_side(run: Run) -> Text? {
+  claim (result is none) == has_both_sides(run)
+
   (first, last) = (run.first(), run.last())
   match run.unit {
     :page => none
@@ -101,8 +163,17 @@ fn absent_side(run: Run) -> Text? {
 
 // One folder can't hold a name twice, so these may be two sections that fill each other's gaps.
 fn listed_twice(run: Run) -> Text? {
+  claim (result is none) == has_distinct_names(run.scans)
+
   var seen = Set<Text>()
-  for scan in run.scans {
+  for at, scan in run.scans {
+    invariant every name in seen {
+      any i in 0..at { run.scans[i].file.name == name }
+    }
+
+    invariant every i in 0..at { seen.has(run.scans[i].file.name) }
+    invariant has_distinct_names(run.scans[..at])
+
     if seen.has(scan.file.name) {
       return "{scan.file.name} is listed twice. If that's two sections, give each name its folder"
     }
@@ -115,6 +186,13 @@ fn listed_twice(run: Run) -> Text? {
 
 // Splits scans that are in page order wherever a page is skipped.
 fn stretches(scans: [Scan]) -> List<List<Scan>> {
+  claim every stretch in result { not stretch.is_empty() }
+  claim every scan in scans {
+    any stretch in result { stretch.has(scan) }
+  }
+
+  claim result.is_empty() == scans.is_empty()
+
   var all = List<List<Scan>>()
   for at, scan in scans {
     if at == 0 or scan.position > scans[at - 1].position + 1 { all.push([]) }
@@ -154,5 +232,35 @@ fn numeral(run: Run, position: Position) -> Text {
   match run.numerals {
     :arabic => "{number}"
     :roman => roman.text(Roman(number))
+  }
+}
+
+pub spec fn is_complete(layout: Layout) -> Bool {
+  layout.unplaced.is_empty() and every run in layout.runs { is_whole(run) }
+}
+
+// Every page from 1 to the last has an original, and so does any before page 1.
+spec fn is_whole(run: Run) -> Bool {
+  (first, last) = (run.scans[0].position, run.scans[run.scans.size - 1].position)
+  first <= first_page(run)
+    and (every page in first..last + 1 {
+      any scan in run.scans { scan.position == page and not scan.is_rescan }
+    })
+    and has_both_sides(run)
+    and has_distinct_names(run.scans)
+}
+
+// The front of leaf n has position 2n, and its back has the next.
+spec fn first_page(run: Run) -> Int {
+  if run.unit == :leaf { 2 } else { 1 }
+}
+
+spec fn has_both_sides(run: Run) -> Bool {
+  run.unit == :page or (run.unit == :leaf and run.scans[run.scans.size - 1].position % 2 == 1)
+}
+
+spec fn has_distinct_names(scans: [Scan]) -> Bool {
+  every j in 0..scans.size {
+    every i in 0..j { scans[i].file.name != scans[j].file.name }
   }
 }

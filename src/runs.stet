@@ -14,6 +14,7 @@ import ./zeros { Misorder }
 // Its scans are in page order, and each page's originals come before its rescans.
 pub data Run { numerals: Numerals, unit: Unit, scans: List<Scan>, misorders: List<Misorder> }
   where not scans.is_empty()
+    and every i in 1..scans.size { scans[i - 1].position <= scans[i].position }
 
 pub data Unplaced { file: File, reason: Reason }
 pub data Layout { runs: List<Run>, unplaced: List<Unplaced> }
@@ -163,5 +164,7 @@ pub fn Run.first(self) -> read Scan { @scans[0] }
 
 // The first scan of the last page, which is its original if it has one.
 pub fn Run.last(self) -> read Scan {
+  claim @scans.has(result) and every scan in @scans { scan.position <= result.position }
+
   @scans[@scans.partition_point(scan => scan.position < @scans[@scans.size - 1].position)]
 }
