@@ -37,6 +37,23 @@ fn report_error(exit_code: u8, message: Str) -> u8 {
 }
 
 fn main() -> u8 {
+  // The report is on the names that were read, and there's none unless their order was confirmed.
+  claim before order.sort(names) { last read_names(_) returned listed and names == listed }
+  claim before runs.infer(files) { last order.sort(_) returned sorted and files == sorted }
+  claim before Report.new(layout, _) { last runs.infer(_) returned inferred and layout == inferred }
+  claim before io.write_stdout(bytes) {
+    last Report.new(_, _) returned found and bytes == found.text().bytes
+  }
+
+  // Once the command line is accepted, 0 and 1 mean that the report was written, and 0 that nothing
+  // is missing, doubtful or unplaced.
+  claim if result <= 1 {
+    cli.report called
+      or (io.write_stdout returned _
+        and last runs.infer(_) returned layout
+        and (result == 0) == report.is_complete(layout))
+  }
+
   options = cli.read<Options>("missing-pages") catch e { return cli.report(e) }
   names = read_names(options.list) catch e {
     return report_error(2, match e {

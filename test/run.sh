@@ -22,6 +22,10 @@ seq -f 'p%g.tif' 12 > whole
 expect_exit 0 "$PROGRAM" whole
 expect_text out '0 gaps found'
 
+# A whole book isn't passed if its report was lost.
+expect_exit 3 sh -c '"$PROGRAM" whole > /dev/full'
+expect_text err 'the report is incomplete'
+
 grep -v p10 whole > short
 expect_exit 1 "$PROGRAM" < short
 expect_text out 'page 10, between p9.tif and p11.tif'
