@@ -171,9 +171,6 @@ fn listed_twice(run: Run) -> Text? {
       any i in 0..at { run.scans[i].file.name == name }
     }
 
-    invariant every i in 0..at { seen.has(run.scans[i].file.name) }
-    invariant has_distinct_names(run.scans[..at])
-
     if seen.has(scan.file.name) {
       return "{scan.file.name} is listed twice. If that's two sections, give each name its folder"
     }

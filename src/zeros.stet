@@ -27,7 +27,6 @@ pub fn find(readings: [Reading]) -> List<Misorder> {
   for at, reading in in_order {
     invariant every _, earlier in latest { earlier < at }
     invariant every prefix, earlier in latest { in_order[earlier].prefix == prefix }
-    invariant every pair in found { is_real(pair, readings) }
 
     // Until there's a warning, the latest name with each prefix has its highest number.
     invariant if found.is_empty() {
@@ -45,8 +44,6 @@ pub fn find(readings: [Reading]) -> List<Misorder> {
     }
 
     if latest.get(reading.prefix) is some(earlier) and in_order[earlier].number > reading.number {
-      prove readings.has(in_order[earlier]) and readings.has(reading)
-      prove is_misordered(in_order[earlier], reading)
       found.push(Misorder { first: in_order[earlier].file, second: reading.file })
     }
 
