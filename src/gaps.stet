@@ -16,7 +16,7 @@ pub data Findings {
 }
 
 pub fn find(scans: [Scan]) -> Findings {
-  require every i in 0..scans.size {
+  proved require every i in 0..scans.size {
     every j in i..scans.size { scans[i].position <= scans[j].position }
   }
 
