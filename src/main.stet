@@ -45,6 +45,8 @@ fn main() -> u8 {
     last Report.new(_, _) returned found and bytes == found.text().bytes
   }
 
+  claim never uses Console except [cli.read, cli.report, io.write_stdout]
+
   // Once the command line is accepted, 0 and 1 mean that the report was written, and 0 that nothing
   // is missing, doubtful or unplaced.
   claim if result <= 1 {

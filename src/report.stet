@@ -92,7 +92,11 @@ fn section(heading: Str, lines: [Text]) -> Text {
   "\n{heading}\n" + lines.map(line => item(line)).join("")
 }
 
-fn item(line: Str) -> Text { "  {printf.replace_control_chars(line)}\n" }
+fn item(line: Str) -> Text {
+  claim result.contains(printf.replace_control_chars(line)) and result.ends_with("\n")
+
+  "  {printf.replace_control_chars(line)}\n"
+}
 
 fn gap_lines(run: Run) -> List<Text> {
   claim every gap in gaps.find(run.scans).gaps { result.has(describe_gap(run, gap)) }
@@ -126,7 +130,11 @@ fn describe_unplaced(each: Unplaced) -> Text {
   "{each.file.name}: {each.reason.text}"
 }
 
-fn describe_end(run: Run) -> Text { "{run.last().file.name} ({span(run, run.last().position)})" }
+fn describe_end(run: Run) -> Text {
+  claim result.starts_with(run.last().file.name)
+
+  "{run.last().file.name} ({span(run, run.last().position)})"
+}
 
 fn describe_gap(run: Run, gap: Gap) -> Text {
   claim result.ends_with(", between {gap.before.file.name} and {gap.after.file.name}")
@@ -183,7 +191,7 @@ fn listed_twice(run: Run) -> Text? {
 
 // Splits scans that are in page order wherever a page is skipped.
 fn stretches(scans: [Scan]) -> List<List<Scan>> {
-  claim every stretch in result { not stretch.is_empty() }
+  claim every stretch in result { not stretch.is_empty() and skips_no_page(stretch) }
   claim every scan in scans {
     any stretch in result { stretch.has(scan) }
   }
@@ -192,6 +200,10 @@ fn stretches(scans: [Scan]) -> List<List<Scan>> {
 
   var all = List<List<Scan>>()
   for at, scan in scans {
+    invariant if at > 0 {
+      all.last() is some(latest) and latest.last() == scans[at - 1]
+    }
+
     if at == 0 or scan.position > scans[at - 1].position + 1 { all.push([]) }
     all[all.size - 1].push(scan)
   }
@@ -200,6 +212,8 @@ fn stretches(scans: [Scan]) -> List<List<Scan>> {
 }
 
 fn describe_lone_rescans(run: Run, scans: [Scan]) -> Text {
+  claim result.contains(scans[0].file.name) and result.ends_with(scans[scans.size - 1].file.name)
+
   (first, last) = (scans[0], scans[scans.size - 1])
   files = if scans.size == 1 { first.file.name } else { "{first.file.name} to {last.file.name}" }
   "{span(run, first.position, last.position)}: only what may be a rescan or an insert, {files}"
@@ -230,6 +244,10 @@ fn numeral(run: Run, position: Position) -> Text {
     :arabic => "{number}"
     :roman => roman.text(Roman(number))
   }
+}
+
+spec fn skips_no_page(scans: [Scan]) -> Bool {
+  every i in 1..scans.size { scans[i].position <= scans[i - 1].position + 1 }
 }
 
 pub spec fn is_complete(layout: Layout) -> Bool {
