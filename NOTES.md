@@ -20,27 +20,40 @@
 ## Other rules
 - The list's own order doesn't matter. Blank lines and spaces around a name are ignored. A list
   that's empty or has a zero byte is refused.
-- A name whose extension isn't an image's, a hidden file and a line of over 4,096 bytes are unplaced.
-  A name with no extension is taken for an image.
+- A name whose extension isn't an image's, a hidden file and a line of over 4,096 bytes are
+  unplaced. A name with no extension is taken for an image.
 - The page number is in the last part of the path, and has a value of at most 18 digits.
-- Of several numbers, the page is one that follows a label such as `p` or `fol` and varies. Otherwise
-  it's the last that counts upward across the batch, or else the one that varies most. A number
-  after `ch`, `vol` or the like is passed over if a later one varies.
+- Of several numbers, the page is one that follows a label such as `p` or `fol`, and varies or keeps
+  up with a counter. Otherwise it's the last that counts upward across the batch's originals, or
+  else the one that varies most. A number after `ch`, `vol` or the like is passed over if a later
+  one varies.
 - An unlabeled number that's the same in all such names (`map_1890`) is unplaced. So are Roman
   numerals that never vary, or are all single letters (`appendix_c`).
 - Names with different words before the page number are in different runs.
 - Where a number before the page changes (a chapter, a date, a counter), the run goes on if the page
-  number rises, and a new one starts if it doesn't. If two such sections begin at 0 or 1, each is its
-  own run. So of just two chapters, a second that lost exactly as many opening pages as the first
-  has is read as carrying on. A late, unmarked rescan under a counter starts a run of its own.
+  number rises, and a new one starts if it doesn't. If two such sections begin at 0 or 1, each is
+  its own run. So of just two chapters, a second that lost exactly as many opening pages as the
+  first has is read as carrying on. A late, unmarked rescan under a counter starts a run of its own,
+  and several of those can show gaps that aren't real.
 - Names that differ only in padding, punctuation, ending or format are a separate run if they cover
-  over half the numbers from 1 to their last, and at least half of those are already taken.
-- `rescan`, `re-scan`, `redo`, `retake`, `reshoot`, `copy`, `dup` and the like mark a rescan, anywhere
-  in the path. A rescan that matches no run is unplaced, unless most of the batch is such rescans.
+  over half the numbers from 1 to their last, and at least half of those are already taken. So are
+  names whose page falls back while a counter or a date after it goes on. Otherwise they count as
+  further scans of the same pages.
+- A number with no leading zeros goes with the padding that came nearest to it, so `100` follows
+  `99` sooner than `012`. In a tie it goes with the wider.
+- `rescan`, `re-scan`, `redo`, `retake`, `reshoot`, `copy`, `dup` and the like mark a rescan,
+  anywhere in the path. A rescan that matches no run is unplaced.
+- If names that all have such a word cover more pages than the batch has originals, their commonest
+  one is part of the title (`copy_book/`). It's then an ordinary word in every name, as many times
+  as the title has it. Other rescan words still mark rescans.
+- A marked rescan with a counter of its own goes to a run whose pages span its number, or else come
+  nearest. Of several, it goes to the last that was begun before it.
 - A name that ends unlike the rest of its run (`p12b`, `p12-2`, `p12_plate`) counts as a rescan.
-  Beside `p1`, `p1-2` and `p1 (2)` are always further shots, and never a second section.
-- `r`, `recto`, `a`, `f` and `front` after the number mean a front, and `v`, `verso`, `b` and `back` a
-  back. A run counts leaves if most numbers have a side, or if only backs are marked and two say
+  Beside `p1`, `p1-2` and `p1 (2)` are always further shots, and never a second section or an
+  original. A longer number (`p1_0012`) is one only if plain names are at least as common.
+- `r`, `recto`, `a`, `f` and `front` after the number mean a front, and `v`, `verso`, `b` and `back`
+  a back. A run counts leaves if most numbers have a side, or if only backs are marked and two say
   `v` or `verso`. It counts pages if each side has its own number (`1r 2v 3r 4v`).
 - In a run of leaves, a name with no side is the front if no fronts are marked, and else unplaced.
+- Leading zeros are only blamed for the order of names in one run that are the same up to the page.
 - Bytes that aren't UTF-8, and control characters, are printed as U+FFFD.
