@@ -200,3 +200,11 @@ test "late shots aren't a section of their own where a counter or a time follows
   expect places("p1_11 p2_12 p3_13 p4_14 p5_15 p6_16 p2_17 p6_18").is_empty()
   expect places("p1_1658 p2_1659 p3_1700 p4_0900 p5_0901").is_empty()
 }
+
+test "a section or rescans in another style don't pass for pages that the run lost" {
+  expect places("001 002 003 004 005 006 1 6 7 8 9 10 11 12 13")
+    == ["pages 2 to 5: only what may be a rescan or an insert, 002 to 005"]
+  expect places("p1 p2 p3 p4 p5 p6 p8 p9 p001 p007")
+    == ["page 7: only what may be a rescan or an insert, p007"]
+  expect places("1/1 1/3 1/4 01/1 01/2 01/3 01/4") == ["page 2, between 1/1 and 1/3"]
+}
