@@ -37,8 +37,9 @@
   and several of those can show gaps that aren't real.
 - Names that differ only in padding, punctuation, ending or format are a separate run if they cover
   over half the numbers from 1 to their last, and at least half of those are already taken. So are
-  names whose page falls back while a counter or a date after it goes on. Otherwise they count as
-  further scans of the same pages.
+  names whose page falls back while a counter or a date after it goes on. Otherwise they join the
+  run. If half of them repeat its pages, or their last does, those that fill a hole in it count as
+  rescans. If their last three do, so do those that come before its start.
 - A number with no leading zeros goes with the padding that came nearest to it, so `100` follows
   `99` sooner than `012`. In a tie it goes with the wider.
 - `rescan`, `re-scan`, `redo`, `retake`, `reshoot`, `copy`, `dup` and the like mark a rescan,

@@ -62,6 +62,11 @@ pub data Reading {
   extension: Text,
 }
 
+// A number, and whether it's the back of that leaf. These sort as the book does.
+pub type Place = (PageNumber, Bool)
+
+pub fn Reading.place(self) -> Place { (@number, @side == :back) }
+
 // The number's width, if it has leading zeros.
 pub fn Reading.padding(self) -> Size? {
   if @digits.size > 1 and @digits.starts_with("0") { @digits.size } else { none }

@@ -1,7 +1,9 @@
 // Finds where the numbering starts over within one series. Left as one run, two sections would fill
 // each other's gaps.
 import ./endings
-import ./names { PageNumber, Reading }
+import ./names { PageNumber, Place, Reading }
+
+const max_overlap = 2  // An operator who comes back to a book may shoot the last leaf again.
 
 // All that two names in a series can differ by, apart from their numbers, padding and sides.
 data Style { prefix: List<u8>, tail: List<Text>, extension: Text, has_side: Bool }
@@ -51,7 +53,7 @@ fn split_by_style(originals: [Reading]) -> List<List<Reading>> {
     numbers = Set.of(strand.map(reading => reading.number))
     has_originals = strand.any(reading => not reading.is_rescan)
     if taken.find_where(other => not (has_originals and starts_over(numbers, other))) is some(at) {
-      runs[at].extend(strand)
+      runs[at].extend(mark_stand_ins(strand, runs[at]))
       taken[at].add_all(numbers)
     } else {
       runs.push(strand)
@@ -62,11 +64,40 @@ fn split_by_style(originals: [Reading]) -> List<List<Reading>> {
   runs
 }
 
+// A strand that joins a run takes over from it, or hands over to it. But one that mostly repeats
+// the run, or ends on a page that the run has, may be rescans or a short section. So where it fills
+// a hole in the run, it counts as rescans.
+fn mark_stand_ins(take strand: List<Reading>, run: [Reading]) -> List<Reading> {
+  (own, others) = (original_places(strand), original_places(run))
+  if others.is_empty() { return strand }
+
+  taken = Set.of(others)
+  overlap = own.reversed().find_where(place => not taken.has(place)) else own.size
+  if overlap == 0 and own.count(place => taken.has(place)) * 2 < own.size { return strand }
+
+  for edit reading in strand {
+    // After a long overlap, the run has more likely lost its opening than changed its style.
+    is_past_start = overlap > max_overlap or others[0] <= reading.place()
+    if is_past_start and reading.place() <= others[others.size - 1] { reading.is_rescan = true }
+  }
+
+  strand
+}
+
+// Returns each place that has an original, in order.
+fn original_places(readings: [Reading]) -> List<Place> {
+  originals = readings.filter(reading => not reading.is_rescan)
+  Set.of(originals.map(reading => reading.place())).keys().sorted()
+}
+
 // Groups the files by style, padding and pass, with the most originals first.
 fn strands(originals: [Reading]) -> List<List<Reading>> {
   marks_fronts = originals.any(reading => reading.side == :front)
+
+  // Within one section, the digits before the page can differ only by padding, as in 1/ and 01/.
+  is_one_section = originals.all(reading => reading.section == originals[0].section)
   by_style = originals.group_by(reading => Style {
-    prefix: reading.prefix.bytes.filter(byte => not byte.is_digit()),
+    prefix: reading.prefix.bytes.filter(byte => is_one_section or not byte.is_digit()),
     tail: names.pattern_of(plain_tail(reading)),
     extension: reading.extension,
     has_side: marks_fronts and reading.side is not none,
