@@ -208,3 +208,11 @@ test "a section or rescans in another style don't pass for pages that the run lo
     == ["page 7: only what may be a rescan or an insert, p007"]
   expect places("1/1 1/3 1/4 01/1 01/2 01/3 01/4") == ["page 2, between 1/1 and 1/3"]
 }
+
+test "a name with an added word or a later take isn't an original, even in a short run" {
+  expect places("fm_i fm_ii_again p1 p2")
+    == ["page ii: only what may be a rescan or an insert, fm_ii_again"]
+  expect places("p1 p2b p3b p4")
+    == ["pages 2 to 3: only what may be a rescan or an insert, p2b to p3b"]
+  expect places("1_v1 2_v1 3_v2 4_v1") == ["page 3: only what may be a rescan or an insert, 3_v2"]
+}
