@@ -75,3 +75,30 @@ test "a change of style loses no page, even with an overlap or with late rescans
   names = difference.files(pages(1, change), again + pages(change + 1, 40))
   expect lacking(names, names[names.size - 1]) == []
 }
+
+// How an original's name ends, and how a rescan's does.
+table Endings | original: Str | rescan: Str {
+  again       | ""            | "_again"
+  bis         | ""            | "bis"
+  numbered    | ""            | "_new_2"
+  after_size  | "_300dpi"     | "_300dpi_fixed"
+  version     | "_v1"         | "_v2"
+  takes       | "_take1"      | "_take3"
+  bare_takes  | "-1"          | "-2"
+}
+
+type Flags = List<Bool> where it.size <= 12
+
+// By NOTES.md, the originals have to be common enough to tell which ending is theirs.
+test "a rescan that ends unlike the originals doesn't stand in for one" (
+  endings: Endings,
+  are_rescans: Flags,
+) {
+  lost = pages(2, are_rescans.size + 1).filter(page => are_rescans[page - 2])
+  original_count = if endings.original.ends_with("1") { lost.size * 2 } else { lost.size / 2 + 1 }
+  names = pages(1, max(are_rescans.size + 2, lost.size + original_count)).map(page => {
+    "p{page}{if lost.has(page) { endings.rescan } else { endings.original }}.tif"
+  })
+
+  expect lacking(names, names[0]) == lost
+}
