@@ -26,25 +26,51 @@ pub fn mark_further_shots(take originals: List<Reading>) -> List<Reading> {
 // Takes the files of a run, or of one side of its leaves. A name that ends unlike most of them is
 // marked as a rescan, so that it can't pass for the page's original.
 pub fn mark_odd(take readings: List<Reading>) -> List<Reading> {
-  groups = readings.filter(reading => not reading.is_rescan).group_by(reading => ending_of(reading))
-  usual = groups.entry_list().max_by(entry => { (entry.value.size, -entry.key.words.size) })
-    else return readings
-  usual_numbers = Set.of(usual.value.map(reading => reading.number))
-
-  var odd = Set<Ending>()
-  for ending, group in groups {
-    is_rare = group.size * 2 <= usual.value.size
-    repeats_a_page = group.any(reading => usual_numbers.has(reading.number))
-    if ending != usual.key and (is_rare or repeats_a_page) { odd.add(ending) }
-  }
-
+  originals = readings.filter(reading => not reading.is_rescan)
+  has_takes = originals.count(reading => reading.tail.last() == "1") * 2 > originals.size
+  groups = originals.group_by(reading => ending_of(reading, has_takes))
+  odd = odd_endings(groups)
   for edit reading in readings {
-    if odd.has(ending_of(reading)) { reading.is_rescan = true }
+    if odd.has(ending_of(reading, has_takes)) { reading.is_rescan = true }
   }
 
   readings
 }
 
-fn ending_of(reading: Reading) -> Ending {
-  Ending { side: reading.side, words: names.pattern_of(reading.tail) }
+// Two endings can both be right, as in 1_left 2_right, if each is common, they share no page, and
+// neither just adds to the other.
+fn odd_endings(groups: Map<Ending, List<Reading>>) -> Set<Ending> {
+  var odd = Set<Ending>()
+  for ending, group in groups {
+    if groups.any((plain, others) => ending.adds_a_word_to(plain) and not is_rare(others, group)) {
+      odd.add(ending)
+    }
+  }
+
+  usual = groups.entry_list()
+      .filter(entry => not odd.has(entry.key))
+      .max_by(entry => { (entry.value.size, -entry.key.words.size) })
+    else return odd
+  usual_numbers = Set.of(usual.value.map(reading => reading.number))
+  for ending, group in groups {
+    repeats_a_page = group.any(reading => usual_numbers.has(reading.number))
+    if ending != usual.key and (is_rare(group, usual.value) or repeats_a_page) { odd.add(ending) }
+  }
+
+  odd
+}
+
+fn is_rare(group: [Reading], beside: [Reading]) -> Bool { group.size * 2 <= beside.size }
+
+fn Ending.adds_a_word_to(self, plain: Ending) -> Bool {
+  @words.get(plain.words.size) is some(added)
+    and added is not "#" | "1"
+    and @words[..plain.words.size] == plain.words
+}
+
+// Where most names end with 1, as p7_v1 does, that number counts the takes, and isn't a date.
+fn ending_of(reading: Reading, has_takes: Bool) -> Ending {
+  var words = names.pattern_of(reading.tail)
+  if has_takes and reading.tail.last() == "1" { words[words.size - 1] = "1" }
+  Ending { side: reading.side, words }
 }
