@@ -216,3 +216,8 @@ test "a name with an added word or a later take isn't an original, even in a sho
     == ["pages 2 to 3: only what may be a rescan or an insert, p2b to p3b"]
   expect places("1_v1 2_v1 3_v2 4_v1") == ["page 3: only what may be a rescan or an insert, 3_v2"]
 }
+
+test "where each side has its own number, two fronts in a row are a place to recheck" {
+  expect places("01_r 02_v 03_r 04_r 05_v 06_r 07_v")
+    == ["page 4: only what may be a rescan or an insert, 04_r"]
+}
