@@ -102,3 +102,17 @@ test "a rescan that ends unlike the originals doesn't stand in for one" (
 
   expect lacking(names, names[0]) == lost
 }
+
+// The numbers come from a counter, so they're unbroken whatever was skipped or shot again.
+test "where each side has its own number, any break in their turns is noticed" (are_lost: Flags) {
+  var names = List<Text>(), breaks = List<Int>(), previous = ""
+  for at, is_lost in [false, false] + are_lost + List.filled(12, false) {
+    if is_lost { continue }
+    side = if at % 2 == 0 { "r" } else { "v" }
+    names.push("{names.size + 1}{side}.tif")
+    if side == previous { breaks.push(names.size) }
+    previous = side
+  }
+
+  expect lacking(names, names[0]) == breaks
+}
