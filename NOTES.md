@@ -56,7 +56,8 @@
   original. A longer number (`p1_0012`) is one only if plain names are at least as common.
 - `r`, `recto`, `a`, `f` and `front` after the number mean a front, and `v`, `verso`, `b` and `back`
   a back. A run counts leaves if most numbers have a side, or if only backs are marked and two say
-  `v` or `verso`. It counts pages if each side has its own number (`1r 2v 3r 4v`).
+  `v` or `verso`. It counts pages if each side has its own number (`1r 2v 3r 4v`), and
+  then a side that follows its like (`3r 4r`) counts as a rescan.
 - In a run of leaves, a name with no side is the front if no fronts are marked, and else unplaced.
 - Leading zeros are only blamed for the order of names in one run that are the same up to the page.
 - Bytes that aren't UTF-8, and control characters, are printed as U+FFFD.

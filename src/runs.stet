@@ -145,7 +145,7 @@ fn Layout.add_run(edit self, readings: [Reading]) {
 
   var scans = List<Scan>()
   for side, one_side in by_side {
-    for reading in endings.mark_odd(one_side) {
+    for reading in endings.mark_odd(sides.mark_out_of_turn(one_side)) {
       position = unit.position(reading.number, side)
       scans.push(Scan { file: reading.file, position, is_rescan: reading.is_rescan })
     }

@@ -37,6 +37,21 @@ fn sides_have_own_numbers(marked: [Reading]) -> Bool {
     and fronts.size + backs.size >= min_numbered_sides
 }
 
+// Where each side has its own number, fronts and backs take turns. A side that follows its like may
+// be a second shot, and otherwise the side between them was lost.
+pub fn mark_out_of_turn(take readings: List<Reading>) -> List<Reading> {
+  marked = readings.filter(reading => not reading.is_rescan and reading.side is not none)
+  if not sides_have_own_numbers(marked) { return readings }
+
+  places = Set.of(marked.map(reading => reading.place()))
+  for edit reading in readings {
+    if reading.side is none or reading.number == 0 { continue }
+    if places.has((reading.number - 1, reading.side == :back)) { reading.is_rescan = true }
+  }
+
+  readings
+}
+
 fn numbers_with(readings: [Reading], side: Side) -> Set<PageNumber> {
   Set.of(readings.filter(reading => reading.side == side).map(reading => reading.number))
 }
