@@ -221,3 +221,8 @@ test "where each side has its own number, two fronts in a row are a place to rec
   expect places("01_r 02_v 03_r 04_r 05_v 06_r 07_v")
     == ["page 4: only what may be a rescan or an insert, 04_r"]
 }
+
+test "a counter after a page number that has no label doesn't make the count come out right" {
+  expect places("1_01 2_02 2_03 4_04 5_05 6_06") == ["page 3, between 2_02 and 4_04"]
+  expect places("1r_01 1v_02 2r_03 3r_04 3v_05") == ["leaf 2 back, between 2r_03 and 3r_04"]
+}
