@@ -27,6 +27,9 @@
   up with a counter. Otherwise it's the last that counts upward across the batch's originals, or
   else the one that varies most. A number after `ch`, `vol` or the like is passed over if a later
   one varies.
+- A number that's followed by `r` in some names and `v` in others counts as labeled. An unbroken
+  number after an unlabeled one is a counter if it starts no lower, and has more values, but under a
+  third more.
 - An unlabeled number that's the same in all such names (`map_1890`) is unplaced. So are Roman
   numerals that never vary, or are all single letters (`appendix_c`).
 - Names with different words before the page number are in different runs.

@@ -5,7 +5,14 @@ import ./names { PageNumber, Reading, Series }
 
 const max_step = 3  // Numbers still count upward if a leaf is lost here and there.
 
-data Behavior { distinct_numbers: Size, counts_upward: Bool, keeps_up_with_counter: Bool }
+data Behavior {
+  distinct_numbers: Size,
+  lowest: PageNumber,
+  counts_upward: Bool,
+  keeps_up_with_counter: Bool,
+  is_like_counter: Bool,  // It skips no number, and none comes again after different ones.
+  has_both_sides: Bool,   // It's directly followed by recto in some names, and by verso in others.
+}
 
 // Takes the possible readings of each file, from left to right, and returns one for each file.
 pub fn choose(options: [List<Reading>]) -> List<Reading> {
@@ -45,13 +52,33 @@ fn behavior_of(readings: [Reading]) -> Behavior {
   shots = originals
     .map(reading => (reading.other_numbers(), reading.number, reading.side == :back))
     .sorted()
+  numbers = Set.of(readings.map(reading => reading.number)).keys().sorted()
   Behavior {
-    distinct_numbers: names.count_numbers(readings),
+    distinct_numbers: numbers.size,
+    lowest: numbers[0],
     counts_upward: steps_up(places) * 2 > places.size,
     // This still holds if every page was shot twice.
     keeps_up_with_counter: steps_up(shots) * 3 > shots.size
       and counters.find(originals) is not none,
+    is_like_counter: numbers[numbers.size - 1] - numbers[0] + 1 == numbers.size
+      and Set.of(readings.map(reading => (reading.section, reading.number))).size == numbers.size,
+    has_both_sides: has_side(readings, "r", "recto") and has_side(readings, "v", "verso"),
   }
+}
+
+fn has_side(readings: [Reading], letter: Str, word: Str) -> Bool {
+  readings.any(reading => {
+    reading.side is not none and (reading.tail.first() == letter or reading.tail.first() == word)
+  })
+}
+
+// Whether this counts the shots of those pages. It does if it has just a few more numbers than they
+// have, since a chapter's number would have far fewer.
+fn Behavior.counts_shots_of(self, page: Behavior) -> Bool {
+  @is_like_counter
+    and page.lowest <= @lowest
+    and page.distinct_numbers < @distinct_numbers
+    and page.distinct_numbers * 4 > @distinct_numbers * 3
 }
 
 // Each place has the numbers that order it, its own number, and whether it's a back.
@@ -71,14 +98,16 @@ fn best(readings: [Reading], behaviors: Map<Series, Behavior>) -> Size {
   seen = readings.map(reading => behaviors[reading.series])
   most = seen.map(each => each.distinct_numbers).max() else panic("a file here has a reading")
 
-  // A label is believed unless its number hardly varies, as when p2_041.tif is in part 2.
+  // A label or a side is believed unless its number hardly varies, as when p2_041.tif is in part 2.
   for at, each in reverse seen {
     varies = each.distinct_numbers > 1 and each.distinct_numbers * 3 > most
-    if readings[at].series.is_labeled() and (varies or each.keeps_up_with_counter) { return at }
+    is_named = readings[at].series.is_labeled() or each.has_both_sides
+    if is_named and (varies or each.keeps_up_with_counter) { return at }
   }
 
-  // Chapters and a scanner's counter go up too, but they come before the page.
-  seen.find_last_where(each => each.counts_upward)
+  // Chapters and a scanner's counter go up too, but they usually come before the page.
+  last = seen.find_last_where(each => each.counts_upward)
     else seen.find_last_where(each => each.distinct_numbers == most)
     else panic("one of them has the most")
+  seen[..last].find_last_where(each => seen[last].counts_shots_of(each)) else last
 }
