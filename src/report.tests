@@ -226,3 +226,14 @@ test "a counter after a page number that has no label doesn't make the count com
   expect places("1_01 2_02 2_03 4_04 5_05 6_06") == ["page 3, between 2_02 and 4_04"]
   expect places("1r_01 1v_02 2r_03 3r_04 3v_05") == ["leaf 2 back, between 2r_03 and 3r_04"]
 }
+
+test "a labeled page number is believed, though the items before it vary far more" {
+  letters = List.filled_by(12, at => "letter{at + 1}_p1").join(" ")
+  expect places("{letters} letter3_p2 letter7_p3 letter9_p2 letter9_p3")
+    == ["page 2, between letter7_p1 and letter7_p3"]
+}
+
+test "a label that only a few names have doesn't take their page number away" {
+  expect places("1 2 3 4 5 6 7_p1 7_p2 8 9")
+    == ["page 7: only what may be a rescan or an insert, 7_p1 to 7_p2"]
+}
