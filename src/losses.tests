@@ -141,3 +141,24 @@ test "a counter on either side of a page number that has no label hides nothing"
 
   expect lacking(names, names[0]) == lost.map(page => if has_leaves { page + 1 } else { page })
 }
+
+// What's left of an item, such as a letter or a short chapter, whose pages are numbered from 1.
+table Item    | kept: [Int] | lost: [Int] {
+  single      | [1]         | []
+  double      | [1, 2]      | []
+  lost_middle | [1, 3]      | [2]
+}
+
+type Items = List<Item> where it.size <= 24
+
+test "in a volume of short items, each has its own pages" (drawn: Items) {
+  items = [Item.double, :double] + drawn
+  var names = List<Text>()
+  for at, item in items {
+    names.extend(item.kept.map(page => "letter{at + 1}_p{page}.tif"))
+  }
+
+  for at, item in items {
+    expect lacking(names, "letter{at + 1}_p{item.kept[0]}.tif") == item.lost
+  }
+}
