@@ -53,7 +53,7 @@
 - A marked rescan with a counter of its own goes to a run whose pages span its number, or else come
   nearest. Of several, it goes to the last that was begun before it.
 - A name that ends unlike the rest of its run (`p12b`, `p12-2`, `p12_plate`) counts as a rescan. So
-  does `p12_v2`, where most names end with 1. An ending is let off if it's over half as common as
+  does `p12_v2`, where most end with `v1`, `take1` or a bare 1. An ending is let off if it's over half as common as
   the usual one, shares no page with it and doesn't just add a word to it (`1_left 2_right`).
 - Beside `p1`, `p1-2` and `p1 (2)` are always further shots, and never a second section or an
   original. A longer number (`p1_0012`) is one only if plain names are at least as common.

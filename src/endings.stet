@@ -27,7 +27,7 @@ pub fn mark_further_shots(take originals: List<Reading>) -> List<Reading> {
 // marked as a rescan, so that it can't pass for the page's original.
 pub fn mark_odd(take readings: List<Reading>) -> List<Reading> {
   originals = readings.filter(reading => not reading.is_rescan)
-  has_takes = originals.count(reading => reading.tail.last() == "1") * 2 > originals.size
+  has_takes = originals.count(reading => is_first_take(reading.tail)) * 2 > originals.size
   groups = originals.group_by(reading => ending_of(reading, has_takes))
   odd = odd_endings(groups)
   for edit reading in readings {
@@ -68,9 +68,15 @@ fn Ending.adds_a_word_to(self, plain: Ending) -> Bool {
     and @words[..plain.words.size] == plain.words
 }
 
-// Where most names end with 1, as p7_v1 does, that number counts the takes, and isn't a date.
+// As in p7-1 and p7_v1, but not p7_vol1 or p7_2027-3-1
+fn is_first_take(tail: [Text]) -> Bool {
+  tail.last() == "1"
+    and (tail.size == 1 or tail[tail.size - 2] is "v" | "ver" | "version" | "take" | "shot")
+}
+
+// Where most names are first takes, a later take has another ending.
 fn ending_of(reading: Reading, has_takes: Bool) -> Ending {
   var words = names.pattern_of(reading.tail)
-  if has_takes and reading.tail.last() == "1" { words[words.size - 1] = "1" }
+  if has_takes and is_first_take(reading.tail) { words[words.size - 1] = "1" }
   Ending { side: reading.side, words }
 }

@@ -217,6 +217,11 @@ test "a name with an added word or a later take isn't an original, even in a sho
   expect places("1_v1 2_v1 3_v2 4_v1") == ["page 3: only what may be a rescan or an insert, 3_v2"]
 }
 
+test "a volume or a date at the end of a name isn't a take" {
+  expect places("p1_vol1 p2_vol1 p3_vol1 p4_vol2").is_empty()
+  expect places("p1_2027-3-1 p2_2027-3-1 p3_2027-3-1 p4_2027-3-2").is_empty()
+}
+
 test "where each side has its own number, two fronts in a row are a place to recheck" {
   expect places("01_r 02_v 03_r 04_r 05_v 06_r 07_v")
     == ["page 4: only what may be a rescan or an insert, 04_r"]
