@@ -23,10 +23,10 @@
 - A name whose extension isn't an image's, a hidden file and a line of over 4,096 bytes are
   unplaced. A name with no extension is taken for an image.
 - The page number is in the last part of the path, and has a value of at most 18 digits.
-- Of several numbers, the page is one that follows a label such as `p` or `fol`, and varies or keeps
-  up with a counter. Otherwise it's the last that counts upward across the batch's originals, or
-  else the one that varies most. A number after `ch`, `vol` or the like is passed over if a later
-  one varies.
+- Of several numbers, the page is one that follows a label such as `p` or `fol`, and has over a
+  third as many values as any other or keeps up with a counter. Otherwise it's the last that counts
+  upward across the batch's originals, or else the one that varies most. A number after `ch`, `vol`,
+  `letter`, `item` or the like is passed over if a later one varies.
 - A number that's followed by `r` in some names and `v` in others counts as labeled. An unbroken
   number after an unlabeled one is a counter if it starts no lower, and has more values, but under a
   third more.

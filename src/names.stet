@@ -15,7 +15,8 @@ const image_extensions: List<Text> = [
 const page_labels: List<Text> = ["p", "pp", "pg", "page", "f", "fo", "fol", "folio", "leaf"]
 
 const section_labels: List<Text> = [
-  "ch", "chap", "chapter", "part", "pt", "sec", "section", "vol", "volume",
+  "ch", "chap", "chapter", "part", "pt", "sec", "section", "vol", "volume", "letter", "item",
+  "doc", "document", "article", "issue", "tract", "quire", "gathering",
 ]
 
 const rescan_words: List<Text> = [
