@@ -246,3 +246,8 @@ test "a label that only a few names have doesn't take their page number away" {
 test "a label that hardly varies is a part of the page, unless the number before it is an item's" {
   expect places("1_p1 2_p1 4_p1 5_p1 6_p1 7_p1 8_p2 9_p2") == ["page 3, between 2_p1 and 4_p1"]
 }
+
+test "a section of one page shows that sections start over" {
+  expect places("c1_p1 c2_p2 c2_p3 c3_p1 c3_p2") == ["page 1 may be missing before c2_p2"]
+  expect report_on("c1_p1 c2_p1 c3_p1 c3_p2").repeats.is_empty()
+}
