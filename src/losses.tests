@@ -147,12 +147,13 @@ table Item    | kept: [Int] | lost: [Int] {
   single      | [1]         | []
   double      | [1, 2]      | []
   lost_middle | [1, 3]      | [2]
+  lost_first  | [2, 3]      | [1]
 }
 
 type Items = List<Item> where it.size <= 24
 
 test "in a volume of short items, each has its own pages" (drawn: Items) {
-  items = [Item.double, :double] + drawn
+  items = [Item.single] + drawn + [Item.double]
   var names = List<Text>()
   for at, item in items {
     names.extend(item.kept.map(page => "letter{at + 1}_p{page}.tif"))
