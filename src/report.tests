@@ -248,6 +248,7 @@ test "a label that hardly varies is a part of the page, unless the number before
 }
 
 test "a section of one page shows that sections start over" {
-  expect places("c1_p1 c2_p2 c2_p3 c3_p1 c3_p2") == ["page 1 may be missing before c2_p2"]
+  expect places("c1_p1 c2_p2 c2_p3 c3_p1 c3_p2")
+    == ["page 1 may be missing before c2_p2, unless its numbering carries on from c1_p1"]
   expect report_on("c1_p1 c2_p1 c3_p1 c3_p2").repeats.is_empty()
 }

@@ -25,9 +25,7 @@ fn split_by_section(originals: [Reading]) -> List<List<Reading>> {
     Section { readings, first: readings[0].number, last: readings[readings.size - 1].number }
   })
 
-  // If a second section begins at 1, then one that begins at 40 has more likely lost its start.
-  each_starts_over =
-    sections.count(section => section.first <= 1 and section.last > section.first) > 1
+  each_starts_over = all_start_over(sections)
   var stretches = List<List<Reading>>()
   for at, section in sections {
     if at == 0 or each_starts_over or not carries_on(sections[at - 1], section) {
@@ -38,6 +36,13 @@ fn split_by_section(originals: [Reading]) -> List<List<Reading>> {
   }
 
   stretches
+}
+
+// If a second section begins at 1, then one that begins at 40 has more likely lost its start. But
+// under a counter, each section is just one shot.
+fn all_start_over(sections: [Section]) -> Bool {
+  sections.any(section => section.last > section.first)
+    and sections.count(section => section.first <= 1) > 1
 }
 
 // Under a counter, a page's other side or its second shot is a section with the same number.
