@@ -252,3 +252,9 @@ test "a section of one page shows that sections start over" {
     == ["page 1 may be missing before c2_p2, unless its numbering carries on from c1_p1"]
   expect report_on("c1_p1 c2_p1 c3_p1 c3_p2").repeats.is_empty()
 }
+
+test "front matter that starts over doesn't stop the chapters from carrying on" {
+  book = "c0_p1 c0_p2 c1_p1 c1_p2 c2_p3 c2_p4 c3_p5 c3_p6"
+  expect places(book).is_empty()
+  expect places("{book} c4_p8 c4_p9") == ["page 7, between c3_p6 and c4_p8"]
+}
