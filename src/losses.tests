@@ -163,3 +163,25 @@ test "in a volume of short items, each has its own pages" (drawn: Items) {
     expect lacking(names, "letter{at + 1}_p{item.kept[0]}.tif") == item.lost
   }
 }
+
+// How many pages a chapter kept, and how many it lost from its start.
+type Chapters = List<(Several, Few)> where it.size <= 5
+
+// By NOTES.md, the chapters have to show that they carry on, so each volume's second lost nothing.
+test "volumes start over while their chapters carry on" (first: Chapters, second: Chapters) {
+  var names = List<Text>(), expected = List<(Text, List<Int>)>()
+  for volume, drawn in [first, second] {
+    var last = 0, lost = List<Int>()
+    whole: Chapters = [(2, 0), (2, 0)]
+    for chapter, (kept_count, lost_count) in whole + drawn {
+      lost.extend(pages(last + 1, last + lost_count))
+      kept = pages(last + lost_count + 1, last + lost_count + kept_count)
+      names.extend(kept.map(page => "vol{volume}/ch{chapter}_p{page}.tif"))
+      last += lost_count + kept_count
+    }
+
+    expected.push((names[names.size - 1], lost))
+  }
+
+  for (file, lost) in expected { expect lacking(names, file) == lost }
+}
