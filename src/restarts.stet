@@ -39,10 +39,16 @@ fn split_by_section(originals: [Reading]) -> List<List<Reading>> {
 }
 
 // If a second section begins at 1, then one that begins at 40 has more likely lost its start. But
-// under a counter, each section is just one shot.
+// not if as many begin just where the one before them ended, which can't all be chance. And under a
+// counter, each section is just one shot.
 fn all_start_over(sections: [Section]) -> Bool {
-  sections.any(section => section.last > section.first)
-    and sections.count(section => section.first <= 1) > 1
+  var following = 0
+  for at in 1..sections.size {
+    if sections[at].first == sections[at - 1].last + 1 { following += 1 }
+  }
+
+  starting = sections.count(section => section.first <= 1)
+  starting > max(following, 1) and sections.any(section => section.last > section.first)
 }
 
 // Under a counter, a page's other side or its second shot is a section with the same number.
