@@ -258,3 +258,7 @@ test "front matter that starts over doesn't stop the chapters from carrying on" 
   expect places(book).is_empty()
   expect places("{book} c4_p8 c4_p9") == ["page 7, between c3_p6 and c4_p8"]
 }
+
+test "going back for one page under a counter doesn't make a gap" {
+  expect places("s1_p1 s2_p2 s3_p3 s4_p4 s5_p2 s6_p5 s7_p6").is_empty()
+}
