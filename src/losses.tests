@@ -185,3 +185,28 @@ test "volumes start over while their chapters carry on" (first: Chapters, second
 
   for (file, lost) in expected { expect lacking(names, file) == lost }
 }
+
+// How many pages are shot before the operator goes back, and how far back that is.
+type Detours = List<(Several, Several)> where it.size <= 4
+
+test "going back for a page or a leaf under a counter neither makes nor hides a gap" (
+  has_leaves: Bool,
+  detours: Detours,
+) {
+  var numbers = pages(1, 3), last = 3
+  for (count, distance) in detours {
+    numbers.extend(pages(last + 1, last + count))
+    last += count
+    numbers.push(max(last - distance, 2))
+  }
+
+  sides: List<Text> = if has_leaves { ["r", "v"] } else { [""] }
+  var names = List<Text>()
+  for number in numbers + [last + 1, last + 3] {
+    for side in sides { names.push("scan{names.size + 1}_f{number}{side}.tif") }
+  }
+
+  lost = last + 2
+  expect lacking(names, names[0])
+    == if has_leaves { pages(lost * 2, lost * 2 + 1) } else { pages(lost, lost) }
+}
