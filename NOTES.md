@@ -34,10 +34,12 @@
   numerals that never vary, or are all single letters (`appendix_c`).
 - Names with different words before the page number are in different runs.
 - Where a number before the page changes (a chapter, a date, a counter), the run goes on if the page
-  number rises, and a new one starts if it doesn't. If two or more such sections begin at 0 or 1, each
-  is its own run, unless as many begin just where the one before them ended. So of just two chapters, a second that lost exactly as many opening pages as the
-  first has is read as carrying on. A late, unmarked rescan under a counter starts a run of its own,
-  and several of those can show gaps that aren't real.
+  number rises, and a new one starts if it doesn't. It also goes on past one earlier page, other
+  than page 1, if the next is just where it left off.
+- If two or more such sections begin at 0 or 1, each is its own run, unless as many begin just where
+  the one before them ended. So of just two chapters, a second that lost exactly as many opening
+  pages as the first has is read as carrying on. Any other unmarked rescan of an earlier page starts
+  a run of its own, which can show gaps that aren't real.
 - Names that differ only in padding, punctuation, ending or format are a separate run if they cover
   over half the numbers from 1 to their last, and at least half of those are already taken. So are
   names whose page falls back while a counter or a date after it goes on. Otherwise they join the

@@ -26,10 +26,13 @@ fn split_by_section(originals: [Reading]) -> List<List<Reading>> {
   })
 
   each_starts_over = all_start_over(sections)
-  var stretches = List<List<Reading>>()
+  var stretches = List<List<Reading>>(), reached = 0  // The latest section that wasn't a detour
   for at, section in sections {
-    if at == 0 or each_starts_over or not carries_on(sections[at - 1], section) {
+    if at == 0 or each_starts_over {
       stretches.push([])
+    } else if not is_detour(sections[reached], sections[at..]) {
+      if not carries_on(sections[reached], section) { stretches.push([]) }
+      reached = at
     }
 
     stretches[stretches.size - 1].extend(section.readings)
@@ -54,6 +57,15 @@ fn all_start_over(sections: [Section]) -> Bool {
 // Under a counter, a page's other side or its second shot is a section with the same number.
 fn carries_on(earlier: Section, later: Section) -> Bool {
   later.first > earlier.last or later.first == later.last == earlier.last
+}
+
+// Whether `rest` goes back for one page, and then on from just where `earlier` left off. A section
+// that started over would have had to lose exactly the pages on both sides of that one.
+fn is_detour(earlier: Section, rest: [Section]) -> Bool {
+  page = rest[0].first
+  next =
+    rest.first_where(section => section.first != page or section.last != page) else return false
+  1 < page < earlier.last and earlier.last <= next.first <= earlier.last + 1
 }
 
 // Tells a change of style partway through, as in p98 p99 p0100, from a new section, as in p01 p02
