@@ -262,3 +262,13 @@ test "front matter that starts over doesn't stop the chapters from carrying on" 
 test "going back for one page under a counter doesn't make a gap" {
   expect places("s1_p1 s2_p2 s3_p3 s4_p4 s5_p2 s6_p5 s7_p6").is_empty()
 }
+
+test "iv is page 4 unless its own section has fronts such as ir" {
+  expect places("fm_i fm_ii fm_ii_rescan_a fm_iii fm_iv fm_v").is_empty()
+  expect places("1_ir 1_iv 1_iir 1_iiv 2_i 2_ii 2_iii 2_iv 2_v").is_empty()
+}
+
+test "a side is still a side when a number follows it" {
+  expect places("1_recto1 1_verso1 2_recto1 3_recto1 3_verso1")
+    == ["leaf 2 back, between 2_recto1 and 3_recto1"]
+}
