@@ -1,6 +1,7 @@
 // These tests make up batches whose names are easy to misread, and check that the pages that are
 // left without an original are the ones that were really lost. What follows from there is proved.
 import ./batches { batch }
+import ./roman { Roman }
 import ./runs
 
 // Returns the pages that have no original in the run that has this file, from 1 to its last.
@@ -209,4 +210,30 @@ test "going back for a page or a leaf under a counter neither makes nor hides a 
   lost = last + 2
   expect lacking(names, names[0])
     == if has_leaves { pages(lost * 2, lost * 2 + 1) } else { pages(lost, lost) }
+}
+
+table Spelling | front: Str  | back: Str {
+  letters      | "r"         | "v"
+  words        | "_recto"    | "_verso"
+  with_takes   | "_recto1"   | "_verso1"
+  with_sizes   | "_r300"     | "_v300"
+  plain_words  | "_front300" | "_back300"
+}
+
+// The leaves are part 1, and part 2 has pages in the same numerals.
+test "however sides are spelled, lost ones are found, and pages aren't taken for them" (
+  spelling: Spelling,
+  is_roman: Bool,
+  are_lost: Flags,
+) {
+  lost = pages(4, are_lost.size + 3).filter(position => are_lost[position - 4])
+  numerals =
+    pages(1, 16).map(number => if is_roman { roman.text(Roman(number)) } else { "{number}" })
+  leaves = pages(2, 33).filter(position => not lost.has(position)).map(position => {
+    "pt1_f_{numerals[position / 2 - 1]}{if position % 2 == 0 { spelling.front } else { spelling.back }}"
+  })
+
+  names = leaves + numerals.map(numeral => "pt2_f_{numeral}")
+  expect lacking(names, names[0]) == lost
+  expect lacking(names, names[names.size - 1]) == []
 }
