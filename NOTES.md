@@ -63,6 +63,8 @@
   a back. A run counts leaves if most numbers have a side, or if only backs are marked and two say
   `v` or `verso`. It counts pages if each side has its own number (`1r 2v 3r 4v`), and
   then a side that follows its like (`3r 4r`) counts as a rescan.
+- `12_v2` is a version, unless other names end like `12_r2`. `iv` is the back of leaf i if there are
+  names like `ir`, unless its own section has none of those, and has pages like `iii`.
 - In a run of leaves, a name with no side is the front if no fronts are marked, and else unplaced.
 - Leading zeros are only blamed for the order of names in one run that are the same up to the page.
 - Bytes that aren't UTF-8, and control characters, are printed as U+FFFD.

@@ -251,17 +251,50 @@ fn roman_with_side(word: Str) -> Numeral? {
   Numeral { numerals: :roman, number: try roman.parse(stem), side: side_named(word[stem.size..]) }
 }
 
-// Beside "ir", "iv" is the back of leaf i and not the number 4.
-pub fn find_roman_backs(edit series: [Reading]) {
-  if not series.any(reading => reading.side == :front) { return }
+// Finds the sides that only the other names in the series can show.
+pub fn find_sides(edit series: [Reading]) {
+  find_roman_backs(edit series)
+  find_numbered_sides(edit series)
+}
+
+// Beside "ir", "iv" is the back of leaf i and not the number 4. That doesn't go for a section that
+// has pages such as "iii", and no such fronts of its own.
+fn find_roman_backs(edit series: [Reading]) {
+  if series[0].series.numerals != :roman { return }
+  with_fronts = sections_where(series, reading => reading.digits.ends_with("r"))
+  with_pages =
+    sections_where(series, reading => reading.side is none and not reading.digits.ends_with("v"))
+  if with_fronts.is_empty() { return }
+
   for edit reading in series {
-    if reading.series.numerals != :roman or reading.side is not none { continue }
+    is_among_pages = with_pages.has(reading.section) and not with_fronts.has(reading.section)
+    if reading.side is not none or is_among_pages { continue }
     numeral = roman.text(Roman(reading.number))
     if numeral.strip_suffix("v") is some(stem) and roman.parse(stem) is some(leaf) {
       reading.number = leaf
       reading.side = :back
     }
   }
+}
+
+fn sections_where(series: [Reading], holds: fn(Reading) -> Bool) -> Set<List<Int>> {
+  Set.of(series.filter(reading => holds(reading)).map(reading => reading.section))
+}
+
+// Beside 12_r2, the v in 12_v2 is a side and not a version.
+fn find_numbered_sides(edit series: [Reading]) {
+  sides = series.filter_map(reading => numbered_side(reading))
+  if not (sides.has(:front) and sides.has(:back)) { return }
+  for edit reading in series { reading.side = reading.side else numbered_side(reading) }
+}
+
+// With a number, these letters are more likely a paper size or an aperture, as in A4 and f8.
+fn numbered_side(reading: Reading) -> Side? {
+  if reading.side is not none { return none }
+  reading.tail
+    .filter(word => word is not "a" | "b" | "f")
+    .filter_map(word => side_named(word))
+    .first()
 }
 
 pub table side_named(word: Str) -> Side? {

@@ -42,7 +42,7 @@ fn propose(files: [File]) -> Layout {
 
   var layout = Layout { runs: [], unplaced: batch.unreadable }
   for edit series in batch.series {
-    names.find_roman_backs(edit series)
+    names.find_sides(edit series)
     if is_numbering(series) {
       layout.add_series(series)
     } else {
