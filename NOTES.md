@@ -44,7 +44,8 @@
   over half the numbers from 1 to their last, and at least half of those are already taken. So are
   names whose page falls back while a counter or a date after it goes on. Otherwise they join the
   run. If half of them repeat its pages, or their last does, those that fill a hole in it count as
-  rescans. If their last three do, so do those that come before its start.
+  rescans. If their last three do, so do those that come before its start. Neither applies in a
+  batch that falls back or changes style more than seven times, as times of day do.
 - A number with no leading zeros goes with the padding that came nearest to it, so `100` follows
   `99` sooner than `012`. In a tie it goes with the wider.
 - `rescan`, `re-scan`, `redo`, `retake`, `reshoot`, `copy`, `dup` and the like mark a rescan,

@@ -272,3 +272,9 @@ test "a side is still a side when a number follows it" {
   expect places("1_recto1 1_verso1 2_recto1 3_recto1 3_verso1")
     == ["leaf 2 back, between 2_recto1 and 3_recto1"]
 }
+
+test "times of day after the pages don't turn one repeat into doubts about other pages" {
+  shots = List.filled_by(60, at => "p{at + 1}_{900 + at % 30 * 17}").join(" ")
+  expect places("{shots} p3_970 p41_971").is_empty()
+  expect places("{shots} p14_1138").is_empty()
+}

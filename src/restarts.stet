@@ -5,6 +5,10 @@ import ./names { PageNumber, Place, Reading }
 
 const max_overlap = 2  // An operator who comes back to a book may shoot the last leaf again.
 
+// With more than this, what follows the page is more likely a time of day or an id, and it's chance
+// which files share a strand.
+const max_strands = 8
+
 // All that two names in a series can differ by, apart from their numbers, padding and sides.
 data Style { prefix: List<u8>, tail: List<Text>, extension: Text, has_side: Bool }
 
@@ -72,11 +76,14 @@ fn is_detour(earlier: Section, rest: [Section]) -> Bool {
 // p001 p002.
 fn split_by_style(originals: [Reading]) -> List<List<Reading>> {
   var runs = List<List<Reading>>(), taken = List<Set<PageNumber>>()
-  for strand in strands(originals) {
+  all = strands(originals)
+  for strand in all {
     numbers = Set.of(strand.map(reading => reading.number))
     has_originals = strand.any(reading => not reading.is_rescan)
     if taken.find_where(other => not (has_originals and starts_over(numbers, other))) is some(at) {
-      runs[at].extend(mark_stand_ins(strand, runs[at]))
+      runs[at].extend(
+        if all.size > max_strands { strand } else { mark_stand_ins(strand, runs[at]) }
+      )
       taken[at].add_all(numbers)
     } else {
       runs.push(strand)
