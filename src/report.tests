@@ -278,3 +278,8 @@ test "times of day after the pages don't turn one repeat into doubts about other
   expect places("{shots} p3_970 p41_971").is_empty()
   expect places("{shots} p14_1138").is_empty()
 }
+
+test "Roman pages under a counter are pages, though several were lost" {
+  expect places("01_i 02_ii 03_xi 04_xii 05_1 06_2 07_3")
+    == ["pages iii to x, between 02_ii and 03_xi"]
+}
