@@ -237,3 +237,14 @@ test "however sides are spelled, lost ones are found, and pages aren't taken for
   expect lacking(names, names[0]) == lost
   expect lacking(names, names[names.size - 1]) == []
 }
+
+test "however few Roman pages are kept, a counter doesn't pass for them" (are_kept: Flags) {
+  lost = pages(2, 13).filter(page => are_kept.get(page - 2) != true)
+  front = pages(1, 14).filter(page => not lost.has(page)).map(page => roman.text(Roman(page)))
+  var names = List<Text>()
+  for numeral in front + pages(1, 20).map(page => "{page}") {
+    names.push("{(names.size + 1).zero_pad(4)}_{numeral}.tif")
+  }
+
+  expect lacking(names, names[0]) == lost
+}
