@@ -26,7 +26,8 @@
 - Of several numbers, the page is one that follows a label such as `p` or `fol`, and has over a
   third as many values as any other or keeps up with a counter. Otherwise it's the last that counts
   upward across the batch's originals, or else the one that varies most. A number after `ch`, `vol`,
-  `letter`, `item` or the like is passed over if a later one varies.
+  `letter`, `item` or the like is passed over if a later one varies. Roman numerals that are nearly
+  all different count upward, however far apart they are.
 - A number that's followed by `r` in some names and `v` in others counts as labeled. An unbroken
   number after an unlabeled one is a counter if it starts no lower, and has more values, but under a
   third more.

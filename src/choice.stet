@@ -56,7 +56,7 @@ fn behavior_of(readings: [Reading]) -> Behavior {
   Behavior {
     distinct_numbers: numbers.size,
     lowest: numbers[0],
-    counts_upward: steps_up(places) * 2 > places.size,
+    counts_upward: steps_up(places) * 2 > places.size or are_roman_pages(originals),
     // This still holds if every page was shot twice.
     keeps_up_with_counter: steps_up(shots) * 3 > shots.size
       and counters.find(originals) is not none,
@@ -64,6 +64,14 @@ fn behavior_of(readings: [Reading]) -> Behavior {
       and Set.of(readings.map(reading => (reading.section, reading.number))).size == numbers.size,
     has_both_sides: has_side(readings, "r", "recto") and has_side(readings, "v", "verso"),
   }
+}
+
+// Numerals that are nearly all different are pages, however far apart, unless they may be letters.
+fn are_roman_pages(readings: [Reading]) -> Bool {
+  readings[0].series.numerals == :roman
+    and readings.size > 1
+    and names.count_numbers(readings) * 4 > readings.size * 3
+    and readings.any(reading => reading.digits.size > 1)
 }
 
 fn has_side(readings: [Reading], letter: Str, word: Str) -> Bool {
