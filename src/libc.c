@@ -7,6 +7,7 @@
 static const char *c_string(Bytes bytes) {
   char *string = stet_allocate(bytes.size + 1);
   if (bytes.size > 0) memcpy(string, bytes.data, bytes.size);
+  string[bytes.size] = 0;
   return string;
 }
 
