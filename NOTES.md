@@ -5,6 +5,22 @@
   of its neighbor. It isn't called missing, but it's always a place to recheck.
 - Is a run that starts after 1 short of pages? It may carry on from another run, or be a camera's
   counter. It isn't called a gap, but it's always a place to recheck.
+- Should these be places to recheck? Each may have lost pages, but a whole book can have the same
+  names, so each exits with 0. Doubting them would hold back those whole books too.
+  - A second chapter lost exactly as many opening pages as the first has: `ch1_p1 ch1_p2 ch2_p3`.
+  - A short section in another style lost half its pages. Beside `1` to `30`, `003 004` are read as
+    repeats. Or the long one lost its opening, and `001` to `008` and `8` to `30` are read as one.
+  - One file in another format or padding fills a hole: `p2.tif p3.jpg p4.tif`.
+  - An unbroken counter follows a page number that has no label and never repeats: `1_1 2_2 4_3`.
+  - Most items have one page, and no word such as `letter` names them: `x7_p1 x7_p3`.
+  - A whole chapter is lost, where each starts over: `ch1_p1 ch1_p2 ch3_p1 ch3_p2`.
+- Should these be let through? Each is called missing or doubtful, though it may be whole. Letting
+  it through would also pass a section that lost most of its pages.
+  - Unmarked rescans come at the end, under a counter or in a later day's folder.
+  - Rescans with an unknown word (`_again`) cover most of a short section.
+  - A chapter or a day begins on the page or leaf where the last one ended.
+- Does the bureau name spreads (`p012-013`), or keep odd and even pages in separate folders? Neither
+  is understood, so every other page is called missing.
 
 ## Rules that must always hold
 1. A rescan never hides a gap, even if it makes the count come out right.
@@ -46,19 +62,21 @@
   names whose page falls back while a counter or a date after it goes on. Otherwise they join the
   run. If half of them repeat its pages, or their last does, those that fill a hole in it count as
   rescans. If their last three do, so do those that come before its start. Neither applies in a
-  batch that falls back or changes style more than seven times, as times of day do.
+  run that falls back or changes style more than seven times, as times of day do.
 - A number with no leading zeros goes with the padding that came nearest to it, so `100` follows
   `99` sooner than `012`. In a tie it goes with the wider.
 - `rescan`, `re-scan`, `redo`, `retake`, `reshoot`, `copy`, `dup` and the like mark a rescan,
-  anywhere in the path. A rescan that matches no run is unplaced.
+  anywhere in the path. A rescan that matches no run is unplaced. If the name ends with such a word
+  and one digit, and has another number, the digit counts attempts, so `ms7_rescan_5` isn't page 5.
 - If names that all have such a word cover more pages than the batch has originals, their commonest
   one is part of the title (`copy_book/`). It's then an ordinary word in every name, as many times
   as the title has it. Other rescan words still mark rescans.
 - A marked rescan with a counter of its own goes to a run whose pages span its number, or else come
   nearest. Of several, it goes to the last that was begun before it.
 - A name that ends unlike the rest of its run (`p12b`, `p12-2`, `p12_plate`) counts as a rescan. So
-  does `p12_v2`, where most end with `v1`, `take1` or a bare 1. An ending is let off if it's over half as common as
-  the usual one, shares no page with it and doesn't just add a word to it (`1_left 2_right`).
+  does `p12_v2`, where most end with `v1`, `take1` or a bare 1. An ending is let off if it's over
+  half as common as the usual one, shares no page with it and doesn't just add a word to it
+  (`1_left 2_right`).
 - Beside `p1`, `p1-2` and `p1 (2)` are always further shots, and never a second section or an
   original. A longer number (`p1_0012`) is one only if plain names are at least as common.
 - `r`, `recto`, `a`, `f` and `front` after the number mean a front, and `v`, `verso`, `b` and `back`
@@ -68,5 +86,6 @@
 - `12_v2` is a version, unless other names end like `12_r2`. `iv` is the back of leaf i if there are
   names like `ir`, unless its own section has none of those, and has pages like `iii`.
 - In a run of leaves, a name with no side is the front if no fronts are marked, and else unplaced.
-- Leading zeros are only blamed for the order of names in one run that are the same up to the page.
+- Leading zeros are only blamed for the order of names in one run that are the same up to the page,
+  so those in a chapter's number or a counter get no warning.
 - Bytes that aren't UTF-8, and control characters, are printed as U+FFFD.
