@@ -13,3 +13,7 @@ pub fn lines_under(heading: Str, report: Str) -> List<Text> {
   rest = report.cut_text("\n{heading}\n").1 else return []
   rest.cut_text("\n\n").0.lines().map(line => "{line.trim()}").sorted()
 }
+
+pub fn pages(first: Int, last: Int) -> List<Int> {
+  List.filled_by(max(last - first + 1, 0), at => first + at)
+}

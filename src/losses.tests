@@ -1,6 +1,6 @@
 // These tests make up batches whose names are easy to misread, and check that the pages that are
 // left without an original are the ones that were really lost. What follows from there is proved.
-import ./batches { batch }
+import ./batches { batch, pages }
 import ./roman { Roman }
 import ./runs
 
@@ -12,10 +12,6 @@ fn lacking(names: [Text], file: Str) -> List<Int> {
     else panic("the file is one of the names")
   pages(run.unit.position(1, :front), run.last().position)
     .filter(page => not run.scans.any(scan => scan.position == page and not scan.is_rescan))
-}
-
-fn pages(first: Int, last: Int) -> List<Int> {
-  List.filled_by(max(last - first + 1, 0), at => first + at)
 }
 
 // All that tells the names of a batch's first part from those of its second.

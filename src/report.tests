@@ -3,7 +3,7 @@ import ./batches { batch }
 fn report_on(names: Str) -> Report { Report(runs.infer(batch(names)), false) }
 
 // Returns the places to recheck, apart from the ends.
-fn places(names: Str) -> List<Text> {
+pub fn places(names: Str) -> List<Text> {
   report = report_on(names)
   report.missing + report.doubtful + report.unplaced
 }

@@ -1,6 +1,9 @@
-// These tests give the whole report on small batches whose names have two numbers.
+// These tests are of names that have two numbers. Each naming has the whole report on a small
+// batch, and then made-up books whose places to recheck are compared with what was really lost.
 import server/scenarios { CommandResult, run_command }
+import ./batches { pages }
 import ./main { with_tool }
+import ./report { places }
 
 fn expect_output(stems: Str, exit_code: u8, stdout: Str) {
   input = stems.words().map(stem => "{stem}.tif\n").join("")
@@ -8,6 +11,18 @@ fn expect_output(stems: Str, exit_code: u8, stdout: Str) {
     expect run_command("", input: input) == CommandResult { exit_code, stdout }
   })
 }
+
+fn doubt(before: Str, after: Str) -> Text {
+  "pages may be missing between {before} and {after}, where another number skips"
+}
+
+fn gap(first: Int, last: Int, before: Str, after: Str) -> Text {
+  lost = if first == last { "page {first}" } else { "pages {first} to {last}" }
+  "{lost}, between {before} and {after}"
+}
+
+type Few = Int where 0 <= it <= 3
+type Several = Int where 1 <= it <= 12
 
 test "a skip beside an unbroken counter is doubtful" with scenarios {
   stdout = """
@@ -58,4 +73,35 @@ test "a camera's counter may skip" with scenarios {
 
     """
   expect_output("img4311_1 img4312_2 img4313_3 img4315_4 img4316_5", 0, stdout)
+}
+
+// How many pages were lost, and how many were then kept.
+type Stretches = List<(Few, Several)> where it.size <= 6
+
+// By NOTES.md, most steps have to be of one page, so each stretch keeps one more.
+test "each loss beside a counter is told once, whichever number is read as the page" (
+  is_counter_first: Bool,
+  were_lost_pages_shot: Bool,
+  stretches: Stretches,
+) {
+  var names = List<Text>(), expected = List<Text>(), last = 0
+  opening: Stretches = [(0, 2)]
+  for (lost_count, kept_count) in opening + stretches {
+    for page in pages(last + lost_count + 1, last + lost_count + kept_count + 1) {
+      shot = (if were_lost_pages_shot { page } else { names.size + 1 }).zero_pad(4)
+      name = if is_counter_first { "text_{shot}_{page}" } else { "text_{page}_{shot}" }
+      if page > last + 1 {
+        before = names[names.size - 1]
+        is_sure = is_counter_first or were_lost_pages_shot
+        expected.push(
+          if is_sure { gap(last + 1, page - 1, before, name) } else { doubt(before, name) }
+        )
+      }
+
+      names.push(name)
+      last = page
+    }
+  }
+
+  expect places(names.join(" ")) == expected
 }
