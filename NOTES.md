@@ -11,7 +11,6 @@
   - A short section in another style lost half its pages. Beside `1` to `30`, `003 004` are read as
     repeats. Or the long one lost its opening, and `001` to `008` and `8` to `30` are read as one.
   - One file in another format or padding fills a hole: `p2.tif p3.jpg p4.tif`.
-  - An unbroken counter follows a page number that has no label and never repeats: `1_1 2_2 4_3`.
   - Most items have one page, and no word such as `letter` names them: `x7_p1 x7_p3`.
   - A whole chapter is lost, where each starts over: `ch1_p1 ch1_p2 ch3_p1 ch3_p2`.
 - Should these be let through? Each is called missing or doubtful, though it may be whole. Letting
@@ -32,6 +31,8 @@
 6. I get no report if strverscmp's answers contradict each other, and leading zeros never make or
    hide a gap.
 7. I'm always warned that pages lost from the end of a run leave no gap.
+8. A skip in another number, of a kind given below, never exits with 0, and its line names the files
+   on either side.
 
 ## Other rules
 - The list's own order doesn't matter. Blank lines and spaces around a name are ignored. A list
@@ -86,6 +87,11 @@
 - `12_v2` is a version, unless other names end like `12_r2`. `iv` is the back of leaf i if there are
   names like `ir`, unless its own section has none of those, and has pages like `iii`.
 - In a run of leaves, a name with no side is the front if no fronts are marked, and else unplaced.
+- In a run whose page is in digits and follows no label, even if it has sides, another number is
+  watched if it starts no higher than the page, and rises by exactly 1 in over half the steps from
+  one original to the next. A step is doubtful where it skips a value that no file of the run has in
+  that place, unless a gap is told there. A step gets one line, however many numbers skip.
+- A run's skips come after its other doubts.
 - Leading zeros are only blamed for the order of names in one run that are the same up to the page,
   so those in a chapter's number or a counter get no warning.
 - Bytes that aren't UTF-8, and control characters, are printed as U+FFFD.

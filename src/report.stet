@@ -4,6 +4,7 @@ import ./gaps { Gap, Position, Scan }
 import ./roman { Roman }
 import ./runs { Layout, Run, Unplaced }
 import ./sides
+import ./skips { Skip }
 
 const end_warning = "Pages lost from the end of a run leave no gap, and nor does a whole lost run."
 
@@ -112,6 +113,7 @@ fn doubt_lines(run: Run, all_runs: [Run]) -> List<Text> {
     }
   }
 
+  claim every skip in run.skips { result.has(describe_skip(skip)) }
   claim (result.is_empty() and gaps.find(run.scans).gaps.is_empty()) == is_whole(run)
 
   var lines = List<Text>()
@@ -121,6 +123,7 @@ fn doubt_lines(run: Run, all_runs: [Run]) -> List<Text> {
   )
   if absent_side(run) is some(line) { lines.push(line) }
   if listed_twice(run) is some(line) { lines.push(line) }
+  lines.append(run.skips.map(skip => describe_skip(skip)))
   lines
 }
 
@@ -141,6 +144,12 @@ fn describe_gap(run: Run, gap: Gap) -> Text {
 
   lost = span(run, gap.before.position + 1, gap.after.position - 1)
   "{lost}, between {gap.before.file.name} and {gap.after.file.name}"
+}
+
+fn describe_skip(skip: Skip) -> Text {
+  claim result.contains(skip.before.name) and result.contains(skip.after.name)
+
+  "pages may be missing between {skip.before.name} and {skip.after.name}, where another number skips"
 }
 
 fn late_start(run: Run, all_runs: [Run]) -> Text? {
@@ -263,6 +272,7 @@ spec fn is_whole(run: Run) -> Bool {
     })
     and has_both_sides(run)
     and has_distinct_names(run.scans)
+    and run.skips.is_empty()
 }
 
 // The front of leaf n has position 2n, and its back has the next.

@@ -8,11 +8,18 @@ import ./order { File }
 import ./restarts
 import ./roman { Roman }
 import ./sides { Unit }
+import ./skips { Placed, Skip }
 import ./titles
 import ./zeros { Misorder }
 
 // Its scans are in page order, and each page's originals come before its rescans.
-pub data Run { numerals: Numerals, unit: Unit, scans: List<Scan>, misorders: List<Misorder> }
+pub data Run {
+  numerals: Numerals,
+  unit: Unit,
+  scans: List<Scan>,
+  skips: List<Skip>,
+  misorders: List<Misorder>,
+}
   where not scans.is_empty()
     and every i in 1..scans.size { scans[i - 1].position <= scans[i].position }
 
@@ -143,19 +150,21 @@ fn Layout.add_run(edit self, readings: [Reading]) {
     }
   }
 
-  var scans = List<Scan>()
+  var placed = List<Placed>()
   for side, one_side in by_side {
     for reading in endings.mark_odd(sides.mark_out_of_turn(one_side)) {
-      position = unit.position(reading.number, side)
-      scans.push(Scan { file: reading.file, position, is_rescan: reading.is_rescan })
+      placed.push(Placed { reading, position: unit.position(reading.number, side) })
     }
   }
 
-  scans.sort_by(scan => (scan.position, scan.is_rescan, scan.file.rank))
+  placed.sort_by(each => (each.position, each.reading.is_rescan, each.reading.file.rank))
   @runs.push(Run {
     numerals: readings[0].series.numerals,
     unit,
-    scans,
+    scans: placed.map(each => {
+      Scan { file: each.reading.file, position: each.position, is_rescan: each.reading.is_rescan }
+    }),
+    skips: skips.within(placed),
     misorders: zeros.find(readings),
   })
 }

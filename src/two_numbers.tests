@@ -105,3 +105,16 @@ test "each loss beside a counter is told once, whichever number is read as the p
 
   expect places(names.join(" ")) == expected
 }
+
+test "a number isn't watched beside a label or a Roman page, or if it doesn't keep step" {
+  expect places(each("1_p1 2_p2 3_p3 6_p4", "1_i 2_ii 3_iii 6_iv", "1_1 2_2 4_3")).is_empty()
+}
+
+test "a watched number may follow the page, and two that skip together get one line" {
+  expect places("1r_1 1v_2 2r_3 2v_6") == [doubt("2r_3", "2v_6")]
+  expect places("1_1_1 2_2_2 3_3_3 6_6_4") == [doubt("3_3_3", "6_6_4")]
+}
+
+test "a rescan accounts for only the value that it has" {
+  expect places("1_1 2_2 3_2_redo 5_3 6_4") == [doubt("2_2", "5_3")]
+}
