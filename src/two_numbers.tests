@@ -118,3 +118,28 @@ test "a watched number may follow the page, and two that skip together get one l
 test "a rescan accounts for only the value that it has" {
   expect places("1_1 2_2 3_2_redo 5_3 6_4") == [doubt("2_2", "5_3")]
 }
+
+test "a skip among files that count as one page is doubtful" with scenarios {
+  stdout = """
+    8 files: 8 in 1 run, 0 unplaced. 0 gaps found.
+
+    Doubtful:
+      pages may be missing between deed7_p1.tif and deed7_p3.tif, where another number skips
+
+    Pages lost from the end of a run leave no gap, and nor does a whole lost run.
+    Check in the book what comes after:
+      deed7_p1.tif (page 7)
+
+    Runs:
+      pages 1 to 7 in 8 files, from deed1_p1.tif to deed7_p1.tif
+
+    Scanned more than once, and counted once:
+      page 7: deed7_p1.tif, deed7_p3.tif
+
+    """
+  expect_output(
+    "deed1_p1 deed2_p1 deed3_p1 deed4_p1 deed5_p1 deed6_p1 deed7_p1 deed7_p3",
+    1,
+    stdout,
+  )
+}
