@@ -143,3 +143,24 @@ test "a skip among files that count as one page is doubtful" with scenarios {
     stdout,
   )
 }
+
+// How many pages a deed lost before each that it kept, after its first.
+type Losses = List<Few> where it.size <= 4
+
+test "each page lost from inside an item is told, whatever the items are called" (
+  long_deed: Several,
+  losses: Losses,
+) {
+  (item, label) = each(("deed", "p"), ("", "page_"), ("box3_x", "fol"))
+  var names = pages(1, 16).map(deed => "{item}{deed}_{label}1")
+  var expected = List<Text>(), last = 1
+  stem = "{item}{long_deed}_{label}"
+  for lost_count in losses {
+    page = last + lost_count + 1
+    names.push("{stem}{page}")
+    if lost_count > 0 { expected.push(doubt("{stem}{last}", "{stem}{page}")) }
+    last = page
+  }
+
+  expect places(names.join(" ")) == expected
+}
