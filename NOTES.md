@@ -11,7 +11,6 @@
   - A short section in another style lost half its pages. Beside `1` to `30`, `003 004` are read as
     repeats. Or the long one lost its opening, and `001` to `008` and `8` to `30` are read as one.
   - One file in another format or padding fills a hole: `p2.tif p3.jpg p4.tif`.
-  - Most items have one page, and no word such as `letter` names them: `x7_p1 x7_p3`.
   - A whole chapter is lost, where each starts over: `ch1_p1 ch1_p2 ch3_p1 ch3_p2`.
 - Should these be let through? Each is called missing or doubtful, though it may be whole. Letting
   it through would also pass a section that lost most of its pages.
@@ -91,6 +90,9 @@
   watched if it starts no higher than the page, and rises by exactly 1 in over half the steps from
   one original to the next. A step is doubtful where it skips a value that no file of the run has in
   that place, unless a gap is told there. A step gets one line, however many numbers skip.
+- Where files that count as one page differ in a number after a page label, each skip in that number
+  is doubtful: `deed7_p1 deed7_p3`. By rule 1 it stays so if the numbers between have only files
+  with a rescan word or a longer ending, such as `deed7_p2_rescan` or `deed7_p2 (2)`.
 - A run's skips come after its other doubts.
 - Leading zeros are only blamed for the order of names in one run that are the same up to the page,
   so those in a chapter's number or a counter get no warning.

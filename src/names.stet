@@ -29,6 +29,9 @@ pub type PageNumber = Int where 0 <= it <= max_number
 pub type Side = front | back
 pub type Numerals = arabic | roman
 
+// What the word before a number says that it counts.
+pub type Label = page | section | unlabeled
+
 // Why a file is in no run.
 pub table Reason | text: Str {
   too_long       | "it's too long for one filename, so put each on its own line"
@@ -80,6 +83,32 @@ pub fn Reading.may_be_padded_like(self, other: Reading) -> Bool {
 
 // The numbers before the page, and then those after it.
 pub fn Reading.other_numbers(self) -> List<Int> { @section + numbers_in(@tail) }
+
+// The label of each of the other numbers.
+pub fn Reading.other_labels(self) -> List<Label> {
+  labels_in(@series.words, word => word == "#")
+    + labels_in(@tail, word => word.to_int() is not none)
+}
+
+fn labels_in(words: [Text], is_number: fn(Text) -> Bool) -> List<Label> {
+  var labels = List<Label>(), latest = Label.unlabeled
+  for word in words {
+    if is_number(word) { labels.push(latest) }
+    latest = label_named(word)
+  }
+
+  labels
+}
+
+fn label_named(word: Str) -> Label {
+  if page_labels.has(word) {
+    :page
+  } else if section_labels.has(word) {
+    :section
+  } else {
+    :unlabeled
+  }
+}
 
 pub fn numbers_in(tail: [Text]) -> List<Int> { tail.filter_map(word => word.to_int()) }
 

@@ -9,8 +9,11 @@ pub data Skip { before: File, after: File }
 // A file of a run, and where it is in that run.
 pub data Placed { reading: Reading, position: Position }
 
-// Takes the files of one run.
-pub fn within(run: [Placed]) -> List<Skip> { beside_pages(run) }
+// Takes the files of one run, in page order.
+pub fn within(run: [Placed]) -> List<Skip> {
+  pages = run.chunks_by(each => each.position).filter(page => page.size > 1)
+  beside_pages(run) + pages.flat_map(page => inside_page(page.map(each => each.reading)))
+}
 
 // A page number with no label may really be a counter, and a number that keeps step with it the
 // page. One that starts higher is more likely a camera's, which skips each shot that's thrown away.
@@ -64,3 +67,49 @@ fn Taken.new(values: [Int]) -> Taken {
 
 // Whether no file has some value above `low` and below `high`, both of which are taken.
 fn Taken.has_hole(self, low: Int, high: Int) -> Bool { high - low > @ranks[high] - @ranks[low] }
+
+// One of the files that count as one page, with a number that's labeled as its own page.
+data Part { file: File, number: Int, is_rescan: Bool }
+
+// What was read as the page may really be an item, with pages of its own, as in deed7_p3.
+fn inside_page(readings: [Reading]) -> List<Skip> {
+  labeled = readings.filter(reading => reading.other_labels().has(:page))
+  plainest = labeled.map(reading => reading.tail.size).min() else return []
+  var by_place = Map<Size, List<Part>>()
+  for reading in labeled {
+    // The run takes most of an item's later pages for rescans, so this goes by the name alone.
+    is_rescan = not reading.marks.is_empty() or reading.tail.size > plainest
+    labels = reading.other_labels()
+    for at, number in reading.other_numbers() {
+      if labels[at] != :page { continue }
+      place = labels[..at].count(label => label == :page)
+      by_place.get_or_insert(place, []).push(Part { file: reading.file, number, is_rescan })
+    }
+  }
+
+  Set.of(by_place.values().flat_map(parts => among_parts(parts))).keys()
+}
+
+fn among_parts(take parts: List<Part>) -> List<Skip> {
+  parts.sort_by(part => (part.number, part.is_rescan))
+  parts.dedup_by(part => part.number)
+
+  var skips = List<Skip>(), original: Size? = none  // The latest since a number was skipped
+  for at, part in parts {
+    if at > 0 and part.number - parts[at - 1].number > 1 {
+      skips.push(Skip { before: parts[at - 1].file, after: part.file })
+      original = none
+    }
+
+    if part.is_rescan { continue }
+
+    // Rescans that make the count come out right don't hide a skip.
+    if original is some(earlier) and earlier < at - 1 {
+      skips.push(Skip { before: parts[earlier].file, after: part.file })
+    }
+
+    original = at
+  }
+
+  skips
+}

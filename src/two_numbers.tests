@@ -164,3 +164,12 @@ test "each page lost from inside an item is told, whatever the items are called"
 
   expect places(names.join(" ")) == expected
 }
+
+test "a rescan neither hides nor makes a skip inside an item" {
+  deeds = pages(1, 12).map(deed => "deed{deed}_p1").join(" ")
+  (stem, again) = ("deed{each(5, 12)}_p", each("_rescan", "(2)", "_again"))
+  expect places("{deeds} {stem}2{again} {stem}3") == [doubt("{stem}1", "{stem}3")]
+  expect places("{deeds} {stem}2{again} {stem}4") == [doubt("{stem}2{again}", "{stem}4")]
+  expect places("{deeds} {stem}1{again} {stem}3 {stem}3{again}") == [doubt("{stem}1", "{stem}3")]
+  expect places("{deeds} {stem}2 {stem}2{again} {stem}3").is_empty()
+}
