@@ -173,3 +173,25 @@ test "a rescan neither hides nor makes a skip inside an item" {
   expect places("{deeds} {stem}1{again} {stem}3 {stem}3{again}") == [doubt("{stem}1", "{stem}3")]
   expect places("{deeds} {stem}2 {stem}2{again} {stem}3").is_empty()
 }
+
+test "a skipped chapter is doubtful" with scenarios {
+  stdout = """
+    6 files: 6 in 3 runs, 0 unplaced. 0 gaps found.
+
+    Doubtful:
+      pages may be missing between ch2_p2.tif and ch4_p1.tif, where another number skips
+
+    Pages lost from the end of a run leave no gap, and nor does a whole lost run.
+    Check in the book what comes after:
+      ch1_p2.tif (page 2)
+      ch2_p2.tif (page 2)
+      ch4_p2.tif (page 2)
+
+    Runs:
+      pages 1 to 2 in 2 files, from ch1_p1.tif to ch1_p2.tif
+      pages 1 to 2 in 2 files, from ch2_p1.tif to ch2_p2.tif
+      pages 1 to 2 in 2 files, from ch4_p1.tif to ch4_p2.tif
+
+    """
+  expect_output("ch1_p1 ch1_p2 ch2_p1 ch2_p2 ch4_p1 ch4_p2", 1, stdout)
+}
