@@ -75,7 +75,7 @@ test "a camera's counter may skip" with scenarios {
   expect_output("img4311_1 img4312_2 img4313_3 img4315_4 img4316_5", 0, stdout)
 }
 
-// How many pages were lost, and how many were then kept.
+// How many pages or sections were lost, and how many pages were then kept.
 type Stretches = List<(Few, Several)> where it.size <= 6
 
 // By NOTES.md, most steps have to be of one page, so each stretch keeps one more.
@@ -194,4 +194,27 @@ test "a skipped chapter is doubtful" with scenarios {
 
     """
   expect_output("ch1_p1 ch1_p2 ch2_p1 ch2_p2 ch4_p1 ch4_p2", 1, stdout)
+}
+
+// The sections are padded in turn, and may have plates, so the report doesn't list like runs
+// together or in order.
+test "each lost section is told, between the files on either side" (
+  has_plates: Bool,
+  sections: Stretches,
+) {
+  (item, label) = each(("ch", "_p"), ("ms7/Vol-", "/"), ("vol2_letter", "_page"))
+  var names = List<Text>(), plates = List<Text>(), expected = List<Text>(), number = 0
+  opening: Stretches = [(0, 2), (0, 2)]
+  for at, (lost_count, page_count) in opening + sections {
+    number += lost_count + 1
+    stem = "{item}{number.zero_pad(at % 3 + 1)}"
+    if lost_count > 0 {
+      expected.push(doubt(names[names.size - 1], "{stem}{label}1"))
+    }
+
+    names.extend(pages(1, page_count).map(page => "{stem}{label}{page}"))
+    if has_plates and at == 1 { plates = ["{stem}_plate1", "{stem}_plate2"] }
+  }
+
+  expect places((names + plates).join(" ")).sorted() == expected.sorted()
 }
