@@ -11,7 +11,6 @@
   - A short section in another style lost half its pages. Beside `1` to `30`, `003 004` are read as
     repeats. Or the long one lost its opening, and `001` to `008` and `8` to `30` are read as one.
   - One file in another format or padding fills a hole: `p2.tif p3.jpg p4.tif`.
-  - A whole chapter is lost, where each starts over: `ch1_p1 ch1_p2 ch3_p1 ch3_p2`.
 - Should these be let through? Each is called missing or doubtful, though it may be whole. Letting
   it through would also pass a section that lost most of its pages.
   - Unmarked rescans come at the end, under a counter or in a later day's folder.
@@ -93,7 +92,11 @@
 - Where files that count as one page differ in a number after a page label, each skip in that number
   is doubtful: `deed7_p1 deed7_p3`. By rule 1 it stays so if the numbers between have only files
   with a rescan word or a longer ending, such as `deed7_p2_rescan` or `deed7_p2 (2)`.
-- A run's skips come after its other doubts.
+- Runs that have the same words before the page are taken in the order of their sections' numbers.
+  It's doubtful where a number after `ch`, `vol`, `letter` or the like skips from one to the next,
+  and every other number before the page stays the same. That number may follow the page, as in
+  `p1_vol3`. The line names the earlier run's last file, and the later run's first.
+- A run's skips come after its other doubts. A skip between two runs goes with the earlier.
 - Leading zeros are only blamed for the order of names in one run that are the same up to the page,
   so those in a chapter's number or a counter get no warning.
 - Bytes that aren't UTF-8, and control characters, are printed as U+FFFD.

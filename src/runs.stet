@@ -8,7 +8,7 @@ import ./order { File }
 import ./restarts
 import ./roman { Roman }
 import ./sides { Unit }
-import ./skips { Placed, Skip }
+import ./skips { Extent, Placed, Skip }
 import ./titles
 import ./zeros { Misorder }
 
@@ -17,7 +17,8 @@ pub data Run {
   numerals: Numerals,
   unit: Unit,
   scans: List<Scan>,
-  skips: List<Skip>,
+  extent: Extent,
+  skips: List<Skip>,  // Those within it, and then any between it and the next run
   misorders: List<Misorder>,
 }
   where not scans.is_empty()
@@ -61,7 +62,15 @@ fn propose(files: [File]) -> Layout {
 
   layout.runs.sort_by(run => run.first().file.rank)
   layout.unplaced.sort_by(each => each.file.rank)
+  layout.add_skips_between_runs()
   layout
+}
+
+fn Layout.add_skips_between_runs(edit self) {
+  for (earlier, later) in skips.between(@runs.map(run => run.extent)) {
+    skip = Skip { before: @runs[earlier].last().file, after: @runs[later].first().file }
+    @runs[earlier].skips.push(skip)
+  }
 }
 
 data Batch { series: List<List<Reading>>, unreadable: List<Unplaced> }
@@ -164,6 +173,7 @@ fn Layout.add_run(edit self, readings: [Reading]) {
     scans: placed.map(each => {
       Scan { file: each.reading.file, position: each.position, is_rescan: each.reading.is_rescan }
     }),
+    extent: Extent(readings),
     skips: skips.within(placed),
     misorders: zeros.find(readings),
   })

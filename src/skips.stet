@@ -113,3 +113,57 @@ fn among_parts(take parts: List<Part>) -> List<Skip> {
 
   skips
 }
+
+// A file from a run's first section and one from its last, since a run can carry on through
+// several.
+pub type Extent { first: Reading, last: Reading }
+
+// Takes the files of one run.
+pub fn Extent.new(readings: [Reading]) -> Extent {
+  unmarked = readings.filter(reading => reading.marks.is_empty())
+  Extent {
+    first: unmarked.min_by(reading => section_of(reading)) else panic("a run has an original"),
+    last: unmarked.max_by(reading => section_of(reading)) else panic("a run has an original"),
+  }
+}
+
+// The numbers before the page, and any after it that name a section, as in p1_vol2.
+fn section_of(reading: Reading) -> List<Int> {
+  var section = List<Int>()
+  labels = reading.other_labels()
+  for at, number in reading.other_numbers() {
+    if at < reading.section.size or labels[at] == :section { section.push(number) }
+  }
+
+  section
+}
+
+// Returns the indexes of the runs on either side of each skip in a section's number.
+pub fn between(runs: [Extent]) -> List<(Int, Int)> {
+  in_order = List.filled_by(runs.size, at => at).sorted_by(at => section_of(runs[at].first))
+  var pairs = List<(Int, Int)>()
+  for _, alike in in_order.group_by(at => runs[at].first.series.words) {
+    var furthest = alike[0]
+    for at in alike[1..] {
+      if skips_a_section(runs[furthest].last, runs[at].first) { pairs.push((furthest, at)) }
+      if section_of(runs[at].last) >= section_of(runs[furthest].last) { furthest = at }
+    }
+  }
+
+  pairs
+}
+
+// Whether a section's number skips, while every other number before the page stays the same.
+fn skips_a_section(earlier: Reading, later: Reading) -> Bool {
+  (from, to) = (section_of(earlier), section_of(later))
+  for at, low in from {
+    high = to.get(at) else break
+    if high == low { continue }
+    if high - low <= 1 { return false }
+    return at >= earlier.section.size
+      or (earlier.other_labels()[at] == :section
+        and earlier.section[at + 1..] == later.section[at + 1..])
+  }
+
+  false
+}

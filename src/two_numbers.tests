@@ -218,3 +218,19 @@ test "each lost section is told, between the files on either side" (
 
   expect places((names + plates).join(" ")).sorted() == expected.sorted()
 }
+
+test "a run that carries on through chapters is compared by its last" {
+  book = "ch1_p1 ch1_p2 ch2_p3 ch2_p4 ch3_p5 ch3_p6 {each("", "ch1_pi ch1_pii")}"
+  expect places("{book} ch4_p1 ch4_p2").is_empty()
+  expect places("{book} ch5_p1 ch5_p2") == [doubt("ch3_p6", "ch5_p1")]
+}
+
+test "a section's number may follow the page, and its pages may be in other numerals" {
+  expect places("p1_vol1 p2_vol1 p1_vol3 p2_vol3") == [doubt("p2_vol1", "p1_vol3")]
+  expect places("ch1_pi ch1_pii ch3_p1 ch3_p2") == [doubt("ch1_pii", "ch3_p1")]
+}
+
+test "a number may skip between runs if no word names it, or if the names differ otherwise" {
+  (earlier, later) = each(("0901", "0905"), ("vol1_ch2", "vol2_ch4"), ("ch1", "part3"))
+  expect places("{earlier}_p1 {earlier}_p2 {later}_p1 {later}_p2").is_empty()
+}
