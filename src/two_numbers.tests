@@ -234,3 +234,40 @@ test "a number may skip between runs if no word names it, or if the names differ
   (earlier, later) = each(("0901", "0905"), ("vol1_ch2", "vol2_ch4"), ("ch1", "part3"))
   expect places("{earlier}_p1 {earlier}_p2 {later}_p1 {later}_p2").is_empty()
 }
+
+test "a bare page that starts over before a counter is whole" with scenarios {
+  stdout = """
+    7 files: 7 in 2 runs, 0 unplaced. 0 gaps found.
+
+    Pages lost from the end of a run leave no gap, and nor does a whole lost run.
+    Check in the book what comes after:
+      3_03.tif (page 3)
+      4_07.tif (page 4)
+
+    Runs:
+      pages 1 to 3 in 3 files, from 1_01.tif to 3_03.tif
+      pages 1 to 4 in 4 files, from 1_04.tif to 4_07.tif
+
+    """
+  expect_output("1_01 2_02 3_03 1_04 2_05 3_06 4_07", 0, stdout)
+}
+
+test "a bare page that starts over after Roman pages shows its own gap" with scenarios {
+  stdout = """
+    8 files: 8 in 2 runs, 0 unplaced. 1 gap found.
+
+    Missing:
+      page 4, between 3_06.tif and 5_07.tif
+
+    Pages lost from the end of a run leave no gap, and nor does a whole lost run.
+    Check in the book what comes after:
+      6_08.tif (page 6)
+      iii_03.tif (page iii)
+
+    Runs:
+      pages 1 to 6 in 5 files, from 1_04.tif to 6_08.tif
+      pages i to iii in 3 files, from i_01.tif to iii_03.tif
+
+    """
+  expect_output("i_01 ii_02 iii_03 1_04 2_05 3_06 5_07 6_08", 1, stdout)
+}
