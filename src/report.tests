@@ -1,6 +1,6 @@
 import ./batches { batch }
 
-fn report_on(names: Str) -> Report { Report(runs.infer(batch(names)), false) }
+pub fn report_on(names: Str) -> Report { Report(runs.infer(batch(names)), false) }
 
 // Returns the places to recheck, apart from the ends.
 pub fn places(names: Str) -> List<Text> {

@@ -3,7 +3,8 @@
 import server/scenarios { CommandResult, run_command }
 import ./batches { pages }
 import ./main { with_tool }
-import ./report { places }
+import ./report { places, report_on }
+import ./roman { Roman }
 
 fn expect_output(stems: Str, exit_code: u8, stdout: Str) {
   input = stems.words().map(stem => "{stem}.tif\n").join("")
@@ -270,4 +271,66 @@ test "a bare page that starts over after Roman pages shows its own gap" with sce
 
     """
   expect_output("i_01 ii_02 iii_03 1_04 2_05 3_06 5_07 6_08", 1, stdout)
+}
+
+// What tells a book's sections apart, besides the counter.
+type Sections = nothing | roman_front | words | roman_and_words | numbers
+
+fn Sections.stem(self, at: Size, label: Str, page: Int) -> Text {
+  is_roman = at == 0 and self is :roman_front | :roman_and_words
+  prefix = match self {
+    :nothing | :roman_front => ""
+    :words | :roman_and_words => "ms7_{"z".repeat(at + 1)}_"
+    :numbers => "{at + 1}/"
+  }
+
+  "{prefix}{label}{if is_roman { roman.text(Roman(page)) } else { "{page}" }}"
+}
+
+type Lengths = List<Several> where 1 <= it.size <= 8
+
+test "a whole book has nothing to recheck, however its sections start over before a counter" (
+  sections: Sections,
+  first_shot: Several,
+  front: Several,
+  rest: Lengths,
+) {
+  var names = List<Text>()
+  for at, length in [front + 1] + rest.map(each => Int(each)) {
+    for page in pages(1, length) {
+      names.push("{sections.stem(at, "", page)}_{(first_shot + names.size).zero_pad(2)}")
+    }
+  }
+
+  expect places(names.join(" ")) == []
+}
+
+// What follows the counter in each shot of a page.
+table Fate       | endings: [Str] {
+  kept           | [""]
+  lost           | []
+  shot_twice     | ["", ""]
+  rescanned      | ["", "_redo"]
+  only_rescanned | ["_redo"]
+}
+
+type Fates = List<Fate> where it.size <= 5
+
+// By NOTES.md, the number has to count upward from 1, so each section keeps its first pages.
+test "a bare page that starts over before a counter is read as if it had a label" (
+  sections: Sections,
+  front: Fates,
+  body: Fates,
+) {
+  var names = List<Text>()
+  for at, fates in [front, body] {
+    for index, fate in List.filled(6, Fate.kept) + fates {
+      for ending in fate.endings {
+        names.push("{sections.stem(at, "PG", index + 1)}_{(names.size + 1).zero_pad(2)}{ending}")
+      }
+    }
+  }
+
+  labeled = names.join(" ")
+  expect report_on(labeled.replace("PG", "")).text() == report_on(labeled).text().replace("PG", "")
 }
