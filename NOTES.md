@@ -31,6 +31,8 @@
 7. I'm always warned that pages lost from the end of a run leave no gap.
 8. A skip in another number, of a kind given below, never exits with 0, and its line names the files
    on either side.
+9. A whole book gets no gap and no doubt if it starts over before an unbroken counter, or within one
+   value of a number before the page, as given below.
 
 ## Other rules
 - The list's own order doesn't matter. Blank lines and spaces around a name are ignored. A list
@@ -46,6 +48,12 @@
 - A number that's followed by `r` in some names and `v` in others counts as labeled. An unbroken
   number after an unlabeled one is a counter if it starts no lower, and has more values, but under a
   third more.
+- Where an unbroken counter follows a number that counts upward and starts over at 1, that number
+  counts as labeled, though a real label comes first. Marked rescans may have some of the counter's
+  values. In the counter's order, the number has to rise by 1 to 3, or turn a leaf, in at least half
+  the steps that don't end at 1. It starts over where it falls to 1, or is 1 just after Roman pages
+  or differently named ones. Across different names it has to rise in over half of all the steps
+  where it doesn't start over.
 - An unlabeled number that's the same in all such names (`map_1890`) is unplaced. So are Roman
   numerals that never vary, or are all single letters (`appendix_c`).
 - Names with different words before the page number are in different runs.

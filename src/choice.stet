@@ -1,9 +1,8 @@
 // Picks the page number in a name that has several numbers, such as ms7_v2_0041_300dpi.tif, by how
 // each behaves across the batch.
+import ./bare_pages
 import ./counters
 import ./names { PageNumber, Reading, Series }
-
-const max_step = 3  // Numbers still count upward if a leaf is lost here and there.
 
 data Behavior {
   distinct_numbers: Size,
@@ -16,14 +15,18 @@ data Behavior {
 
 // Takes the possible readings of each file, from left to right, and returns one for each file.
 pub fn choose(options: [List<Reading>]) -> List<Reading> {
+  all = options.flat_map(each => each)
+  starting_over = bare_pages.find(all)
   var behaviors = Map<Series, Behavior>()
-  for series, readings in options.flat_map(each => each).group_by(reading => reading.series) {
+  for series, readings in all.group_by(reading => reading.series) {
     behaviors[series] = behavior_of(readings)
   }
 
   options.map(readings => {
     candidates = after_sections(readings, behaviors)
-    candidates[best(candidates, behaviors)]
+    var page = candidates[best(candidates, behaviors, starting_over)]
+    page.series.starts_over_before_counter = starting_over.has(page.series)
+    page
   })
 }
 
@@ -95,14 +98,13 @@ fn steps_up(places: [(List<Int>, PageNumber, Bool)]) -> Int {
   for at in 1..places.size {
     (_, earlier, was_back) = places[at - 1]
     (_, later, is_back) = places[at]
-    is_turned_over = later == earlier and is_back and not was_back
-    if is_turned_over or 1 <= later - earlier <= max_step { count += 1 }
+    if names.is_step_up((earlier, was_back), (later, is_back)) { count += 1 }
   }
 
   count
 }
 
-fn best(readings: [Reading], behaviors: Map<Series, Behavior>) -> Size {
+fn best(readings: [Reading], behaviors: Map<Series, Behavior>, starting_over: Set<Series>) -> Size {
   seen = readings.map(reading => behaviors[reading.series])
   most = seen.map(each => each.distinct_numbers).max() else panic("a file here has a reading")
 
@@ -112,6 +114,8 @@ fn best(readings: [Reading], behaviors: Map<Series, Behavior>) -> Size {
     is_named = readings[at].series.is_labeled() or each.has_both_sides
     if is_named and (varies or each.keeps_up_with_counter) { return at }
   }
+
+  if readings.find_last_where(each => starting_over.has(each.series)) is some(at) { return at }
 
   // Chapters and a scanner's counter go up too, but they usually come before the page.
   last = seen.find_last_where(each => each.counts_upward)

@@ -4,6 +4,8 @@ import ./roman { Roman }
 
 const max_number = 999_999_999_999_999_999  // Longer strings of digits are read as words.
 
+const max_step = 3  // Numbers still count upward if a leaf is lost here and there.
+
 const max_path_bytes = 4096  // Linux's PATH_MAX
 
 const image_extensions: List<Text> = [
@@ -43,9 +45,15 @@ pub table Reason | text: Str {
 }
 
 // What comes before the page number, without case or punctuation, and with # for each number.
-pub data Series { words: List<Text>, numerals: Numerals }
+pub data Series {
+  words: List<Text>,
+  numerals: Numerals,
+  starts_over_before_counter: Bool = false,  // This is as good as a label.
+}
 
-pub fn Series.is_labeled(self) -> Bool { @words.last() is some(word) and page_labels.has(word) }
+pub fn Series.is_labeled(self) -> Bool {
+  @starts_over_before_counter or (@words.last() is some(word) and page_labels.has(word))
+}
 
 pub fn Series.names_a_section(self) -> Bool {
   @words.last() is some(word) and section_labels.has(word)
@@ -70,6 +78,9 @@ pub data Reading {
 pub type Place = (PageNumber, Bool)
 
 pub fn Reading.place(self) -> Place { (@number, @side == :back) }
+
+// Whether pages that count upward could go from the one place to the other.
+pub fn is_step_up(from: Place, to: Place) -> Bool { from < to and to.0 - from.0 <= max_step }
 
 // The number's width, if it has leading zeros.
 pub fn Reading.padding(self) -> Size? {

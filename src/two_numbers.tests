@@ -334,3 +334,15 @@ test "a bare page that starts over before a counter is read as if it had a label
   labeled = names.join(" ")
   expect report_on(labeled.replace("PG", "")).text() == report_on(labeled).text().replace("PG", "")
 }
+
+test "each volume may have its own counter, and a date may come before it" {
+  book = ["1_2027_1", "2_2027_2", "1_2027_3", "2_2027_4", "3_2027_5"]
+  folders = each(["a", "b"], ["vol1", "vol2"])
+  expect places(folders.flat_map(folder => book.map(name => "{folder}/{name}")).join(" ")) == []
+}
+
+test "the last number stays the page if it's labeled or broken, or follows a chapter's" {
+  expect report_on("a1_p1 a2_p2 b1_p3 b2_p4").ends == ["a2_p2 (page 2)", "b2_p4 (page 4)"]
+  expect report_on("a1_1 a2_2 b1_4 b2_5").ends == ["a2_2 (page 2)", "b2_5 (page 5)"]
+  expect report_on("1_1_1 1_1_2 1_2_3 1_2_4 2_1_5 2_1_6").ends == ["2_1_6 (page 6)"]
+}
