@@ -346,3 +346,24 @@ test "the last number stays the page if it's labeled or broken, or follows a cha
   expect report_on("a1_1 a2_2 b1_4 b2_5").ends == ["a2_2 (page 2)", "b2_5 (page 5)"]
   expect report_on("1_1_1 1_1_2 1_2_3 1_2_4 2_1_5 2_1_6").ends == ["2_1_6 (page 6)"]
 }
+
+test "a body may begin in the minute when the front matter ended" with scenarios {
+  stdout = """
+    9 files: 9 in 2 runs, 0 unplaced. 0 gaps found.
+
+    Pages lost from the end of a run leave no gap, and nor does a whole lost run.
+    Check in the book what comes after:
+      0902_p4.tif (page 4)
+      0904_p5.tif (page 5)
+
+    Runs:
+      pages 1 to 4 in 4 files, from 0901_p1.tif to 0902_p4.tif
+      pages 1 to 5 in 5 files, from 0902_p1.tif to 0904_p5.tif
+
+    """
+  expect_output(
+    "0901_p1 0901_p2 0902_p3 0902_p4 0902_p1 0903_p2 0903_p3 0904_p4 0904_p5",
+    0,
+    stdout,
+  )
+}
