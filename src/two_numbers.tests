@@ -367,3 +367,26 @@ test "a body may begin in the minute when the front matter ended" with scenarios
     stdout,
   )
 }
+
+// How many pages a section has in the minute when it begins, and in the minute when it ends.
+type Paces = List<(Few, Few)> where it.size <= 6
+
+// By NOTES.md, the fit has to be exact, so only a page from inside a minute is lost. The first two
+// sections always share one, since without that the minutes may be read as chapters.
+test "sections that share a minute neither make nor hide a gap" (paces: Paces, has_losses: Bool) {
+  var names = List<Text>(), expected = List<Text>()
+  sharing: Paces = [(0, 2), (1, 0)]
+  for at, (opening, closing) in sharing + paces {
+    minutes = pages(901 + at * 2, 903 + at * 2).map(minute => "{minute.zero_pad(4)}_p")
+    middle = pages(opening + 1, opening + 6).filter(page => not has_losses or page != opening + 2)
+    names.extend(pages(1, opening).map(page => "{minutes[0]}{page}"))
+    names.extend(middle.map(page => "{minutes[1]}{page}"))
+    names.extend(pages(opening + 7, opening + 6 + closing).map(page => "{minutes[2]}{page}"))
+    if has_losses {
+      lost = opening + 2
+      expected.push(gap(lost, lost, "{minutes[1]}{lost - 1}", "{minutes[1]}{lost + 1}"))
+    }
+  }
+
+  expect places(names.join(" ")) == expected
+}
