@@ -64,6 +64,11 @@
   the one before them ended. So of just two chapters, a second that lost exactly as many opening
   pages as the first has is read as carrying on. Any other unmarked rescan of an earlier page starts
   a run of its own, which can show gaps that aren't real.
+- One value of an unlabeled number before the page, such as a minute, ends one run and begins the
+  next if the fit is exact: its higher pages begin just after the last of the value before, its
+  lower ones run unbroken from 1, and the value after begins just after those. That value may be
+  shared in turn. Any labeled numbers, such as `vol2`, have to stay the same. Once a value is shared,
+  any other in such names that begins just where the one before it ended carries on its run.
 - Names that differ only in padding, punctuation, ending or format are a separate run if they cover
   over half the numbers from 1 to their last, and at least half of those are already taken. So are
   names whose page falls back while a counter or a date after it goes on. Otherwise they join the

@@ -21,19 +21,38 @@ pub fn split(originals: [Reading]) -> List<List<Reading>> {
 // The files that have the same numbers before their page numbers.
 data Section { readings: List<Reading>, first: PageNumber, last: PageNumber }
 
+// Takes its files in page order.
+fn Section.new(readings: [Reading]) -> Section {
+  Section { readings, first: readings[0].number, last: readings[readings.size - 1].number }
+}
+
+// Whether they differ only in numbers that have no label, such as a time.
+fn Section.is_labeled_like(self, other: Section) -> Bool {
+  labels = @readings[0].other_labels()
+  for at, number in @readings[0].section {
+    if labels[at] != :unlabeled and number != other.readings[0].section[at] { return false }
+  }
+
+  true
+}
+
 // A number before the page may be a chapter, a date or a scanner's counter. Where it changes, the
 // page numbers show whether they carry on.
 fn split_by_section(originals: [Reading]) -> List<List<Reading>> {
   in_order = originals.sorted_by(reading => (reading.section, reading.number))
-  sections = in_order.chunks_by(reading => reading.section).map(readings => {
-    Section { readings, first: readings[0].number, last: readings[readings.size - 1].number }
-  })
+  uncut = in_order.chunks_by(reading => reading.section).map(readings => Section(readings))
+  sections = cut_at_restarts(uncut)
+
+  // A number that two runs share is a time and not a chapter, so it can change in mid-run.
+  is_timed = sections.size > uncut.size
 
   each_starts_over = all_start_over(sections)
   var stretches = List<List<Reading>>(), reached = 0  // The latest section that wasn't a detour
   for at, section in sections {
-    if at == 0 or each_starts_over {
+    if at == 0 {
       stretches.push([])
+    } else if each_starts_over {
+      if not (is_timed and carries_straight_on(sections[at - 1], section)) { stretches.push([]) }
     } else if not is_detour(sections[reached], sections[at..]) {
       if not carries_on(sections[reached], section) { stretches.push([]) }
       reached = at
@@ -43,6 +62,53 @@ fn split_by_section(originals: [Reading]) -> List<List<Reading>> {
   }
 
   stretches
+}
+
+// Cuts in two each section that ends one run and begins the next, as the minute 0902 does in
+// 0901_p2 0902_p3 0902_p1 0903_p2.
+fn cut_at_restarts(sections: [Section]) -> List<Section> {
+  var all = List<Section>(), at = 0
+  while at < sections.size {
+    all.push(sections[at])
+    cuts = exact_cuts(sections[at], sections[at + 1..])
+    at += 1 + cuts.size
+    for (ending, beginning) in take cuts { all.append([ending, beginning]) }
+  }
+
+  all
+}
+
+// Returns the higher and lower pages of the first of `rest`, if they fit exactly between their
+// neighbors. The next may need cutting too, and then either all of them fit or none is cut.
+fn exact_cuts(before: Section, rest: [Section]) -> List<(Section, Section)> {
+  var cuts = List<(Section, Section)>()
+  for section in rest {
+    earlier = if cuts.last() is some((_, beginning)) { beginning } else { before }
+    if not (section.first == 1 <= earlier.last < section.last) {
+      (ending, _) = cuts.last() else break
+      if carries_straight_on(earlier, section) and not turns_leaf(ending, section) { return cuts }
+      break
+    }
+
+    at = section.readings.partition_point(reading => reading.number <= earlier.last)
+    (lower, higher) = (Section(section.readings[..at]), Section(section.readings[at..]))
+    is_unbroken = names.count_numbers(lower.readings) == lower.last
+    if not (is_unbroken and carries_straight_on(earlier, higher)) { break }
+    cuts.push((higher, lower))
+  }
+
+  []
+}
+
+fn carries_straight_on(earlier: Section, later: Section) -> Bool {
+  later.first == earlier.last + 1 and earlier.is_labeled_like(later)
+}
+
+// Whether `later` begins with just the back of the leaf that `earlier` ends on.
+fn turns_leaf(earlier: Section, later: Section) -> Bool {
+  back = (earlier.last, true)
+  later.readings.map(reading => reading.place()).min() == back
+    and not earlier.readings.any(reading => reading.place() == back)
 }
 
 // If a second section begins at 1, then one that begins at 40 has more likely lost its start. But

@@ -390,3 +390,28 @@ test "sections that share a minute neither make nor hide a gap" (paces: Paces, h
 
   expect places(names.join(" ")) == expected
 }
+
+test "one minute after another may each end a run and begin the next" {
+  report = report_on("0901_p1 0901_p2 0902_p3 0902_p1 0903_p2 0903_p3 0903_p1 0904_p2")
+  expect report.is_clean()
+  expect report.ends == ["0902_p3 (page 3)", "0903_p3 (page 3)", "0904_p2 (page 2)"]
+}
+
+test "a number isn't shared if it has a label, or if the fit isn't exact" {
+  expect places("ch1_p1 ch1_p2 ch2_p3 ch2_p4 ch2_p1 ch3_p2 ch3_p3")
+    .has(gap(2, 2, "ch2_p1", "ch2_p3"))
+  expect places("0901_p1 0901_p2 0902_p4 0902_p1 0903_p2").has(gap(2, 3, "0902_p1", "0902_p4"))
+  expect places("0901_p1 0901_p2 0902_p3 0902_p1 {each("0903_p3", "")}")
+    .has(gap(2, 2, "0902_p1", "0902_p3"))
+  expect places("0901_p1 0901_p2 0901_p3 0901_p4 0902_p5 0902_p1 0902_p3 0903_p4")
+    .has(gap(4, 4, "0902_p3", "0902_p5"))
+}
+
+test "a minute that begins on the back of a leaf doesn't make a false fit" {
+  front = "0901_f1r 0901_f1v"
+  expect report_on("{front} 0902_f1r 0902_f1v 0902_f2r 0903_f2v").missing.is_empty()
+}
+
+test "a rescan in a shared minute goes to the run that has its page" {
+  expect places("0901_p1 0901_p2 0902_p3 0902_p3_redo 0902_p1 0902_p1_redo 0903_p2").is_empty()
+}
