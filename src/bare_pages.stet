@@ -7,30 +7,36 @@ data Shot { reading: read Reading, count: Int }
 
 // Takes every possible reading of every file.
 pub fn find(readings: [Reading]) -> Set<Series> {
+  var alike = Map<(List<Text>, List<Int>), List<Size>>()
+  var across_words = Map<(List<Int>, Size), List<Size>>()
+  var across_numbers = Map<(Size, Size), List<Size>>()
+  later = readings.map(reading => names.numbers_in(reading.tail))
+  for at, reading in readings {
+    if later[at].is_empty() { continue }
+    alike.get_or_insert((reading.series.words, reading.section), []).push(at)
+    across_words.get_or_insert((reading.section, later[at].size), []).push(at)
+    across_numbers.get_or_insert((reading.section.size, later[at].size), []).push(at)
+  }
+
   // A counter may run through just the names that are alike, or on through sections that have other
   // words or numbers.
-  var alike = Map<(List<Text>, List<Int>, Size), List<Shot>>()
-  var across_words = Map<(List<Int>, Size, Size), List<Shot>>()
-  var across_numbers = Map<(Size, Size, Size), List<Shot>>()
-  for reading in readings {
-    counts = names.numbers_in(reading.tail)
-    for at, count in counts {
-      shot = Shot { reading, count }
-      alike.get_or_insert((reading.series.words, reading.section, at), []).push(shot)
-      across_words.get_or_insert((reading.section, counts.size, at), []).push(shot)
-      across_numbers.get_or_insert((reading.section.size, counts.size, at), []).push(shot)
+  var found = Set<Series>()
+  for group in alike.values() + across_words.values() + across_numbers.values() {
+    for place in 0..later[group[0]].size {
+      shots =
+        group.filter_map(at => Shot { reading: readings[at], count: try later[at].get(place) })
+      found.extend(pages_in(shots))
     }
   }
 
-  groups = alike.values() + across_words.values() + across_numbers.values()
-  Set.of(groups.flat_map(shots => pages_in(shots)))
+  found
 }
 
 fn pages_in(shots: [Shot]) -> List<Series> {
   var originals = shots.filter(shot => not shot.reading.is_rescan).sorted_by(shot => shot.count)
 
   // A shot may be saved twice, as in two formats.
-  originals.dedup_by(shot => (shot.count, shot.reading.prefix, shot.reading.number))
+  originals.dedup_by(shot => (shot.count, shot.reading.prefix[..], shot.reading.number))
   if not (is_unbroken(originals, shots) and counts_up_and_starts_over(originals)) { return [] }
 
   // The year in map_1890_07 is still no page.

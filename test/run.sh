@@ -47,6 +47,15 @@ expect_text out 'put each on its own line'
 seq -f 'dup %g' 500 | tr '\n' ' ' > many_marks
 expect_exit 1 timeout 20 "$PROGRAM" many_marks
 
+# Any of a name's numbers may be a counter for any earlier one, and trying them all stays quick.
+for n in 1 2 3; do yes "$n" | head -n 400 | paste -sd _; done > many_numbers
+expect_exit 0 timeout 20 "$PROGRAM" many_numbers
+
+# Every other chapter of a very thick book is lost.
+{ seq -f 'ch%g_p1.tif' 1 2 5000; seq -f 'ch%g_p2.tif' 1 2 5000; } > chapters
+expect_exit 1 "$PROGRAM" chapters
+[ "$(grep -c 'where another number skips' out)" = 2499 ]
+
 expect_exit 2 "$PROGRAM" missing
 expect_text err 'no such file or folder'
 
