@@ -1,23 +1,9 @@
 # Notes
 
 ## Open questions
-- Does a page that's there only as a rescan count as present? It may be the page, or a second shot
-  of its neighbor. It isn't called missing, but it's always a place to recheck.
-- Is a run that starts after 1 short of pages? It may carry on from another run, or be a camera's
-  counter. It isn't called a gap, but it's always a place to recheck.
-- Should these be places to recheck? Each may have lost pages, but a whole book can have the same
-  names, so each exits with 0. Doubting them would hold back those whole books too.
-  - A second chapter lost exactly as many opening pages as the first has: `ch1_p1 ch1_p2 ch2_p3`.
-  - A short section in another style lost half its pages. Beside `1` to `30`, `003 004` are read as
-    repeats. Or the long one lost its opening, and `001` to `008` and `8` to `30` are read as one.
-  - One file in another format or padding fills a hole: `p2.tif p3.jpg p4.tif`.
-- Should these be let through? Each is called missing or doubtful, though it may be whole. Letting
-  it through would also pass a section that lost most of its pages.
-  - Unmarked rescans come at the end, under a counter or in a later day's folder.
-  - Rescans with an unknown word (`_again`) cover most of a short section.
-  - A chapter or a day begins on the page or leaf where the last one ended.
-- Does the bureau name spreads (`p012-013`), or keep odd and even pages in separate folders? Neither
-  is understood, so every other page is called missing.
+- Should a skipped section be doubted when another number before the page changes too, as in
+  `vol1_ch2_p9 vol3_ch1_p1`, or under a counter in `s4_ch2_p2 s5_ch4_p1`? Those names aren't
+  otherwise alike, so they exit with 0.
 
 ## Rules that must always hold
 1. A rescan never hides a gap, even if it makes the count come out right.
@@ -37,6 +23,7 @@
 ## Other rules
 - The list's own order doesn't matter. Blank lines and spaces around a name are ignored. A list
   that's empty or has a zero byte is refused.
+- A page that has only a rescan, and a run that starts after 1, are doubtful and not missing.
 - A name whose extension isn't an image's, a hidden file and a line of over 4,096 bytes are
   unplaced. A name with no extension is taken for an image.
 - The page number is in the last part of the path, and has a value of at most 18 digits.
@@ -112,4 +99,5 @@
 - A run's skips come after its other doubts. A skip between two runs goes with the earlier.
 - Leading zeros are only blamed for the order of names in one run that are the same up to the page,
   so those in a chapter's number or a counter get no warning.
+- A needless look costs less than a lost page, so the false alarms in README.md aren't let through.
 - Bytes that aren't UTF-8, and control characters, are printed as U+FFFD.
