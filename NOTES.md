@@ -1,24 +1,32 @@
 # Notes
 
 ## Open questions
-- Should a skipped section be doubted when another number before the page changes too, as in
-  `vol1_ch2_p9 vol3_ch1_p1`, or under a counter in `s4_ch2_p2 s5_ch4_p1`? Those names aren't
-  otherwise alike, so they exit with 0.
+- How should a description tell apart sections that differ only by padding, a counter or a time, as
+  in `1_01 2_02 1_03 2_04`? A pattern such as `#_` fits both runs, so even a whole book gets "can't
+  tell which files belong to". Rule 9 is taken to be about how the names are read, since passing an
+  unchecked run would break rule 10.
+- Should `lacks` excuse a longer skip in another number at the same spot? `01_1 02_2 06_4 07_5` with
+  `lacks 3` exits with 0, since without `--book` that step gets a gap and no doubt, and doubts stay
+  as they are.
 
 ## Rules that must always hold
 1. A rescan never hides a gap, even if it makes the count come out right.
-2. If a page between two scanned pages of a run has no file, I'm told. No page that has a file is
-   called missing.
+2. If a page between two scanned pages of a run has no file, I'm told. In a checked run that goes
+   instead for each page that the book has, and a page that it doesn't have is never called missing.
+   No page that has a file is called missing.
 3. A section that starts its numbering over isn't reported as lost pages.
 4. Every filename that I give lands in one run, or is shown as unplaced.
-5. Each gap names the files on either side of it.
+5. Each gap in a run names the files on either side of it, or the nearest one if it's at an end of a
+   checked run.
 6. I get no report if strverscmp's answers contradict each other, and leading zeros never make or
    hide a gap.
-7. I'm always warned that pages lost from the end of a run leave no gap.
+7. I'm warned that pages lost from the end of a run leave no gap, for every run that isn't checked.
 8. A skip in another number, of a kind given below, never exits with 0, and its line names the files
    on either side.
 9. A whole book gets no gap and no doubt if it starts over before an unbroken counter, or within one
    value of a number before the page, as given below.
+10. With a description, exit 0 means that every page the book has, first and last included, has an
+    original, and every extra is there.
 
 ## Other rules
 - The list's own order doesn't matter. Blank lines and spaces around a name are ignored. A list
@@ -88,16 +96,35 @@
 - In a run whose page is in digits and follows no label, even if it has sides, another number is
   watched if it starts no higher than the page, and rises by exactly 1 in over half the steps from
   one original to the next. A step is doubtful where it skips a value that no file of the run has in
-  that place, unless a gap is told there. A step gets one line, however many numbers skip.
+  that place, unless the run has no file for some page in that step. A step gets one line, however
+  many numbers skip.
 - Where files that count as one page differ in a number after a page label, each skip in that number
   is doubtful: `deed7_p1 deed7_p3`. By rule 1 it stays so if the numbers between have only files
   with a rescan word or a longer ending, such as `deed7_p2_rescan` or `deed7_p2 (2)`.
 - Runs that have the same words before the page are taken in the order of their sections' numbers.
   It's doubtful where a number after `ch`, `vol`, `letter` or the like skips from one to the next,
   and every other number before the page stays the same. That number may follow the page, as in
-  `p1_vol3`. The line names the earlier run's last file, and the later run's first.
+  `p1_vol3`. The line names the earlier run's last file, and the later run's first. If another
+  number changes too there's no doubt, since a description catches that.
 - A run's skips come after its other doubts. A skip between two runs goes with the earlier.
 - Leading zeros are only blamed for the order of names in one run that are the same up to the page,
   so those in a chapter's number or a counter get no warning.
 - A needless look costs less than a lost page, so the false alarms in README.md aren't let through.
 - Bytes that aren't UTF-8, and control characters, are printed as U+FFFD.
+
+## Other rules, with `--book`
+- The description is read before the list, and just its first bad line is told. Blank lines count
+  toward that line's number. Its names are compared byte for byte, so it needn't be UTF-8.
+- A line is an extra if just `extra` comes before its first colon. Otherwise its pattern runs to its
+  last colon. `extra` and `lacks` are in lower case, and an extra has to have a name.
+- Leading zeros count toward a number's 18 digits. The ranges after `lacks` may overlap, and be in
+  any order.
+- `#` matches only at the place in the name where the page was read, so `ch#` doesn't fit `ch1_p1`.
+  It leaves out a label or a side that's joined to a Roman numeral: `p#r` fits `pxiir`.
+- Any file of a run can make a section fit it, even a rescan. An unplaced file can't.
+- A run that several sections fit gets no line of its own, but each of those sections does.
+- A page that's outside the book and has only a rescan gets both doubts.
+- An extra that was read as part of a run stays in it, and counts as there. One that the description
+  gives twice is missing only once.
+- Missing extras, and the lines that quote a section, come last under their headings, in the
+  description's order. A run's doubts about the description come before its others.
