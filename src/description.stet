@@ -1,5 +1,6 @@
 // Reads the operator's description of what the book holds.
 import ./names { Numerals, PageNumber }
+import ./patterns { Pattern }
 import ./roman
 
 const max_digits = 18
@@ -8,7 +9,7 @@ pub data Range { first: PageNumber, last: PageNumber } where first <= last
 
 pub data Section {
   line: Text,  // As the operator wrote it, but trimmed
-  pattern: Text,
+  pattern: Pattern,
   numerals: Numerals,
   range: Range,
   lacks: List<Range>,
@@ -50,8 +51,8 @@ fn Description.add(edit self, line: Str) {
 
 pub fn parse_section(line: Str) -> Section {
   // A pattern may have colons of its own, as in C:\scans\p#.
-  (pattern, some(numbers)) = line.cut_last(':') else fail Mistake.no_colon
-  if pattern.count("#") != 1 { fail Mistake.bad_pattern }
+  (start, some(numbers)) = line.cut_last(':') else fail Mistake.no_colon
+  pattern = patterns.parse(start.trim()) else fail Mistake.bad_pattern
 
   (whole, lacking) = numbers.cut_text("lacks")
   numerals = parse_number(whole.cut('-').0).0
@@ -61,7 +62,7 @@ pub fn parse_section(line: Str) -> Section {
     fail Mistake.lacks_outside
   }
 
-  Section { line, pattern: pattern.trim(), numerals, range, lacks }
+  Section { line, pattern, numerals, range, lacks }
 }
 
 fn parse_range(text: Str, numerals: Numerals) -> Range {

@@ -70,6 +70,7 @@ pub data Reading {
   marks: List<Text>,  // The words that say it's a rescan, in lower case
   prefix: Text,       // The name up to the number, as it's written
   digits: Text,       // The number as it's written, in lower case
+  label_size: Size,   // How much of `digits` is a label, as the p is in pxii
   tail: List<Text>,   // The words and numbers after it, in lower case
   extension: Text,
 }
@@ -81,6 +82,19 @@ pub fn Reading.place(self) -> Place { (@number, @side == :back) }
 
 // Whether pages that count upward could go from the one place to the other.
 pub fn is_step_up(from: Place, to: Place) -> Bool { from < to and to.0 - from.0 <= max_step }
+
+// All that a name has on either side of its page number, as it's written.
+pub data Surroundings { before: Text, after: Text }
+
+pub fn Reading.surroundings(self) -> Surroundings {
+  start = @prefix.size + @label_size
+  size = match @series.numerals {
+    :arabic => @digits.size
+    :roman => roman.text(Roman(@number)).size  // `digits` may end with a side.
+  }
+
+  Surroundings { before: @file.name[..start], after: @file.name[start + size..] }
+}
 
 // The number's width, if it has leading zeros.
 pub fn Reading.padding(self) -> Size? {
@@ -173,6 +187,7 @@ pub fn readings(file: File, title_words: [Text] = []) -> List<Reading> {
       marks,
       prefix: stem[..token.start],
       digits: token.text,
+      label_size: numeral.label.sum(label => label.size),
       tail: tokens[at + 1..].map(each => each.text),
       extension,
     })

@@ -3,7 +3,7 @@ import ./choice
 import ./counters { Counter }
 import ./endings
 import ./gaps { Scan }
-import ./names { Numerals, Reading, Reason, Side }
+import ./names { Numerals, Reading, Reason, Side, Surroundings }
 import ./order { File }
 import ./restarts
 import ./roman { Roman }
@@ -17,6 +17,7 @@ pub data Run {
   numerals: Numerals,
   unit: Unit,
   scans: List<Scan>,
+  surroundings: List<Surroundings>,  // Those of its names, each given once
   extent: Extent,
   skips: List<Skip>,  // Those within it, and then any between it and the next run
   misorders: List<Misorder>,
@@ -173,6 +174,7 @@ fn Layout.add_run(edit self, readings: [Reading]) {
     scans: placed.map(each => {
       Scan { file: each.reading.file, position: each.position, is_rescan: each.reading.is_rescan }
     }),
+    surroundings: Set.of(placed.map(each => each.reading.surroundings())).keys(),
     extent: Extent(readings),
     skips: skips.within(placed),
     misorders: zeros.find(readings),
