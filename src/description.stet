@@ -15,6 +15,12 @@ pub data Section {
   lacks: List<Range>,
 }
 
+// Whether the book has this page or leaf.
+pub fn Section.has(self, number: Int) -> Bool {
+  @range.first <= number <= @range.last
+    and not @lacks.any(lack => lack.first <= number <= lack.last)
+}
+
 pub data Description { sections: List<Section>, extras: List<Text> }
 
 pub table Mistake | text: Str {
