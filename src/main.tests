@@ -68,3 +68,24 @@ test "there's no report if strverscmp contradicts itself" with scenarios {
       == refusal(3, "strverscmp contradicts itself about p9.tif and p10.tif")
   })
 }
+
+test "a description that can't be used is refused" with scenarios {
+  with_tool(() => {
+    expect run_command("--book book list") == refusal(2, `"book": no such file or folder`)
+    scenarios.write_file("book", "extra: cover.tif\n")
+    expect run_command("--book book list") == refusal(2, "the description has no section")
+    scenarios.write_file("book", "extra: cover.tif\n\np#: 1-3 lacks 4\n")
+    expect run_command("--book book", input: "p1.tif\np2.tif\np3.tif\n")
+      == refusal(2, "line 3 of the description: what a section lacks has to be inside its range")
+  })
+}
+
+test "a description is read as any editor saves it, and can match any name" with scenarios {
+  with_tool(() => {
+    scenarios.write_file("book", concat(["\u{feff}caf", [0xe9], "#: 7-8\r\n\r\n"]))
+    for (accent, exit_code) in [(u8(0xe9), 0), (0xe8, 1)] {
+      input = concat(["caf", [accent], "7\ncaf", [accent], "8\n"])
+      expect run_command("--book book", input).exit_code == exit_code
+    }
+  })
+}

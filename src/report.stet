@@ -1,5 +1,8 @@
 // Words the findings for the operator.
 import printf
+import ./checks { Standing }
+import ./coverage { Stretch }
+import ./description { Description, Section }
 import ./gaps { Gap, Position, Scan }
 import ./roman { Roman }
 import ./runs { Layout, Run, Unplaced }
@@ -11,6 +14,7 @@ const end_warning = "Pages lost from the end of a run leave no gap, and nor does
 // The lines under each of the report's headings.
 pub type Report {
   file_count: Int = 0,
+  run_count: Int = 0,
   missing: List<Text> = [],
   doubtful: List<Text> = [],
   unplaced: List<Text> = [],
@@ -20,39 +24,47 @@ pub type Report {
   misorders: List<Text> = [],
 }
 
-pub fn Report.new(layout: Layout, lists_files: Bool) -> Report {
+pub fn Report.new(layout: Layout, lists_files: Bool, book: Description? = none) -> Report {
   // There's a line for each gap, doubt, unplaced file and end, and for nothing else.
-  claim result.missing == layout.runs.flat_map(run => gap_lines(run))
-  claim result.doubtful == layout.runs.flat_map(run => doubt_lines(run, layout.runs))
+  claim result.missing
+    == layout.runs.flat_map(run => gap_lines(run, checks.standing_of(run, layout.runs, book)))
+  claim result.doubtful
+    == layout.runs.flat_map(run => {
+      doubt_lines(run, checks.standing_of(run, layout.runs, book), layout.runs)
+    }) + section_lines(layout.runs, book)
+
   claim result.unplaced == layout.unplaced.map(each => describe_unplaced(each))
-  claim result.ends == layout.runs.map(run => describe_end(run))
+  claim result.ends
+    == layout.runs.flat_map(run => end_lines(run, checks.standing_of(run, layout.runs, book)))
 
   // A book is never passed with a page to look for, and never held back without a reason.
-  claim result.is_clean() == is_complete(layout)
+  claim result.is_clean() == is_complete(layout, book)
 
-  var report = Report { file_count: layout.files().size }
+  var report = Report { file_count: layout.files().size, run_count: layout.runs.size }
   for each in layout.unplaced { report.unplaced.push(describe_unplaced(each)) }
   for at, run in layout.runs {
-    invariant (report.missing.is_empty() and report.doubtful.is_empty())
-      == every i in 0..at { is_whole(layout.runs[i]) }
+    invariant (report.missing.is_empty() and report.doubtful.is_empty()) == every i in 0..at {
+      is_settled(layout.runs[i], checks.standing_of(layout.runs[i], layout.runs, book))
+    }
 
-    report.add_run(run, layout.runs, lists_files)
+    report.add_run(run, checks.standing_of(run, layout.runs, book), layout.runs, lists_files)
   }
 
+  report.doubtful.append(section_lines(layout.runs, book))
   report
 }
 
-fn Report.add_run(edit self, run: Run, all_runs: [Run], lists_files: Bool) {
-  claim @missing == old @missing + gap_lines(run)
-  claim @doubtful == old @doubtful + doubt_lines(run, all_runs)
-  claim @ends == old @ends + [describe_end(run)]
+fn Report.add_run(edit self, run: Run, standing: Standing, all_runs: [Run], lists_files: Bool) {
+  claim @missing == old @missing + gap_lines(run, standing)
+  claim @doubtful == old @doubtful + doubt_lines(run, standing, all_runs)
+  claim @ends == old @ends + end_lines(run, standing)
   claim (@missing.size == old @missing.size and @doubtful.size == old @doubtful.size)
-    == is_whole(run)
+    == is_settled(run, standing)
 
-  @missing.append(gap_lines(run))
-  @doubtful.append(doubt_lines(run, all_runs))
-  @ends.push(describe_end(run))
-  @runs.push(describe_run(run))
+  @missing.append(gap_lines(run, standing))
+  @doubtful.append(doubt_lines(run, standing, all_runs))
+  @ends.append(end_lines(run, standing))
+  @runs.push(describe_run(run, standing))
   for pair in run.misorders {
     @misorders.push("{pair.first.name} sorts before {pair.second.name}")
   }
@@ -74,7 +86,7 @@ pub fn Report.text(self) -> Text {
   claim if not @ends.is_empty() { result.contains(end_warning) }
 
   placed = @file_count - @unplaced.size
-  "{@file_count.with_noun("file", "files")}: {placed.with_commas()} in {@ends.size.with_noun("run", "runs")}, "
+  "{@file_count.with_noun("file", "files")}: {placed.with_commas()} in {@run_count.with_noun("run", "runs")}, "
     + "{@unplaced.size.with_commas()} unplaced. {@missing.size.with_noun("gap", "gaps")} found.\n"
     + section("Missing:", @missing)
     + section("Doubtful:", @doubtful)
@@ -99,13 +111,21 @@ fn item(line: Str) -> Text {
   "  {printf.replace_control_chars(line)}\n"
 }
 
-fn gap_lines(run: Run) -> List<Text> {
-  claim every gap in gaps.find(run.scans).gaps { result.has(describe_gap(run, gap)) }
+fn gap_lines(run: Run, standing: Standing) -> List<Text> {
+  claim if standing is :checked(section) {
+    result == coverage.missing(run, section).map(lost => describe_missing(run, lost))
+  } else {
+    every gap in gaps.find(run.scans).gaps { result.has(describe_gap(run, gap)) }
+  }
 
-  gaps.find(run.scans).gaps.map(gap => describe_gap(run, gap))
+  if standing is :checked(section) {
+    coverage.missing(run, section).map(lost => describe_missing(run, lost))
+  } else {
+    gaps.find(run.scans).gaps.map(gap => describe_gap(run, gap))
+  }
 }
 
-fn doubt_lines(run: Run, all_runs: [Run]) -> List<Text> {
+fn doubt_lines(run: Run, standing: Standing, all_runs: [Run]) -> List<Text> {
   // Each page that has only a rescan is among those that some line names.
   claim every scan in gaps.find(run.scans).lone_rescans {
     any scans in stretches(gaps.find(run.scans).lone_rescans) {
@@ -114,17 +134,48 @@ fn doubt_lines(run: Run, all_runs: [Run]) -> List<Text> {
   }
 
   claim every skip in run.skips { result.has(describe_skip(skip)) }
-  claim (result.is_empty() and gaps.find(run.scans).gaps.is_empty()) == is_whole(run)
+  claim (result.is_empty() and gap_lines(run, standing).is_empty()) == is_settled(run, standing)
 
-  var lines = List<Text>()
-  if late_start(run, all_runs) is some(line) { lines.push(line) }
+  is_checked = standing is :checked(_)
+  var lines = book_doubts(run, standing)
+  if not is_checked and late_start(run, all_runs) is some(line) { lines.push(line) }
   lines.append(
     stretches(gaps.find(run.scans).lone_rescans).map(scans => describe_lone_rescans(run, scans))
   )
-  if absent_side(run) is some(line) { lines.push(line) }
+  if absent_side(run, is_checked) is some(line) { lines.push(line) }
   if listed_twice(run) is some(line) { lines.push(line) }
   lines.append(run.skips.map(skip => describe_skip(skip)))
   lines
+}
+
+fn book_doubts(run: Run, standing: Standing) -> List<Text> {
+  match standing {
+    :undescribed | :unclear => []
+    :unfitted => ["no section fits the run from {run.first().file.name} to {run.last().file.name}"]
+    :checked(section) => stretches(coverage.surplus(run, section))
+      .map(scans => describe_pages(run, scans, "not in the book"))
+  }
+}
+
+// There's a line for each section that checks no run.
+fn section_lines(all_runs: [Run], book: Description?) -> List<Text> {
+  some(described) = book else return []
+  standings = all_runs.map(run => checks.standing_of(run, all_runs, book))
+  described.sections
+    .filter(section => not standings.any(each => each is :checked(other) and other == section))
+    .map(section => describe_unused(section, all_runs))
+}
+
+fn end_lines(run: Run, standing: Standing) -> List<Text> {
+  if standing is :checked(_) { [] } else { [describe_end(run)] }
+}
+
+fn describe_unused(section: Section, all_runs: [Run]) -> Text {
+  if all_runs.any(run => checks.fits(section, run)) {
+    "can't tell which files belong to \"{section.line}\""
+  } else {
+    "no run fits \"{section.line}\""
+  }
 }
 
 fn describe_unplaced(each: Unplaced) -> Text {
@@ -144,6 +195,14 @@ fn describe_gap(run: Run, gap: Gap) -> Text {
 
   lost = span(run, gap.before.position + 1, gap.after.position - 1)
   "{lost}, between {gap.before.file.name} and {gap.after.file.name}"
+}
+
+fn describe_missing(run: Run, lost: Stretch) -> Text {
+  pages = span(run, lost.first, lost.last)
+  at = run.scans.partition_point(scan => scan.position < lost.first)
+  if at == 0 { return "{pages}, before {run.first().file.name}" }
+  if at == run.scans.size { return "{pages}, after {run.last().file.name}" }
+  "{pages}, between {run.first_of_page(at - 1).file.name} and {run.scans[at].file.name}"
 }
 
 fn describe_skip(skip: Skip) -> Text {
@@ -166,13 +225,14 @@ fn late_start(run: Run, all_runs: [Run]) -> Text? {
   "{line}, unless its numbering carries on from {earlier.last().file.name}"
 }
 
-fn absent_side(run: Run) -> Text? {
-  claim (result is none) == has_both_sides(run)
+// In a checked run, the book says whether the last leaf's back is missing.
+fn absent_side(run: Run, is_checked: Bool) -> Text? {
+  claim (result is none) == if is_checked { run.unit != :half_leaf } else { has_both_sides(run) }
 
   (first, last) = (run.first(), run.last())
   match run.unit {
     :page => none
-    :leaf if sides.side_at(last.position) == :back => none
+    :leaf if is_checked or sides.side_at(last.position) == :back => none
     :leaf => "{span(run, last.position + 1)} may be missing after {last.file.name}"
     :half_leaf => "only one side of each leaf is here, from {first.file.name} to {last.file.name}"
   }
@@ -223,15 +283,20 @@ fn stretches(scans: [Scan]) -> List<List<Scan>> {
 fn describe_lone_rescans(run: Run, scans: [Scan]) -> Text {
   claim result.contains(scans[0].file.name) and result.ends_with(scans[scans.size - 1].file.name)
 
-  (first, last) = (scans[0], scans[scans.size - 1])
-  files = if scans.size == 1 { first.file.name } else { "{first.file.name} to {last.file.name}" }
-  "{span(run, first.position, last.position)}: only what may be a rescan or an insert, {files}"
+  describe_pages(run, scans, "only what may be a rescan or an insert")
 }
 
-fn describe_run(run: Run) -> Text {
+fn describe_pages(run: Run, scans: [Scan], doubt: Str) -> Text {
+  (first, last) = (scans[0], scans[scans.size - 1])
+  files = if scans.size == 1 { first.file.name } else { "{first.file.name} to {last.file.name}" }
+  "{span(run, first.position, last.position)}: {doubt}, {files}"
+}
+
+fn describe_run(run: Run, standing: Standing) -> Text {
   (first, last) = (run.first(), run.last())
   "{span(run, first.position, last.position)} in {run.scans.size.with_noun("file", "files")}, "
     + "from {first.file.name} to {last.file.name}"
+    + if standing is :checked(_) { ", checked against the book" } else { "" }
 }
 
 // Names the positions from `first` to `last`, such as "pages 3 to 4" or "leaf 2 back".
@@ -259,8 +324,37 @@ spec fn skips_no_page(scans: [Scan]) -> Bool {
   every i in 1..scans.size { scans[i].position <= scans[i - 1].position + 1 }
 }
 
-pub spec fn is_complete(layout: Layout) -> Bool {
-  layout.unplaced.is_empty() and every run in layout.runs { is_whole(run) }
+pub spec fn is_complete(layout: Layout, book: Description?) -> Bool {
+  layout.unplaced.is_empty()
+    and (every run in layout.runs { is_settled(run, checks.standing_of(run, layout.runs, book)) })
+    and (if book is some(described) {
+      every section in described.sections {
+        any run in layout.runs {
+          checks.standing_of(run, layout.runs, book) == :checked(section)
+        }
+      }
+    })
+}
+
+spec fn is_settled(run: Run, standing: Standing) -> Bool {
+  match standing {
+    :undescribed | :unclear => is_whole(run)
+    :unfitted => false
+    :checked(section) => is_as_described(run, section)
+  }
+}
+
+// Every page that the book has has an original, and no other page has a file.
+spec fn is_as_described(run: Run, section: Section) -> Bool {
+  (every page: Position {
+    if section.has(run.unit.number_at(page)) {
+      any scan in run.scans { scan.position == page and not scan.is_rescan }
+    }
+  })
+    and (every scan in run.scans { section.has(run.unit.number_at(scan.position)) })
+    and run.unit != :half_leaf
+    and has_distinct_names(run.scans)
+    and run.skips.is_empty()
 }
 
 // Every page from 1 to the last has an original, and so does any before page 1.

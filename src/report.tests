@@ -1,4 +1,5 @@
 import ./batches { batch }
+import ./description { described }
 
 pub fn report_on(names: Str) -> Report { Report(runs.infer(batch(names)), false) }
 
@@ -282,4 +283,52 @@ test "times of day after the pages don't turn one repeat into doubts about other
 test "Roman pages under a counter are pages, though several were lost" {
   expect places("01_i 02_ii 03_xi 04_xii 05_1 06_2 07_3")
     == ["pages iii to x, between 02_ii and 03_xi"]
+}
+
+fn places_in(book: Str, names: Str) -> List<Text> {
+  report = Report(runs.infer(batch(names)), false, described(book))
+  report.missing + report.doubtful + report.unplaced
+}
+
+test "a section only fits a run with its own kind of numerals" {
+  expect places_in("b_#: 1-2", "b_i b_ii")
+    == ["no section fits the run from b_i to b_ii", `no run fits "b_#: 1-2"`]
+}
+
+test "a run that two sections fit is reported as it is without them" {
+  expect places_in("ch2_p#: 4-5\nx#: 1\nch1_p#: 2-3", "ch1_p2 ch1_p3 ch2_p4 ch2_p5") == [
+    "page 1 may be missing before ch1_p2",
+    `can't tell which files belong to "ch2_p#: 4-5"`,
+    `no run fits "x#: 1"`,
+    `can't tell which files belong to "ch1_p#: 2-3"`,
+  ]
+  expect places_in("p#: 1-2\np#: 1-2", "p1 p2").size == 2
+}
+
+test "a section that shares one of its two runs checks neither" {
+  expect places_in("*#: 1-3\na#: 1-3", "a1 a2 b1 b2")
+    == [`can't tell which files belong to "*#: 1-3"`, `can't tell which files belong to "a#: 1-3"`]
+}
+
+test "a checked run keeps its other doubts, after the new ones" {
+  expect places_in("p#: 1-2", "p1 p1 p2 p3_redo") == [
+    "page 3: not in the book, p3_redo",
+    "page 3: only what may be a rescan or an insert, p3_redo",
+    "p1 is listed twice. If that's two sections, give each name its folder",
+  ]
+  expect places_in("f#: 1-3", "f1r f2r")
+    == ["leaf 3, after f2r", "only one side of each leaf is here, from f1r to f2r"]
+  expect places_in("*_#: 1-4", "01_1 02_2 03_3 06_4")
+    == ["pages may be missing between 03_3 and 06_4, where another number skips"]
+}
+
+test "a hole that the book has too gets no doubt about another number" {
+  expect places_in("*_#: 1-5 lacks 3", "01_1 02_2 04_4 05_5").is_empty()
+}
+
+test "a run that isn't checked may carry on from one that is" {
+  expect places_in("front#: 1-2", "front1 front2 body3 body4") == [
+    "no section fits the run from body3 to body4",
+    "pages 1 to 2 may be missing before body3, unless its numbering carries on from front2",
+  ]
 }

@@ -187,5 +187,12 @@ pub fn Run.first(self) -> read Scan { @scans[0] }
 pub fn Run.last(self) -> read Scan {
   claim @scans.has(result) and every scan in @scans { scan.position <= result.position }
 
-  @scans[@scans.partition_point(scan => scan.position < @scans[@scans.size - 1].position)]
+  @first_of_page(@scans.size - 1)
+}
+
+// The first scan of the page that the scan at `at` is on.
+pub fn Run.first_of_page(self, at: Size) -> read Scan {
+  require at < @scans.size
+
+  @scans[@scans.partition_point(scan => scan.position < @scans[at].position)]
 }

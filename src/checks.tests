@@ -1,0 +1,117 @@
+// These tests run the real main with --book.
+import server/scenarios { CommandResult, run_command, write_file }
+import ./main { with_tool }
+
+// The names have spaces between them.
+fn expect_output(book: [u8], names: Str, expected: CommandResult) {
+  with_tool(() => {
+    write_file("book.txt", book)
+    expect run_command("--book book.txt", input: names.replace(" ", "\n")) == expected
+  })
+}
+
+test "pages lost from either end are missing, and one that the book lacks isn't" with scenarios {
+  book = "\n  p# : 1-10 lacks 6  \n"
+  names = "p003.tif p004.tif p008.tif p009.tif"
+  stdout = """
+    4 files: 4 in 1 run, 0 unplaced. 4 gaps found.
+
+    Missing:
+      pages 1 to 2, before p003.tif
+      page 5, between p004.tif and p008.tif
+      page 7, between p004.tif and p008.tif
+      page 10, after p009.tif
+
+    Runs:
+      pages 3 to 9 in 4 files, from p003.tif to p009.tif, checked against the book
+
+    """
+  expect_output(book, names, CommandResult { exit_code: 1, stdout })
+}
+
+test "a section counts whole leaves where its run does" with scenarios {
+  book = "*_f#: 1-4\n"
+  names = "ms_f02r.tif ms_f02v.tif ms_f03r.tif ms_f03v.tif ms_f04r_rescan.tif"
+  stdout = """
+    5 files: 5 in 1 run, 0 unplaced. 2 gaps found.
+
+    Missing:
+      leaf 1, before ms_f02r.tif
+      leaf 4 back, after ms_f04r_rescan.tif
+
+    Doubtful:
+      leaf 4 front: only what may be a rescan or an insert, ms_f04r_rescan.tif
+
+    Runs:
+      leaf 2 front to leaf 4 front in 5 files, from ms_f02r.tif to ms_f04r_rescan.tif, checked against the book
+
+    """
+  expect_output(book, names, CommandResult { exit_code: 1, stdout })
+}
+
+test "pages that the book doesn't have are doubtful" with scenarios {
+  book = "p#: 1-6 lacks 3\n"
+  names = "p1.tif p2.tif p2_rescan.tif p3.tif p5.tif p8.tif p9.tif"
+  stdout = """
+    7 files: 7 in 1 run, 0 unplaced. 2 gaps found.
+
+    Missing:
+      page 4, between p3.tif and p5.tif
+      page 6, between p5.tif and p8.tif
+
+    Doubtful:
+      page 3: not in the book, p3.tif
+      pages 8 to 9: not in the book, p8.tif to p9.tif
+
+    Runs:
+      pages 1 to 9 in 7 files, from p1.tif to p9.tif, checked against the book
+
+    Scanned more than once, and counted once:
+      page 2: p2.tif, p2_rescan.tif
+
+    """
+  expect_output(book, names, CommandResult { exit_code: 1, stdout })
+}
+
+test "a whole lost section is noticed" with scenarios {
+  book = "ch1_p#: 1-2\nch2_p#: 1\nch3_p#: 1-2\n"
+  names = "ch1_p1.tif ch1_p2.tif ch3_p1.tif ch3_p2.tif"
+  stdout = """
+    4 files: 4 in 2 runs, 0 unplaced. 0 gaps found.
+
+    Doubtful:
+      pages may be missing between ch1_p2.tif and ch3_p1.tif, where another number skips
+      no run fits "ch2_p#: 1"
+
+    Runs:
+      pages 1 to 2 in 2 files, from ch1_p1.tif to ch1_p2.tif, checked against the book
+      pages 1 to 2 in 2 files, from ch3_p1.tif to ch3_p2.tif, checked against the book
+
+    """
+  expect_output(book, names, CommandResult { exit_code: 1, stdout })
+}
+
+test "a section that fits two runs checks neither" with scenarios {
+  book = "ch*_p#: 1-5 lacks 3\n"
+  names = "ch1_p1.tif ch1_p2.tif ch1_p3.tif ch2_p1.tif ch2_p2.tif ch2_p4.tif ch2_p5.tif"
+  stdout = """
+    7 files: 7 in 2 runs, 0 unplaced. 1 gap found.
+
+    Missing:
+      page 3, between ch2_p2.tif and ch2_p4.tif
+
+    Doubtful:
+      can't tell which files belong to "ch*_p#: 1-5 lacks 3"
+
+    Pages lost from the end of a run leave no gap, and nor does a whole lost run.
+    Check in the book what comes after:
+      ch1_p3.tif (page 3)
+      ch2_p5.tif (page 5)
+
+    Runs:
+      pages 1 to 3 in 3 files, from ch1_p1.tif to ch1_p3.tif
+      pages 1 to 5 in 4 files, from ch2_p1.tif to ch2_p5.tif
+
+    """
+  expect_output(book, names, CommandResult { exit_code: 1, stdout })
+}
