@@ -115,3 +115,54 @@ test "a section that fits two runs checks neither" with scenarios {
     """
   expect_output(book, names, CommandResult { exit_code: 1, stdout })
 }
+
+test "a whole batch exits with 0, though it has a cover and starts at 301" with scenarios {
+  book = "b17_#: i-iii\nb17_p#: 301-308 lacks 303-304, 307\nextra: cover.tif\n"
+  names = "cover.tif b17_i.tif b17_ii.tif b17_iii.tif b17_p301.tif b17_p302.tif b17_p305.tif "
+    + "b17_p306.tif b17_p308.tif"
+  stdout = """
+    9 files: 8 in 2 runs, 1 unplaced. 0 gaps found.
+
+    Unplaced:
+      cover.tif: expected as an extra
+
+    Runs:
+      pages i to iii in 3 files, from b17_i.tif to b17_iii.tif, checked against the book
+      pages 301 to 308 in 5 files, from b17_p301.tif to b17_p308.tif, checked against the book
+
+    """
+  expect_output(book, names, CommandResult { stdout })
+}
+
+test "missing extras and unused sections come last under their headings" with scenarios {
+  book = "extra: back.tif\nb17_index#: 1-4\nb17_p#: 1-4\nb17_#: I-III\nextra: cover.tif\n"
+  names = "cover.tif spine.tif b17_i.tif b17_ii.tif b17_iii.tif b17_p1.tif b17_p2.tif "
+    + "b17_p3.tif b17_plate2.tif b17_plate3.tif b17_plate4.tif"
+  stdout = """
+    11 files: 9 in 3 runs, 2 unplaced. 2 gaps found.
+
+    Missing:
+      page 4, after b17_p3.tif
+      back.tif, an extra
+
+    Doubtful:
+      no section fits the run from b17_plate2.tif to b17_plate4.tif
+      page 1 may be missing before b17_plate2.tif
+      no run fits "b17_index#: 1-4"
+
+    Unplaced:
+      cover.tif: expected as an extra
+      spine.tif: it has no page number
+
+    Pages lost from the end of a run leave no gap, and nor does a whole lost run.
+    Check in the book what comes after:
+      b17_plate4.tif (page 4)
+
+    Runs:
+      pages i to iii in 3 files, from b17_i.tif to b17_iii.tif, checked against the book
+      pages 1 to 3 in 3 files, from b17_p1.tif to b17_p3.tif, checked against the book
+      pages 2 to 4 in 3 files, from b17_plate2.tif to b17_plate4.tif
+
+    """
+  expect_output(book, names, CommandResult { exit_code: 1, stdout })
+}

@@ -15,6 +15,7 @@ const end_warning = "Pages lost from the end of a run leave no gap, and nor does
 pub type Report {
   file_count: Int = 0,
   run_count: Int = 0,
+  has_unexpected_files: Bool = false,  // Some unplaced file isn't an extra.
   missing: List<Text> = [],
   doubtful: List<Text> = [],
   unplaced: List<Text> = [],
@@ -28,20 +29,26 @@ pub fn Report.new(layout: Layout, lists_files: Bool, book: Description? = none) 
   // There's a line for each gap, doubt, unplaced file and end, and for nothing else.
   claim result.missing
     == layout.runs.flat_map(run => gap_lines(run, checks.standing_of(run, layout.runs, book)))
+      + extra_lines(layout, book)
   claim result.doubtful
     == layout.runs.flat_map(run => {
       doubt_lines(run, checks.standing_of(run, layout.runs, book), layout.runs)
     }) + section_lines(layout.runs, book)
 
-  claim result.unplaced == layout.unplaced.map(each => describe_unplaced(each))
+  claim result.unplaced == layout.unplaced.map(each => describe_unplaced(each, book))
   claim result.ends
     == layout.runs.flat_map(run => end_lines(run, checks.standing_of(run, layout.runs, book)))
 
   // A book is never passed with a page to look for, and never held back without a reason.
   claim result.is_clean() == is_complete(layout, book)
 
-  var report = Report { file_count: layout.files().size, run_count: layout.runs.size }
-  for each in layout.unplaced { report.unplaced.push(describe_unplaced(each)) }
+  var report = Report {
+    file_count: layout.files().size,
+    run_count: layout.runs.size,
+    has_unexpected_files: layout.unplaced.any(each => not is_extra(each, book)),
+    unplaced: layout.unplaced.map(each => describe_unplaced(each, book)),
+  }
+
   for at, run in layout.runs {
     invariant (report.missing.is_empty() and report.doubtful.is_empty()) == every i in 0..at {
       is_settled(layout.runs[i], checks.standing_of(layout.runs[i], layout.runs, book))
@@ -50,6 +57,7 @@ pub fn Report.new(layout: Layout, lists_files: Bool, book: Description? = none) 
     report.add_run(run, checks.standing_of(run, layout.runs, book), layout.runs, lists_files)
   }
 
+  report.missing.append(extra_lines(layout, book))
   report.doubtful.append(section_lines(layout.runs, book))
   report
 }
@@ -78,7 +86,7 @@ fn Report.add_run(edit self, run: Run, standing: Standing, all_runs: [Run], list
 
 // The ends don't count here, since they always need checking.
 pub fn Report.is_clean(self) -> Bool {
-  @missing.is_empty() and @doubtful.is_empty() and @unplaced.is_empty()
+  @missing.is_empty() and @doubtful.is_empty() and not @has_unexpected_files
 }
 
 pub fn Report.text(self) -> Text {
@@ -166,6 +174,15 @@ fn section_lines(all_runs: [Run], book: Description?) -> List<Text> {
     .map(section => describe_unused(section, all_runs))
 }
 
+// There's a line for each extra that isn't in the list.
+fn extra_lines(layout: Layout, book: Description?) -> List<Text> {
+  some(described) = book else return []
+  files = layout.files()
+  described.extras
+    .filter(name => not files.any(file => file.name == name))
+    .map(name => "{name}, an extra")
+}
+
 fn end_lines(run: Run, standing: Standing) -> List<Text> {
   if standing is :checked(_) { [] } else { [describe_end(run)] }
 }
@@ -178,10 +195,15 @@ fn describe_unused(section: Section, all_runs: [Run]) -> Text {
   }
 }
 
-fn describe_unplaced(each: Unplaced) -> Text {
+fn is_extra(each: Unplaced, book: Description?) -> Bool {
+  book is some(described) and described.extras.has(each.file.name)
+}
+
+fn describe_unplaced(each: Unplaced, book: Description?) -> Text {
   claim result.starts_with(each.file.name)
 
-  "{each.file.name}: {each.reason.text}"
+  reason = if is_extra(each, book) { "expected as an extra" } else { each.reason.text }
+  "{each.file.name}: {reason}"
 }
 
 fn describe_end(run: Run) -> Text {
@@ -325,15 +347,26 @@ spec fn skips_no_page(scans: [Scan]) -> Bool {
 }
 
 pub spec fn is_complete(layout: Layout, book: Description?) -> Bool {
-  layout.unplaced.is_empty()
-    and (every run in layout.runs { is_settled(run, checks.standing_of(run, layout.runs, book)) })
-    and (if book is some(described) {
-      every section in described.sections {
-        any run in layout.runs {
-          checks.standing_of(run, layout.runs, book) == :checked(section)
-        }
-      }
-    })
+  (every run in layout.runs { is_settled(run, checks.standing_of(run, layout.runs, book)) })
+    and match book {
+      none => layout.unplaced.is_empty()
+      some(described) => has_every_section(layout, described) and has_just_extras(layout, described)
+    }
+}
+
+spec fn has_every_section(layout: Layout, book: Description) -> Bool {
+  every section in book.sections {
+    any run in layout.runs {
+      checks.standing_of(run, layout.runs, book) == :checked(section)
+    }
+  }
+}
+
+// Every extra is there, and no other file is unplaced.
+spec fn has_just_extras(layout: Layout, book: Description) -> Bool {
+  (every name in book.extras {
+    any file in layout.files() { file.name == name }
+  }) and every each in layout.unplaced { book.extras.has(each.file.name) }
 }
 
 spec fn is_settled(run: Run, standing: Standing) -> Bool {

@@ -332,3 +332,21 @@ test "a run that isn't checked may carry on from one that is" {
     "pages 1 to 2 may be missing before body3, unless its numbering carries on from front2",
   ]
 }
+
+test "an extra has to be there under its exact name" {
+  expect places_in("p#: 1-2\nextra: cover.tif", "p1 p2 Cover.tif cover_redo.tif a/cover.tif") == [
+    "cover.tif, an extra",
+    "Cover.tif: it has no page number",
+    "a/cover.tif: it has no page number",
+    "cover_redo.tif: it has no page number",
+  ]
+}
+
+test "an extra is expected, whatever left it unplaced" {
+  expect places_in("p#: 1-2\nextra: map_1890\nextra: notes.txt", "p1 p2 map_1890 notes.txt")
+    == ["map_1890: expected as an extra", "notes.txt: expected as an extra"]
+}
+
+test "an extra that was read as part of a run is there" {
+  expect places_in("p#: 1-3\nextra: p2_plate", "p1 p2 p2_plate p3").is_empty()
+}
