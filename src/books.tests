@@ -1,6 +1,6 @@
 // These tests make up a book, lose and rescan some of its pages, run the real main on its names,
 // and compare the report with what was really done.
-import server/scenarios { run_command }
+import server/scenarios { run_command, write_file }
 import ./batches { lines_under }
 import ./main { with_tool }
 
@@ -102,6 +102,24 @@ fn Naming.stem(self, at: Int, shot: Int) -> Text {
   }
 }
 
+fn Naming.pattern(self) -> Text {
+  (part, name) = if @is_front { (1, "prelim") } else { (2, "text") }
+  match @scheme {
+    :named | :unmarked_fronts | :dated => "{@title.text}{name}_#"
+    :folders => "*/vol{part}/p#"
+    :bare_numbers => "*{part}_#"
+    :padding_changes | :padding_outgrown => "{@title.text}{name}#"
+    :roman_front => "*#"
+    :leaves => "*{name}*#r"
+    else => panic("no pattern tells these sections apart")
+  }
+}
+
+// The number of the page, or of its leaf.
+fn Naming.number(self, at: Int) -> Int {
+  if @has_leaves() { at / 2 + 1 } else { at + 1 }
+}
+
 // What the operator would call the pages from `first` to `last`.
 fn Naming.pages(self, first: Int, last: Int) -> Text {
   if not @has_leaves() {
@@ -126,6 +144,7 @@ data Page { at: Int, files: List<Text>, has_original: Bool }
 // The names of a batch, and the lines that its report should have.
 data Book {
   files: List<Text> = [],
+  description: Text = "",
   missing: List<Text> = [],
   doubtful: List<Text> = [],
   ends: List<Text> = [],
@@ -133,7 +152,7 @@ data Book {
   repeats: List<Text> = [],
 }
 
-fn Book.scan(edit self, naming: Naming, fates: [Fate]) {
+fn Book.scan(edit self, naming: Naming, fates: [Fate], contents: Contents? = none) {
   var pages = List<Page>()
   for at, fate in fates {
     var files = List<Text>()
@@ -149,8 +168,16 @@ fn Book.scan(edit self, naming: Naming, fates: [Fate]) {
     }
   }
 
-  @note_losses(naming, pages)
-  @note_run(naming, pages)
+  if contents is some(held) {
+    @describe(naming, held)
+    @note_differences(naming, pages, held)
+  } else {
+    @note_losses(naming, pages)
+    @note_ends(naming, pages)
+  }
+
+  @note_lone_rescans(naming, pages)
+  @note_run(naming, pages, if contents is none { "" } else { ", checked against the book" })
 }
 
 fn Book.note_losses(edit self, naming: Naming, pages: [Page]) {
@@ -160,7 +187,9 @@ fn Book.note_losses(edit self, naming: Naming, pages: [Page]) {
     lost = naming.pages(before.at + 1, after.at - 1)
     @missing.push("{lost}, between {before.files[0]} and {after.files[0]}")
   }
+}
 
+fn Book.note_lone_rescans(edit self, naming: Naming, pages: [Page]) {
   var lone = List<Page>()
   for at, page in pages {
     if page.has_original { continue }
@@ -177,7 +206,7 @@ fn Book.note_losses(edit self, naming: Naming, pages: [Page]) {
   }
 }
 
-fn Book.note_run(edit self, naming: Naming, pages: [Page]) {
+fn Book.note_ends(edit self, naming: Naming, pages: [Page]) {
   (first, last) = (pages[0], pages[pages.size - 1])
   if first.at > 0 {
     @doubtful.push("{naming.pages(0, first.at - 1)} may be missing before {first.files[0]}")
@@ -188,9 +217,13 @@ fn Book.note_run(edit self, naming: Naming, pages: [Page]) {
   }
 
   @ends.push("{last.files[0]} ({naming.pages(last.at, last.at)})")
+}
+
+fn Book.note_run(edit self, naming: Naming, pages: [Page], ending: Str) {
+  (first, last) = (pages[0], pages[pages.size - 1])
   @runs.push(
     "{naming.pages(first.at, last.at)} in {pages.sum(page => page.files.size)} files, "
-      + "from {first.files[0]} to {last.files[0]}"
+      + "from {first.files[0]} to {last.files[0]}{ending}"
   )
   for page in pages {
     if page.files.size > 1 {
@@ -199,9 +232,56 @@ fn Book.note_run(edit self, naming: Naming, pages: [Page]) {
   }
 }
 
+// The pages or leaves that a description gives a section. Each pair is a first and a last.
+data Contents { range: (Int, Int), lacks: List<(Int, Int)> }
+
+fn Contents.has(self, number: Int) -> Bool {
+  @range.0 <= number <= @range.1 and @lacks.all(((first, last)) => number < first or last < number)
+}
+
+fn Book.describe(edit self, naming: Naming, contents: Contents) {
+  ranges = ([contents.range] + contents.lacks).map(((first, last)) => {
+    if first == last {
+      naming.numeral(first)
+    } else {
+      "{naming.numeral(first)}-{naming.numeral(last)}"
+    }
+  })
+
+  lacks = if contents.lacks.is_empty() { "" } else { " lacks {ranges[1..].join(", ")}" }
+  @description.add("{naming.pattern()}: {ranges[0]}{lacks}\n")
+}
+
+// Goes through the section page by page.
+fn Book.note_differences(edit self, naming: Naming, pages: [Page], contents: Contents) {
+  all = batches.pages(0, max(contents.range.1 * 2, pages[pages.size - 1].at))
+  scanned = Map.of(pages, page => (page.at, page.files[0]))
+  for alike in all.chunks_by(at => (contents.has(naming.number(at)), scanned.has(at))) {
+    (first, last) = (alike[0], alike[alike.size - 1])
+    if contents.has(naming.number(first)) == scanned.has(first) { continue }
+
+    if scanned.has(first) {
+      files = if first == last { scanned[first] } else { "{scanned[first]} to {scanned[last]}" }
+      @doubtful.push("{naming.pages(first, last)}: not in the book, {files}")
+    } else {
+      @missing.push("{naming.pages(first, last)}, {nearest_files(pages, first)}")
+    }
+  }
+}
+
+fn nearest_files(pages: [Page], at: Int) -> Text {
+  before = pages.last_where(page => page.at < at) else return "before {pages[0].files[0]}"
+  after = pages.first_where(page => page.at > at) else return "after {before.files[0]}"
+  "between {before.files[0]} and {after.files[0]}"
+}
+
 fn Book.expect_report(self) {
   with_tool(() => {
-    output = run_command("", input: @files.join("\n"))
+    write_file("book", @description)
+    output = run_command(
+      if @description.is_empty() { "" } else { "--book book" },
+      input: @files.join("\n"),
+    )
     text = output.stdout
     expect lines_under("Unplaced:", text) == []
     expect lines_under("Missing:", text) == @missing.sorted()
@@ -286,4 +366,55 @@ test "under a counter, rescanning every page doesn't hide a lost one" with scena
   fates = List.filled(9, each(Fate.rescanned, :rescanned_without_a_word))
   scheme = each(Scheme.counter_first, :counter_last, :counted_leaves)
   book_of(:untitled, scheme, fates, fates + [Fate.lost] + fates.first_items(2)).expect_report()
+}
+
+type Offset = Int where 0 <= it <= 8
+type Lacks = List<(u8, Offset)> where it.size <= 4
+
+// A description whose ends are near those of the scans, on either side.
+data Guess { start: Offset, end: Offset, lacks: Lacks }
+
+fn Guess.contents(self, last_scanned: Int) -> Contents {
+  first = @start + 1
+  last = max(first, last_scanned + @end - 4)
+  lacks = @lacks.map(((place, size)) => {
+    from = first + Int(place) % (last - first + 1)
+    (from, min(from + size, last))
+  })
+
+  Contents { range: (first, last), lacks }
+}
+
+test "the report says exactly how the scans differ from the description" (
+  title: Title,
+  scheme: DistinctScheme,
+  front: (Section, Guess),
+  body: (Section, Guess),
+) with scenarios {
+  var book = Book {}
+  for (is_front, (section, guess)) in [(true, front), (false, body)] {
+    (naming, fates) = (Naming { title, scheme, is_front }, section.fates())
+    book.scan(naming, fates, guess.contents(naming.number(fates.size - 1)))
+  }
+
+  book.expect_report()
+}
+
+// The body starts at 3 and lacks 6. The pages that are tried are its ends, and those around them.
+test "with a description, one page's fate decides the exit code" with scenarios {
+  scheme = each(Scheme.named, :roman_front, :leaves, :unmarked_fronts)
+  (front, body) = (
+    Naming { title: :untitled, scheme, is_front: true },
+    Naming { title: :untitled, scheme, is_front: false },
+  )
+  contents = Contents { range: (3, 10), lacks: [(6, 6)] }
+  var fates =
+    List.filled_by(24, at => if contents.has(body.number(at)) { Fate.kept } else { :lost })
+  sides = if body.has_leaves() { 2 } else { 1 }
+  fates[each(2 * sides - 1, 2 * sides, 5 * sides, 10 * sides - 1, 10 * sides)] = each(Fate.all)
+
+  var book = Book {}
+  book.scan(front, List.filled(4, Fate.kept), Contents { range: (1, front.number(3)), lacks: [] })
+  book.scan(body, fates, contents)
+  book.expect_report()
 }
