@@ -9,6 +9,26 @@ pub type Standing =
   | checked(Section)
 
 pub fn standing_of(run: Run, all_runs: [Run], book: Description?) -> Standing {
+  claim (result is :undescribed) == (book is none)
+  claim if book is some(described) {
+    (result is :unfitted) == every section in described.sections { not fits(section, run) }
+  }
+
+  // A run is checked exactly when just one section fits it, and that fits no other run.
+  claim if result is :checked(section) {
+    book is some(described) and described.sections.has(section) and fits(section, run)
+  }
+
+  claim if book is some(described) {
+    every section in described.sections {
+      if fits(section, run) {
+        (result == :checked(section))
+          == (described.sections.count(each => fits(each, run)) == 1
+            and all_runs.count(each => fits(section, each)) <= 1)
+      }
+    }
+  }
+
   some(described) = book else return :undescribed
   fitting = described.sections.filter(section => fits(section, run))
   if fitting.is_empty() { return :unfitted }

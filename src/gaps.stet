@@ -40,6 +40,11 @@ pub fn find(scans: [Scan]) -> Findings {
     scans.has(lone) and not scans.any(scan => scan.position == lone.position and not scan.is_rescan)
   }
 
+  claim every scan in scans {
+    result.lone_rescans.has(scan)
+      or scans.any(other => other.position == scan.position and not other.is_rescan)
+  }
+
   // No number of rescans can keep a page that has no original from the operator's attention.
   claim every page: Int {
     if is_within(scans, page)

@@ -42,6 +42,15 @@ pub fn Report.new(layout: Layout, lists_files: Bool, book: Description? = none) 
   // A book is never passed with a page to look for, and never held back without a reason.
   claim result.is_clean() == is_complete(layout, book)
 
+  // However sections and runs were paired, a book never goes back with a page unscanned.
+  claim if result.is_clean() and book is some(described) {
+    every section in described.sections {
+      any run in layout.runs {
+        checks.fits(section, run) and has_every_original(run, section)
+      }
+    }
+  }
+
   var report = Report {
     file_count: layout.files().size,
     run_count: layout.runs.size,
@@ -69,6 +78,7 @@ fn Report.add_run(edit self, run: Run, standing: Standing, all_runs: [Run], list
   claim (@missing.size == old @missing.size and @doubtful.size == old @doubtful.size)
     == is_settled(run, standing)
 
+  proof is_settled_without_gap_or_doubt(run, standing)
   @missing.append(gap_lines(run, standing))
   @doubtful.append(doubt_lines(run, standing, all_runs))
   @ends.append(end_lines(run, standing))
@@ -84,7 +94,7 @@ fn Report.add_run(edit self, run: Run, standing: Standing, all_runs: [Run], list
   }
 }
 
-// The ends don't count here, since they always need checking.
+// The ends don't count here, since even a whole run's needs checking without a description.
 pub fn Report.is_clean(self) -> Bool {
   @missing.is_empty() and @doubtful.is_empty() and not @has_unexpected_files
 }
@@ -126,9 +136,17 @@ fn gap_lines(run: Run, standing: Standing) -> List<Text> {
     every gap in gaps.find(run.scans).gaps { result.has(describe_gap(run, gap)) }
   }
 
+  claim result.is_empty() == has_no_gap(run, standing)
+
   if standing is :checked(section) {
     coverage.missing(run, section).map(lost => describe_missing(run, lost))
   } else {
+    prove every gap in gaps.find(run.scans).gaps {
+      run.scans[0].position <= gap.before.position
+        and gap.after.position <= run.scans[run.scans.size - 1].position
+        and not coverage.has_file(run, gap.before.position + 1)
+    }
+
     gaps.find(run.scans).gaps.map(gap => describe_gap(run, gap))
   }
 }
@@ -142,7 +160,7 @@ fn doubt_lines(run: Run, standing: Standing, all_runs: [Run]) -> List<Text> {
   }
 
   claim every skip in run.skips { result.has(describe_skip(skip)) }
-  claim (result.is_empty() and gap_lines(run, standing).is_empty()) == is_settled(run, standing)
+  claim result.is_empty() == has_no_doubt(run, standing)
 
   is_checked = standing is :checked(_)
   var lines = book_doubts(run, standing)
@@ -157,6 +175,8 @@ fn doubt_lines(run: Run, standing: Standing, all_runs: [Run]) -> List<Text> {
 }
 
 fn book_doubts(run: Run, standing: Standing) -> List<Text> {
+  claim result.is_empty() == has_no_surplus(run, standing)
+
   match standing {
     :undescribed | :unclear => []
     :unfitted => ["no section fits the run from {run.first().file.name} to {run.last().file.name}"]
@@ -220,6 +240,20 @@ fn describe_gap(run: Run, gap: Gap) -> Text {
 }
 
 fn describe_missing(run: Run, lost: Stretch) -> Text {
+  // The line ends with the nearest file on each side that has one.
+  claim if not coverage.has_file(run, lost.first) {
+    (any before in run.scans {
+      any after in run.scans {
+        before.position < lost.first < after.position
+          and not run.scans.any(scan => before.position < scan.position < after.position)
+          and result.ends_with(", between {before.file.name} and {after.file.name}")
+      }
+    })
+      or (lost.first < run.first().position
+        and result.ends_with(", before {run.first().file.name}"))
+      or (run.last().position < lost.first and result.ends_with(", after {run.last().file.name}"))
+  }
+
   pages = span(run, lost.first, lost.last)
   at = run.scans.partition_point(scan => scan.position < lost.first)
   if at == 0 { return "{pages}, before {run.first().file.name}" }
@@ -377,26 +411,67 @@ spec fn is_settled(run: Run, standing: Standing) -> Bool {
   }
 }
 
+proof fn is_settled_without_gap_or_doubt(run: Run, standing: Standing) {
+  claim is_settled(run, standing) == (has_no_gap(run, standing) and has_no_doubt(run, standing))
+}
+
+spec fn has_no_gap(run: Run, standing: Standing) -> Bool {
+  if standing is :checked(section) {
+    every page: Int {
+      if coverage.is_in_book(run, section, page) { coverage.has_file(run, page) }
+    }
+  } else {
+    every page in run.scans[0].position..run.scans[run.scans.size - 1].position + 1 {
+      coverage.has_file(run, page)
+    }
+  }
+}
+
+spec fn has_no_doubt(run: Run, standing: Standing) -> Bool {
+  has_no_surplus(run, standing)
+    and (standing is :checked(_)
+      or (run.scans[0].position <= first_page(run) and has_both_sides(run)))
+    and run.unit != :half_leaf
+    and (every scan in run.scans { has_original(run, scan.position) })
+    and has_distinct_names(run.scans)
+    and run.skips.is_empty()
+}
+
+// The description, if there is one, allows for the run and for each of its pages.
+spec fn has_no_surplus(run: Run, standing: Standing) -> Bool {
+  match standing {
+    :undescribed | :unclear => true
+    :unfitted => false
+    :checked(section) => every scan in run.scans {
+      coverage.is_in_book(run, section, scan.position)
+    }
+  }
+}
+
+spec fn has_original(run: Run, page: Int) -> Bool {
+  any scan in run.scans { scan.position == page and not scan.is_rescan }
+}
+
 // Every page that the book has has an original, and no other page has a file.
 spec fn is_as_described(run: Run, section: Section) -> Bool {
-  (every page: Position {
-    if section.has(run.unit.number_at(page)) {
-      any scan in run.scans { scan.position == page and not scan.is_rescan }
-    }
-  })
-    and (every scan in run.scans { section.has(run.unit.number_at(scan.position)) })
+  has_every_original(run, section)
+    and (every scan in run.scans { coverage.is_in_book(run, section, scan.position) })
     and run.unit != :half_leaf
     and has_distinct_names(run.scans)
     and run.skips.is_empty()
+}
+
+spec fn has_every_original(run: Run, section: Section) -> Bool {
+  every page: Int {
+    if coverage.is_in_book(run, section, page) { has_original(run, page) }
+  }
 }
 
 // Every page from 1 to the last has an original, and so does any before page 1.
 spec fn is_whole(run: Run) -> Bool {
   (first, last) = (run.scans[0].position, run.scans[run.scans.size - 1].position)
   first <= first_page(run)
-    and (every page in first..last + 1 {
-      any scan in run.scans { scan.position == page and not scan.is_rescan }
-    })
+    and (every page in first..last + 1 { has_original(run, page) })
     and has_both_sides(run)
     and has_distinct_names(run.scans)
     and run.skips.is_empty()

@@ -194,5 +194,7 @@ pub fn Run.last(self) -> read Scan {
 pub fn Run.first_of_page(self, at: Size) -> read Scan {
   require at < @scans.size
 
+  claim @scans.has(result) and result.position == @scans[at].position
+
   @scans[@scans.partition_point(scan => scan.position < @scans[at].position)]
 }
