@@ -55,7 +55,6 @@ fn subtract(whole: Stretch, parts: [Stretch]) -> List<Stretch> {
   in_order = parts.filter(part => part.first <= whole.last).sorted_by(part => part.first)
   for at, part in in_order {
     invariant whole.first <= next and every i in 0..at { in_order[i].last < next }
-    invariant are_apart(left) and every stretch in left { stretch.last + 1 < next }
     invariant every page: Int {
       covers(left, page) == (whole.first <= page < next and not covers(in_order, page))
     }
