@@ -56,6 +56,18 @@ expect_exit 0 timeout 20 "$PROGRAM" many_numbers
 expect_exit 1 "$PROGRAM" chapters
 [ "$(grep -c 'where another number skips' out)" = 2499 ]
 
+# Each of those chapters is described, and so is each that was lost.
+seq -f '*ch%g_p#: 1-2' 5000 > book
+expect_exit 1 timeout 60 "$PROGRAM" --book book chapters
+[ "$(grep -c 'checked against the book' out)" = 2500 ]
+[ "$(grep -c 'no run fits' out)" = 2500 ]
+
+# The longest range, which lacks a great many pages.
+echo "ms7_p#: 1-999999999999999999 lacks $(seq -s, 105000 -1 5001)" > book
+expect_exit 1 timeout 60 "$PROGRAM" --book book thick
+expect_text out '2 gaps found'
+expect_text out 'pages 105001 to 999999999999999999, after ms7_p05000.tif'
+
 expect_exit 2 "$PROGRAM" missing
 expect_text err 'no such file or folder'
 
