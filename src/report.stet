@@ -204,6 +204,10 @@ fn extra_lines(layout: Layout, book: Description?) -> List<Text> {
 }
 
 fn end_lines(run: Run, standing: Standing) -> List<Text> {
+  // Only a run that's checked against the book goes without the warning.
+  claim result.is_empty() == (standing is :checked(_))
+  claim every line in result { line == describe_end(run) }
+
   if standing is :checked(_) { [] } else { [describe_end(run)] }
 }
 
