@@ -1,13 +1,12 @@
 # Notes
 
 ## Open questions
-- How should a description tell apart sections that differ only by padding, a counter or a time, as
-  in `1_01 2_02 1_03 2_04`? A pattern such as `#_` fits both runs, so even a whole book gets "can't
-  tell which files belong to". Rule 9 is taken to be about how the names are read, since passing an
-  unchecked run would break rule 10.
-- Should `lacks` excuse a longer skip in another number at the same spot? `01_1 02_2 06_4 07_5` with
-  `lacks 3` exits with 0, since without `--book` that step gets a gap and no doubt, and doubts stay
-  as they are.
+- Is `p1-2` beside `p1` a spread, or a second shot of page 1? By the ticket it's a spread, but then a
+  rescan could hide the loss of page 2, against rule 1. So it's a spread that counts as a rescan, and
+  in `p1 p1-2 p3` page 2 is doubtful.
+- Is `p3-04` a spread where the other names have a take or a counter after a hyphen, as in
+  `p1-01 p2-02 p2-03 p3-04 p5-05`? It's taken not to be, for the sake of rules 1 and 9. But if every
+  such number is the next page's, as in `p1-02 p2-03 p4-05`, they're spreads, and page 3 is passed.
 
 ## Rules that must always hold
 1. A rescan never hides a gap, even if it makes the count come out right.
@@ -27,6 +26,8 @@
    value of a number before the page, as given below.
 10. With a description, exit 0 means that every page the book has, first and last included, has an
     original, and every extra is there.
+11. Neither page of a spread is called missing.
+12. Looking for spreads changes nothing in the report on a list that has none.
 
 ## Other rules
 - The list's own order doesn't matter. Blank lines and spaces around a name are ignored. A list
@@ -84,8 +85,8 @@
   does `p12_v2`, where most end with `v1`, `take1` or a bare 1. An ending is let off if it's over
   half as common as the usual one, shares no page with it and doesn't just add a word to it
   (`1_left 2_right`).
-- Beside `p1`, `p1-2` and `p1 (2)` are always further shots, and never a second section or an
-  original. A longer number (`p1_0012`) is one only if plain names are at least as common.
+- Beside `p5`, `p5-2` and `p5 (2)` are always further shots, and never a second section or an
+  original. A longer number (`p5_0012`) is one only if plain names are at least as common.
 - `r`, `recto`, `a`, `f` and `front` after the number mean a front, and `v`, `verso`, `b` and `back`
   a back. A run counts leaves if most numbers have a side, or if only backs are marked and two say
   `v` or `verso`. It counts pages if each side has its own number (`1r 2v 3r 4v`), and
@@ -111,6 +112,13 @@
   so those in a chapter's number or a counter get no warning.
 - A needless look costs less than a lost page, so the false alarms in README.md aren't let through.
 - Bytes that aren't UTF-8, and control characters, are printed as U+FFFD.
+
+## Other rules, on spreads
+- A spread is a name with no side, whose page number is followed directly by a hyphen and the next
+  page's number. Both are digits, with any padding, or both are Roman.
+- It's one file, in one run, and stands for each of its pages wherever that page's file is named. A
+  doubt about just its two pages names it once.
+- With `--book`, `#` stands for both numbers and their hyphen, and each page is checked on its own.
 
 ## Other rules, with `--book`
 - The description is read before the list, and just its first bad line is told. Blank lines count
