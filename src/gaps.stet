@@ -5,7 +5,13 @@ import ./order { File }
 // A page's number. Where fronts and backs are scanned, each leaf takes two positions.
 pub type Position = Int where 0 <= it <= 2_000_000_000_000_000_000
 
-pub data Scan { file: File, position: Position, is_rescan: Bool = false }
+// One page in a file. A spread has two scans.
+pub data Scan {
+  file: File,
+  position: Position,
+  is_rescan: Bool = false,
+  is_second_page: Bool = false,
+}
 
 // The positions between these two scans have no file.
 pub data Gap { before: Scan, after: Scan }

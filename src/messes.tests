@@ -1,7 +1,8 @@
 // These tests check the rules that have to hold however the names are read.
 import server/scenarios { run_command }
-import ./batches { lines_under }
+import ./batches { batch, lines_under }
 import ./main { with_tool }
+import ./runs
 
 // Names made of these are far messier than any bureau's.
 table Head  | text: Str {
@@ -53,7 +54,12 @@ test "every name is printed once, in a run or as unplaced" (mess: Mess) with sce
       }
     }
 
-    expect shown.sorted() == names.sorted()
+    // A spread is printed under its second page too.
+    second_pages = runs.infer(batch(names.join(" "))).runs
+      .flat_map(run => run.scans.filter(scan => scan.is_second_page))
+      .map(scan => scan.file.name)
+    expect second_pages.all(name => name.ends_with("1-2"))
+    expect shown.sorted() == (names + second_pages).sorted()
   })
 }
 

@@ -73,6 +73,17 @@ pub data Reading {
   label_size: Size,   // How much of `digits` is a label, as the p is in pxii
   tail: List<Text>,   // The words and numbers after it, in lower case
   extension: Text,
+  second_digits: Text? = none,  // In a spread, the next page's number. `tail` comes after it.
+}
+
+pub fn Reading.is_spread(self) -> Bool { @second_digits is not none }
+
+pub fn Reading.last_page(self) -> PageNumber {
+  if @is_spread() { @number + 1 } else { @number }
+}
+
+pub fn Reading.pages(self) -> List<PageNumber> {
+  if @is_spread() { [@number, @last_page()] } else { [@number] }
 }
 
 // A number, and whether it's the back of that leaf. These sort as the book does.
@@ -87,13 +98,20 @@ pub fn is_step_up(from: Place, to: Place) -> Bool { from < to and to.0 - from.0 
 pub data Surroundings { before: Text, after: Text }
 
 pub fn Reading.surroundings(self) -> Surroundings {
-  start = @prefix.size + @label_size
+  Surroundings { before: @file.name[..@start()], after: @file.name[@end()..] }
+}
+
+// Where the page number starts in the name.
+pub fn Reading.start(self) -> Int { @prefix.size + @label_size }
+
+// Where it ends, or where a spread's second number does.
+pub fn Reading.end(self) -> Int {
   size = match @series.numerals {
     :arabic => @digits.size
     :roman => roman.text(Roman(@number)).size  // `digits` may end with a side.
   }
 
-  Surroundings { before: @file.name[..start], after: @file.name[start + size..] }
+  @start() + size + if @second_digits is some(digits) { 1 + digits.size } else { 0 }
 }
 
 // The number's width, if it has leading zeros.

@@ -305,9 +305,12 @@ fn listed_twice(run: Run) -> Text? {
   var seen = Set<Text>()
   for at, scan in run.scans {
     invariant every name in seen {
-      any i in 0..at { run.scans[i].file.name == name }
+      any i in 0..at {
+        run.scans[i].file.name == name and not run.scans[i].is_second_page
+      }
     }
 
+    if scan.is_second_page { continue }
     if seen.has(scan.file.name) {
       return "{scan.file.name} is listed twice. If that's two sections, give each name its folder"
     }
@@ -348,13 +351,18 @@ fn describe_lone_rescans(run: Run, scans: [Scan]) -> Text {
 
 fn describe_pages(run: Run, scans: [Scan], doubt: Str) -> Text {
   (first, last) = (scans[0], scans[scans.size - 1])
-  files = if scans.size == 1 { first.file.name } else { "{first.file.name} to {last.file.name}" }
+  files = if first.file == last.file {
+    first.file.name
+  } else {
+    "{first.file.name} to {last.file.name}"
+  }
+
   "{span(run, first.position, last.position)}: {doubt}, {files}"
 }
 
 fn describe_run(run: Run, standing: Standing) -> Text {
   (first, last) = (run.first(), run.last())
-  "{span(run, first.position, last.position)} in {run.scans.size.with_noun("file", "files")}, "
+  "{span(run, first.position, last.position)} in {run.files().size.with_noun("file", "files")}, "
     + "from {first.file.name} to {last.file.name}"
     + if standing is :checked(_) { ", checked against the book" } else { "" }
 }
@@ -490,8 +498,11 @@ spec fn has_both_sides(run: Run) -> Bool {
   run.unit == :page or (run.unit == :leaf and run.scans[run.scans.size - 1].position % 2 == 1)
 }
 
+// A spread's name counts at its first page.
 spec fn has_distinct_names(scans: [Scan]) -> Bool {
   every j in 0..scans.size {
-    every i in 0..j { scans[i].file.name != scans[j].file.name }
+    every i in 0..j {
+      scans[i].is_second_page or scans[j].is_second_page or scans[i].file.name != scans[j].file.name
+    }
   }
 }

@@ -1,5 +1,4 @@
 // Works out the numbering runs in a batch.
-import ./choice
 import ./counters { Counter }
 import ./endings
 import ./gaps { Scan }
@@ -9,6 +8,7 @@ import ./restarts
 import ./roman { Roman }
 import ./sides { Unit }
 import ./skips { Extent, Placed, Skip }
+import ./spreads
 import ./titles
 import ./zeros { Misorder }
 
@@ -39,7 +39,7 @@ pub fn infer(files: [File]) -> Layout {
 }
 
 pub fn Layout.files(self) -> List<File> {
-  @runs.flat_map(run => run.scans.map(scan => scan.file)) + @unplaced.map(each => each.file)
+  @runs.flat_map(run => run.files()) + @unplaced.map(each => each.file)
 }
 
 fn propose(files: [File]) -> Layout {
@@ -87,7 +87,7 @@ fn read_batch(files: [File], title_words: [Text]) -> Batch {
     options.push(readings)
   }
 
-  Batch { series: choice.choose(options).group_by(reading => reading.series).values(), unreadable }
+  Batch { series: spreads.choose(options).group_by(reading => reading.series).values(), unreadable }
 }
 
 fn is_numbering(series: [Reading]) -> Bool {
@@ -163,7 +163,7 @@ fn Layout.add_run(edit self, readings: [Reading]) {
   var placed = List<Placed>()
   for side, one_side in by_side {
     for reading in endings.mark_odd(sides.mark_out_of_turn(one_side)) {
-      placed.push(Placed { reading, position: unit.position(reading.number, side) })
+      placed.push(place(reading, unit, side))
     }
   }
 
@@ -171,14 +171,47 @@ fn Layout.add_run(edit self, readings: [Reading]) {
   @runs.push(Run {
     numerals: readings[0].series.numerals,
     unit,
-    scans: placed.map(each => {
-      Scan { file: each.reading.file, position: each.position, is_rescan: each.reading.is_rescan }
-    }),
+    scans: scans_of(placed),
     surroundings: Set.of(placed.map(each => each.reading.surroundings())).keys(),
     extent: Extent(readings),
     skips: skips.within(placed),
     misorders: zeros.find(readings),
   })
+}
+
+fn place(take reading: Reading, unit: Unit, side: Side) -> Placed {
+  position = unit.position(reading.number, side)
+  second_position = if reading.is_spread() {
+    unit.position(reading.last_page(), side)
+  } else {
+    none
+  }
+
+  Placed { reading, position, second_position }
+}
+
+fn scans_of(placed: [Placed]) -> List<Scan> {
+  var scans = List<Scan>()
+  for each in placed {
+    scan = Scan {
+      file: each.reading.file,
+      position: each.position,
+      is_rescan: each.reading.is_rescan,
+    }
+
+    scans.push(scan)
+    if each.second_position is some(position) {
+      scans.push(Scan { ..scan, position, is_second_page: true })
+    }
+  }
+
+  scans.sort_by(scan => (scan.position, scan.is_rescan, scan.file.rank))
+  scans
+}
+
+// A spread is one file.
+pub fn Run.files(self) -> List<File> {
+  @scans.filter(scan => not scan.is_second_page).map(scan => scan.file)
 }
 
 pub fn Run.first(self) -> read Scan { @scans[0] }

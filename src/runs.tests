@@ -3,7 +3,7 @@ import ./batches { batch }
 // Returns each run's files in page order, and then the unplaced files.
 fn layout_of(names: Str) -> Text {
   layout = infer(batch(names))
-  runs = layout.runs.map(run => run.scans.map(scan => scan.file.name).join(" "))
+  runs = layout.runs.map(run => run.files().map(file => file.name).join(" "))
   (runs + layout.unplaced.map(each => "{each.file.name}: {each.reason.name}")).join(" | ")
 }
 

@@ -6,8 +6,8 @@ import ./order { File }
 
 pub data Skip { before: File, after: File }
 
-// A file of a run, and where it is in that run.
-pub data Placed { reading: Reading, position: Position }
+// A file of a run, and where it is in that run. Only a spread has a second position.
+pub data Placed { reading: Reading, position: Position, second_position: Position? }
 
 // Takes the files of one run, in page order.
 pub fn within(run: [Placed]) -> List<Skip> {
@@ -40,7 +40,9 @@ fn beside_pages(run: [Placed]) -> List<Skip> {
   }
 
   // A hole in the positions is already told as a gap.
-  positions = Taken(run.map(each => Int(each.position)))
+  positions = Taken(
+    run.map(each => Int(each.position)) + run.filter_map(each => Int(try each.second_position))
+  )
   steps.keys()
     .sorted()
     .filter(at => not positions.has_hole(originals[at - 1].position, originals[at].position))
