@@ -119,6 +119,11 @@
 - It's one file, in one run, and stands for each of its pages wherever that page's file is named. A
   doubt about just its two pages names it once.
 - With `--book`, `#` stands for both numbers and their hyphen, and each page is checked on its own.
+- A spread counts as a rescan if its second number could count the next shot of its first page:
+  `p1-2` beside `p1`, or `p2-3` beside `p2-2`. It doesn't if both numbers have the same leading zeros.
+- Where most names have a hyphen and some other number after the page, a number that comes next to
+  one of those is a take or a counter, and makes no spread: `p1-1 p1-2 p2-1`.
+- `iv-v` is the back of leaf iv if there are names like `iv-r` or `iii-v`.
 
 ## Other rules, with `--book`
 - The description is read before the list, and just its first bad line is told. Blank lines count

@@ -341,7 +341,7 @@ fn find_roman_backs(edit series: [Reading]) {
 
   for edit reading in series {
     is_among_pages = with_pages.has(reading.section) and not with_fronts.has(reading.section)
-    if reading.side is not none or is_among_pages { continue }
+    if reading.side is not none or reading.is_spread() or is_among_pages { continue }
     numeral = roman.text(Roman(reading.number))
     if numeral.strip_suffix("v") is some(stem) and roman.parse(stem) is some(leaf) {
       reading.number = leaf
@@ -356,13 +356,17 @@ fn sections_where(series: [Reading], holds: fn(Reading) -> Bool) -> Set<List<Int
 
 // Beside 12_r2, the v in 12_v2 is a side and not a version.
 fn find_numbered_sides(edit series: [Reading]) {
-  sides = series.filter_map(reading => numbered_side(reading))
-  if not (sides.has(:front) and sides.has(:back)) { return }
+  if not has_numbered_sides(series) { return }
   for edit reading in series { reading.side = reading.side else numbered_side(reading) }
 }
 
+pub fn has_numbered_sides(series: [Reading]) -> Bool {
+  sides = series.filter_map(reading => numbered_side(reading))
+  sides.has(:front) and sides.has(:back)
+}
+
 // With a number, these letters are more likely a paper size or an aperture, as in A4 and f8.
-fn numbered_side(reading: Reading) -> Side? {
+pub fn numbered_side(reading: Reading) -> Side? {
   if reading.side is not none { return none }
   reading.tail
     .filter(word => word is not "a" | "b" | "f")

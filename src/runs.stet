@@ -162,7 +162,7 @@ fn Layout.add_run(edit self, readings: [Reading]) {
 
   var placed = List<Placed>()
   for side, one_side in by_side {
-    for reading in endings.mark_odd(sides.mark_out_of_turn(one_side)) {
+    for reading in endings.mark_odd(sides.mark_out_of_turn(spreads.mark_possible_shots(one_side))) {
       placed.push(place(reading, unit, side))
     }
   }

@@ -1,13 +1,24 @@
-// Finds the spreads, which are images of two pages, such as p020-021.
+// Finds the spreads, which are images of two pages, such as p020-021. Other numbers can come one
+// after the other by chance, so each such name is only a candidate until the batch bears it out.
 import ./choice
-import ./names { Reading }
+import ./names { Numerals, Reading, Series }
+import ./roman
 
 // Takes the possible readings of each file, from left to right, and returns one for each file.
 pub fn choose(options: [List<Reading>]) -> List<Reading> {
+  candidates = options.map(readings => candidates_in(readings))
+  if candidates.all(each => each.is_empty()) { return choice.choose(options) }
+
+  all = options.flat_map(each => each).group_by(reading => reading.series)
+  var namings = Map<Series, Naming>()
+  for series, spreads in candidates.flat_map(each => each).group_by(spread => spread.series) {
+    namings[series] = Naming(all[series], spreads)
+  }
+
   var pages = choice.choose(options)
   for at, edit page in pages {
-    if candidates_in(options[at]).first_where(each => each.start() == page.start())
-        is some(spread) {
+    possible = candidates[at].filter(each => not namings[each.series].rules_out(each))
+    if possible.first_where(each => each.start() == page.start()) is some(spread) {
       page = Reading { ..spread, series: page.series }
     }
   }
@@ -30,4 +41,103 @@ fn candidates_in(readings: [Reading]) -> List<Reading> {
   }
 
   found
+}
+
+// What a spread has in common with the single pages that are named like it.
+data Shape { words: List<Text>, numerals: Numerals, tail: List<Text>, has_hyphen_number: Bool }
+
+fn shape_of(reading: Reading) -> Shape {
+  Shape {
+    words: reading.series.words,
+    numerals: reading.series.numerals,
+    tail: names.pattern_of(reading.tail),
+    has_hyphen_number: hyphen_number(reading) is not none,
+  }
+}
+
+// The number that comes straight after the page, if it's in the same numerals.
+fn next_number(reading: Reading) -> Int? {
+  word = try reading.tail.first()
+  match reading.series.numerals {
+    :arabic => word.to_int()
+    :roman => Int(try roman.parse(word))
+  }
+}
+
+fn hyphen_number(reading: Reading) -> Int? {
+  if reading.file.name.get(reading.end()) == '-' { next_number(reading) } else { none }
+}
+
+// What the names of one series show about its candidates.
+data Naming {
+  shots: Set<Int>,  // The numbers after its hyphens, if those are takes or a counter's
+  has_versos: Bool,
+  has_numbered_sides: Bool,
+}
+
+fn Naming.new(readings: [Reading], candidates: [Reading]) -> Naming {
+  shapes = Set.of(candidates.map(each => shape_of(each)))
+  others = readings.filter(reading => next_number(reading) != reading.number + 1)
+  singles =
+    others.filter(reading => hyphen_number(reading) is none and shapes.has(shape_of(reading)))
+  hyphenated = others.filter(reading => hyphen_number(reading) is not none)
+  pairs = others.filter(reading => {
+    hyphen_number(reading) is not none
+      or (next_number(reading) is not none and not shapes.has(shape_of(reading)))
+  })
+
+  by_chance = count_by_chance(candidates, pairs)
+  has_spreads = count_different(singles) + count_different(candidates) - by_chance
+    > count_different(pairs) + by_chance
+  counts_shots = not has_spreads and count_different(hyphenated) > count_different(singles)
+  Naming {
+    shots: if counts_shots {
+      Set.of(readings.filter_map(each => hyphen_number(each)))
+    } else {
+      Set()
+    },
+    has_versos: others.any(reading => reading.tail.first() == "r" or reading.tail.first() == "v"),
+    has_numbered_sides: names.has_numbered_sides(readings),
+  }
+}
+
+// Whether the candidate really has a take, a counter or a side.
+fn Naming.rules_out(self, candidate: Reading) -> Bool {
+  @shots.has(candidate.last_page() - 1)
+    or @shots.has(candidate.last_page() + 1)
+    or (@has_versos and candidate.second_digits == "v")
+    or (@has_numbered_sides and names.numbered_side(candidate) is not none)
+}
+
+// Counts the candidates that overlap a neighbor, as 1-2 does beside 1-3 or 2-3.
+fn count_by_chance(candidates: [Reading], pairs: [Reading]) -> Size {
+  paired = Set.of(pairs.map(each => each.number))
+  starts = Set.of(candidates.map(each => (each.section, Int(each.number))))
+  count_different(candidates.filter(each => {
+    paired.has(each.number)
+      or starts.has((each.section, each.number - 1))
+      or starts.has((each.section, each.number + 1))
+  }))
+}
+
+// Names with the same numbers count once, so that rescanning them changes nothing.
+fn count_different(readings: [Reading]) -> Size {
+  Set.of(readings.map(each => (each.section, each.number, next_number(each)))).size
+}
+
+// Takes the files of one run. Beside p1, p1-2 may be just a second shot of page 1, and so may p2-3
+// be a third beside p2-2. These count as rescans, so that they can't hide the loss of the next
+// page.
+pub fn mark_possible_shots(take readings: List<Reading>) -> List<Reading> {
+  singles = readings.filter(reading => reading.marks.is_empty() and not reading.is_spread())
+  shots = Set.of(singles.map(reading => (reading.number, hyphen_number(reading) else 1)))
+  for edit reading in readings {
+    digits = reading.second_digits else continue
+    is_written_as_page = reading.series.numerals == :roman or reading.padding() == digits.size
+    if not is_written_as_page and shots.has((reading.number, reading.last_page() - 1)) {
+      reading.is_rescan = true
+    }
+  }
+
+  readings
 }

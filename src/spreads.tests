@@ -140,3 +140,29 @@ test "spreads may overlap, but one that's listed twice is doubtful" {
   expect places("p1 p2-3 p2-3")
     == ["p2-3 is listed twice. If that's two sections, give each name its folder"]
 }
+
+test "a spread that may be a further shot doesn't hide the loss of its second page" {
+  doubt = "only what may be a rescan or an insert"
+  shot = each("p1-2", "p001-2", "p001-02")
+  expect places("p1 {shot} p3") == ["page 2: {doubt}, {shot}"]
+  expect places("p1 p2 p2-2 p2-3 p4") == ["page 3: {doubt}, p2-3"]
+  expect places(each("p1 p1-2 p2 p3", "p1-2 p3", "p001 p001-002 p003", "p1 p2 p2-3 p4")).is_empty()
+}
+
+test "a take or a counter that's one more than its page doesn't make a spread" {
+  expect places("p1-1 p1-2 p3-1 p4-1") == ["page 2, between p1-1 and p3-1"]
+  expect places("p1-01 p2-02 p2-03 p3-04 p5-05") == ["page 4, between p3-04 and p5-05"]
+  expect report_on("p1-01 p2-02 p2-03_redo p3-04").ends == ["p3-04 (page 3)"]
+}
+
+test "a few second shots or other pairs don't keep spreads from being read" {
+  expect places("p1 p1-2 p2-3 p4 p4-2 p5-6 p5-6-2").is_empty()
+  expect report_on("p001-002 p003-005").missing.is_empty()
+}
+
+test "names with sides aren't spreads" {
+  expect report_on("f1r f1v-2r f2v-3r f3v").missing.has("leaf 2 front, between f1v-2r and f2v-3r")
+  expect report_on("f1r f1v f2-3r f2v f3v").missing == ["leaf 3 front, between f2v and f3v"]
+  expect report_on("f1-2_r2 f1-2_v2 f3_r2 f3_v2").missing == ["leaf 2, between f1-2_v2 and f3_r2"]
+  expect report_on("i-r i-v ii-r ii-v iii-r iii-v iv-r iv-v").ends == ["iv-v (leaf iv back)"]
+}
