@@ -123,6 +123,12 @@
   `p1-2` beside `p1`, or `p2-3` beside `p2-2`. It doesn't if both numbers have the same leading zeros.
 - Where most names have a hyphen and some other number after the page, a number that comes next to
   one of those is a take or a counter, and makes no spread: `p1-1 p1-2 p2-1`.
+- With no label, a pair is tried as the page if most names that begin like it are single pages, or
+  such pairs that overlap no neighbor. So `1-1 1-2 1-3` and `000-1 001-2 002-3` have no spread.
+  Spreads that keep up with a counter are the pages, on whichever side of them it is.
+- A spread and the single pages that are named like it have their page in the same place.
+- A pair that's the same in all such names is unplaced just as one number is: `map_1914-1915`, or
+  `fm_i-ii` with no other front matter.
 - `iv-v` is the back of leaf iv if there are names like `iv-r` or `iii-v`.
 
 ## Other rules, with `--book`

@@ -72,7 +72,7 @@ fn counts_up_and_starts_over(shots: [Shot]) -> Bool {
 type Step = rises | starts_over | stays_at_one | other
 
 fn step(earlier: Reading, later: Reading) -> Step {
-  if names.is_step_up(earlier.place(), later.place()) { return :rises }
+  if names.is_step_up(earlier.last_place(), later.place()) { return :rises }
   if later.number != 1 { return :other }
   is_same_section = earlier.series == later.series and earlier.section == later.section
   if is_same_section and earlier.number == 1 { :stays_at_one } else { :starts_over }

@@ -2,7 +2,7 @@
 // each behaves across the batch.
 import ./bare_pages
 import ./counters
-import ./names { PageNumber, Reading, Series }
+import ./names { PageNumber, Place, Reading, Series }
 
 data Behavior {
   distinct_numbers: Size,
@@ -11,6 +11,7 @@ data Behavior {
   keeps_up_with_counter: Bool,
   is_like_counter: Bool,  // It skips no number, and none comes again after different ones.
   has_both_sides: Bool,   // It's directly followed by recto in some names, and by verso in others.
+  has_spreads: Bool,
 }
 
 // Takes the possible readings of each file, from left to right, and returns one for each file.
@@ -49,15 +50,20 @@ fn behavior_of(readings: [Reading]) -> Behavior {
   has_originals = readings.any(reading => not reading.is_rescan)
   originals = readings.filter(reading => not (has_originals and reading.is_rescan))
   var places =
-    originals.map(reading => (reading.section, reading.number, reading.side == :back)).sorted()
+    originals.map(reading => (reading.section, reading.place(), reading.last_place())).sorted()
   places.dedup()
 
   shots = originals
-    .map(reading => (reading.other_numbers(), reading.number, reading.side == :back))
+    .map(reading => (reading.other_numbers(), reading.place(), reading.last_place()))
     .sorted()
   numbers = Set.of(readings.map(reading => reading.number)).keys().sorted()
   Behavior {
-    distinct_numbers: numbers.size,
+    // Without a label, a pair such as 1914-1915 doesn't vary just by having two numbers.
+    distinct_numbers: if readings[0].series.is_labeled() {
+      names.pages_of(readings).size
+    } else {
+      numbers.size
+    },
     lowest: numbers[0],
     counts_upward: steps_up(places) * 2 > places.size or are_roman_pages(originals),
     // This still holds if every page was shot twice.
@@ -66,6 +72,7 @@ fn behavior_of(readings: [Reading]) -> Behavior {
     is_like_counter: numbers[numbers.size - 1] - numbers[0] + 1 == numbers.size
       and Set.of(readings.map(reading => (reading.section, reading.number))).size == numbers.size,
     has_both_sides: has_side(readings, "r", "recto") and has_side(readings, "v", "verso"),
+    has_spreads: originals.any(reading => reading.is_spread()),
   }
 }
 
@@ -92,13 +99,13 @@ fn Behavior.counts_shots_of(self, page: Behavior) -> Bool {
     and page.distinct_numbers * 4 > @distinct_numbers * 3
 }
 
-// Each place has the numbers that order it, its own number, and whether it's a back.
-fn steps_up(places: [(List<Int>, PageNumber, Bool)]) -> Int {
+// Each item has the numbers that order a file, and then its first and last places.
+fn steps_up(places: [(List<Int>, Place, Place)]) -> Int {
   var count = 0
   for at in 1..places.size {
-    (_, earlier, was_back) = places[at - 1]
-    (_, later, is_back) = places[at]
-    if names.is_step_up((earlier, was_back), (later, is_back)) { count += 1 }
+    (_, _, earlier) = places[at - 1]
+    (_, later, _) = places[at]
+    if names.is_step_up(earlier, later) { count += 1 }
   }
 
   count
@@ -116,6 +123,13 @@ fn best(readings: [Reading], behaviors: Map<Series, Behavior>, starting_over: Se
   }
 
   if readings.find_last_where(each => starting_over.has(each.series)) is some(at) { return at }
+
+  // A counter has one number for each shot, so spreads that keep up with it are the pages.
+  for at, each in reverse seen {
+    if each.has_spreads and each.keeps_up_with_counter and each.distinct_numbers * 4 > most * 3 {
+      return at
+    }
+  }
 
   // Chapters and a scanner's counter go up too, but they usually come before the page.
   last = seen.find_last_where(each => each.counts_upward)

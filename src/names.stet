@@ -91,6 +91,8 @@ pub type Place = (PageNumber, Bool)
 
 pub fn Reading.place(self) -> Place { (@number, @side == :back) }
 
+pub fn Reading.last_place(self) -> Place { (@last_page(), @side == :back) }
+
 // Whether pages that count upward could go from the one place to the other.
 pub fn is_step_up(from: Place, to: Place) -> Bool { from < to and to.0 - from.0 <= max_step }
 
@@ -164,8 +166,13 @@ pub fn pattern_of(tail: [Text]) -> List<Text> {
   tail.map(word => if word[0].is_digit() { "#" } else { word })
 }
 
+// A spread has one number here, though it has two pages.
 pub fn count_numbers(readings: [Reading]) -> Size {
   Set.of(readings.map(reading => reading.number)).size
+}
+
+pub fn pages_of(readings: [Reading]) -> Set<PageNumber> {
+  Set.of(readings.flat_map(reading => reading.pages()))
 }
 
 // A stretch of letters or of digits, in lower case.

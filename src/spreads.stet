@@ -6,7 +6,7 @@ import ./roman
 
 // Takes the possible readings of each file, from left to right, and returns one for each file.
 pub fn choose(options: [List<Reading>]) -> List<Reading> {
-  candidates = options.map(readings => candidates_in(readings))
+  var candidates = options.map(readings => candidates_in(readings))
   if candidates.all(each => each.is_empty()) { return choice.choose(options) }
 
   all = options.flat_map(each => each).group_by(reading => reading.series)
@@ -15,15 +15,51 @@ pub fn choose(options: [List<Reading>]) -> List<Reading> {
     namings[series] = Naming(all[series], spreads)
   }
 
-  var pages = choice.choose(options)
-  for at, edit page in pages {
-    possible = candidates[at].filter(each => not namings[each.series].rules_out(each))
-    if possible.first_where(each => each.start() == page.start()) is some(spread) {
-      page = Reading { ..spread, series: page.series }
-    }
+  for edit each in candidates {
+    each.retain(spread => not namings[spread.series].rules_out(spread))
   }
 
-  pages
+  found = confirm(options, candidates, namings)
+
+  // A spread settles where the page is, in its own name and in those like it. With none, this is
+  // just the usual choice.
+  shapes = Set.of(found.filter_map(spread => shape_of(try spread)))
+  choice.choose(List.filled_by(options.size, at => {
+    settled = found[at] else options[at].first_where(reading => shapes.has(shape_of(reading)))
+    if settled is some(page) { [page] } else { options[at] }
+  }))
+}
+
+// Returns each file's spread, if it has a candidate in the place of its page number.
+fn confirm(
+  options: [List<Reading>],
+  candidates: [List<Reading>],
+  namings: Map<Series, Naming>,
+) -> List<Reading?> {
+  pages = choice.choose(List.filled_by(options.size, at => {
+    joined(options[at], candidates[at].filter(each => namings[each.series].has_spreads))
+  }))
+
+  shapes = Set.of(pages.map(page => shape_of(page)))
+  List.filled_by(options.size, at => candidates[at].first_where(each => {
+    page = pages[at]
+    if page.start() == each.start() {
+      // In 1-02 2-03 1-04, the second number is the counter.
+      page.is_spread() or not page.series.starts_over_before_counter
+    } else {
+      // In 1-1 1-2 1-3, it's the page itself.
+      page.end() != each.end() and shapes.has(shape_of(each))
+    }
+  }))
+}
+
+// Returns the readings of one name, with each of these spreads in place of its two numbers.
+fn joined(readings: [Reading], spreads: [Reading]) -> List<Reading> {
+  others = readings.filter(reading => {
+    not spreads.any(spread => spread.start() <= reading.start() < spread.end())
+  })
+
+  (others + spreads).sorted_by(reading => reading.start())
 }
 
 // Takes the readings of one name, and returns each way to read it as a spread.
@@ -70,7 +106,8 @@ fn hyphen_number(reading: Reading) -> Int? {
 
 // What the names of one series show about its candidates.
 data Naming {
-  shots: Set<Int>,  // The numbers after its hyphens, if those are takes or a counter's
+  has_spreads: Bool,  // Most of them make sense as spreads or single pages.
+  shots: Set<Int>,    // The numbers after its hyphens, if those are takes or a counter's
   has_versos: Bool,
   has_numbered_sides: Bool,
 }
@@ -91,12 +128,15 @@ fn Naming.new(readings: [Reading], candidates: [Reading]) -> Naming {
     > count_different(pairs) + by_chance
   counts_shots = not has_spreads and count_different(hyphenated) > count_different(singles)
   Naming {
+    has_spreads,
     shots: if counts_shots {
       Set.of(readings.filter_map(each => hyphen_number(each)))
     } else {
       Set()
     },
-    has_versos: others.any(reading => reading.tail.first() == "r" or reading.tail.first() == "v"),
+    has_versos: others.any(
+      reading => reading.side is not none and reading.tail.first() is some("r" | "v")
+    ),
     has_numbered_sides: names.has_numbered_sides(readings),
   }
 }

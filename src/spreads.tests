@@ -1,4 +1,5 @@
 import server/scenarios { CommandResult, run_command, write_file }
+import ./batches { pages }
 import ./main { with_tool }
 import ./report { places, report_on }
 
@@ -165,4 +166,95 @@ test "names with sides aren't spreads" {
   expect report_on("f1r f1v f2-3r f2v f3v").missing == ["leaf 3 front, between f2v and f3v"]
   expect report_on("f1-2_r2 f1-2_v2 f3_r2 f3_v2").missing == ["leaf 2, between f1-2_v2 and f3_r2"]
   expect report_on("i-r i-v ii-r ii-v iii-r iii-v iv-r iv-v").ends == ["iv-v (leaf iv back)"]
+}
+
+test "a gap between spreads that have no label names them both" with scenarios {
+  list = "bk_001.tif bk_002-003.tif bk_004-005.tif bk_008-009.tif bk_010-011.tif"
+  stdout = """
+    5 files: 5 in 1 run, 0 unplaced. 1 gap found.
+
+    Missing:
+      pages 6 to 7, between bk_004-005.tif and bk_008-009.tif
+
+    Pages lost from the end of a run leave no gap, and nor does a whole lost run.
+    Check in the book what comes after:
+      bk_010-011.tif (page 11)
+
+    Runs:
+      pages 1 to 11 in 5 files, from bk_001.tif to bk_010-011.tif
+
+    """
+  expect_output("", list, CommandResult { exit_code: 1, stdout })
+}
+
+test "a spread stands for its page in a doubt and at an end" with scenarios {
+  list = "fm_i.tif fm_ii-iii.tif fm_iv-v.tif fm_vii.tif p002-003.tif p004-005.tif p006-007.tif"
+  stdout = """
+    7 files: 7 in 2 runs, 0 unplaced. 1 gap found.
+
+    Missing:
+      page vi, between fm_iv-v.tif and fm_vii.tif
+
+    Doubtful:
+      page 1 may be missing before p002-003.tif
+
+    Pages lost from the end of a run leave no gap, and nor does a whole lost run.
+    Check in the book what comes after:
+      fm_vii.tif (page vii)
+      p006-007.tif (page 7)
+
+    Runs:
+      pages i to vii in 4 files, from fm_i.tif to fm_vii.tif
+      pages 2 to 7 in 3 files, from p002-003.tif to p006-007.tif
+
+    """
+  expect_output("", list, CommandResult { exit_code: 1, stdout })
+}
+
+test "a spread that has no label is found beside other numbers" {
+  expect places(
+    each(
+      "ms7-001 ms7-002-003 ms7-004-005 ms7-006-007 ms7-008 ms7-009-010",
+      "1-1 1-2 1-3-4 1-5 2-1 2-2-3 2-4",
+      "bk-001-600dpi bk-002-003-600dpi bk-004-005-600dpi bk-006-600dpi",
+      "1914-1915_001 1914-1915_002-003 1914-1915_004",
+      "01_001 02_002-003 03_004-005 04_006",
+      "001_01 002-003_02 004-005_03 006_04",
+      "1_01 2-3_02 4_03 1-2_04 3_05",
+    )
+  ) == []
+}
+
+test "a spread has its page where the single pages that are named like it do" {
+  days = pages(1, 3).flat_map(day => {
+    pages(day * 6 - 5, day * 6 - 2).map(page => "{page}_day{day}")
+      + ["{day * 6 - 1}-{day * 6}_day{day}"]
+  })
+
+  expect report_on(days.join(" ")).runs == ["pages 1 to 18 in 15 files, from 1_day1 to 17-18_day3"]
+}
+
+test "a chapter, a shelfmark or a counter just below the page doesn't make a spread" {
+  expect places("1-1 1-2 1-3 2-1 2-3 2-4") == ["page 2, between 2-1 and 2-3"]
+  expect places("ms3-1 ms3-2 ms3-4") == ["page 3, between ms3-2 and ms3-4"]
+  expect places("ms3_1 ms3_2 ms3-4") == ["page 3, between ms3_2 and ms3-4"]
+  expect places("000-1 001-2 003-4") == ["page 3, between 001-2 and 003-4"]
+}
+
+test "nor do years, dates or volumes elsewhere in the name" {
+  (head, tail) = each(("1914-1915_", ""), ("", "_1914-1915"), ("", "_2027-01-02"), ("vol1-2_", ""))
+  expect places("{head}1{tail} {head}2{tail} {head}4{tail}")
+    == ["page 3, between {head}2{tail} and {head}4{tail}"]
+  expect places("p1 p2 map_1914-1915")
+    == ["map_1914-1915: no other file is numbered in step with it"]
+}
+
+test "a bare page may start over before a counter that's one ahead of it" {
+  expect places(each("1-02 2-03 3-04 1-05 2-06", "a1-02 a2-03 a3-04 b1-05 b2-06")).is_empty()
+}
+
+test "a counter that skips between spreads is doubtful, unless that's told as a gap" {
+  expect places("1_01-02 2_03-04 3_05-06 6_07-08")
+    == ["pages may be missing between 3_05-06 and 6_07-08, where another number skips"]
+  expect places("1_01-02 2_03-04 3_05-06 5_09-10") == ["pages 7 to 8, between 3_05-06 and 5_09-10"]
 }
