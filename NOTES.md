@@ -7,6 +7,9 @@
 - Is `p3-04` a spread where the other names have a take or a counter after a hyphen, as in
   `p1-01 p2-02 p2-03 p3-04 p5-05`? It's taken not to be, for the sake of rules 1 and 9. But if every
   such number is the next page's, as in `p1-02 p2-03 p4-05`, they're spreads, and page 3 is passed.
+- May one rare kind of list with no spread get a different report than before? Three second shots
+  such as `2_03(2) 1_04(2) 2_05(2)` could make a whole book's chapters pass for its pages, and so
+  hide a gap. That's mended, since rule 1 comes first.
 
 ## Rules that must always hold
 1. A rescan never hides a gap, even if it makes the count come out right.
@@ -49,7 +52,7 @@
   values. In the counter's order, the number has to rise by 1 to 3, or turn a leaf, in at least half
   the steps that don't end at 1. It starts over where it falls to 1, or is 1 just after Roman pages
   or differently named ones. Across different names it has to rise in over half of all the steps
-  where it doesn't start over.
+  where it doesn't start over. Further shots such as `1_07 (2)` can't show this by themselves.
 - An unlabeled number that's the same in all such names (`map_1890`) is unplaced. So are Roman
   numerals that never vary, or are all single letters (`appendix_c`).
 - Names with different words before the page number are in different runs.

@@ -21,7 +21,9 @@ pub fn find(readings: [Reading]) -> Set<Series> {
   // A counter may run through just the names that are alike, or on through sections that have other
   // words or numbers.
   var found = Set<Series>()
+  repeats = Set.of(alike.values().flat_map(group => further_shots(group, readings, later)))
   for group in alike.values() + across_words.values() + across_numbers.values() {
+    if group.all(at => repeats.has(at)) { continue }
     for place in 0..later[group[0]].size {
       shots =
         group.filter_map(at => Shot { reading: readings[at], count: try later[at].get(place) })
@@ -30,6 +32,18 @@ pub fn find(readings: [Reading]) -> Set<Series> {
   }
 
   found
+}
+
+// Returns the names like "1_07 (2)" in a group that's alike. By themselves, a few of these can seem
+// to have an unbroken counter.
+fn further_shots(group: [Size], readings: [Reading], later: [List<Int>]) -> List<Size> {
+  sizes = Set.of(group.map(at => later[at].size))
+  group.filter(
+    at => sizes.has(later[at].size - 1)
+      and readings[at].tail.last() is some(word)
+      and word.size == 1
+      and word[0].is_digit()
+  )
 }
 
 fn pages_in(shots: [Shot]) -> List<Series> {

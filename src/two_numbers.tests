@@ -341,6 +341,13 @@ test "each volume may have its own counter, and a date may come before it" {
   expect places(folders.flat_map(folder => book.map(name => "{folder}/{name}")).join(" ")) == []
 }
 
+test "a few second shots don't make a chapter's pages pass for a counter" {
+  book = "1_01 1_02 1_03 1_04 1_05 1_06 2_01 2_03 2_04 2_05 2_06"
+  expect places("{book} 2_03(2) 1_04(2) 2_05(2)") == [gap(2, 2, "2_01", "2_03")]
+  expect places("{book} 2_03(2) 1_04(2) 2_05(2) 2_02_rescan")
+    == ["page 2: only what may be a rescan or an insert, 2_02_rescan"]
+}
+
 test "the last number stays the page if it's labeled or broken, or follows a chapter's" {
   expect report_on("a1_p1 a2_p2 b1_p3 b2_p4").ends == ["a2_p2 (page 2)", "b2_p4 (page 4)"]
   expect report_on("a1_1 a2_2 b1_4 b2_5").ends == ["a2_2 (page 2)", "b2_5 (page 5)"]
