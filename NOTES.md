@@ -132,6 +132,8 @@
 - A spread and the single pages that are named like it have their page in the same place.
 - A pair that's the same in all such names is unplaced just as one number is: `map_1914-1915`, or
   `fm_i-ii` with no other front matter.
+- Like one page, one spread starts no run by being in another style, or shot again under a counter.
+- In a run of leaves, a spread is like any other name with no side: unplaced, or else two fronts.
 - `iv-v` is the back of leaf iv if there are names like `iv-r` or `iii-v`.
 
 ## Other rules, with `--book`

@@ -69,8 +69,11 @@ table Title  | text: Str {
   done_again | "rescan/"
 }
 
+// Which images are spreads. The list repeats for as long as it's needed.
+type Spreads = List<Bool> where 1 <= it.size <= 12
+
 // One section's naming. Its pages are counted from 0, and a leaf has two.
-data Naming { title: Title, scheme: Scheme, is_front: Bool }
+data Naming { title: Title, scheme: Scheme, is_front: Bool, spreads: Spreads = [false] }
 
 fn Naming.has_leaves(self) -> Bool { @scheme is :leaves | :unmarked_fronts | :counted_leaves }
 
@@ -81,23 +84,33 @@ fn Naming.numeral(self, number: Int) -> Text {
   "c".repeat(number / 100) + tens[number / 10 % 10] + units[number % 10]
 }
 
-fn Naming.stem(self, at: Int, shot: Int) -> Text {
+// The pages of the section's image that has this index, and begins with the page `at`.
+fn Naming.image(self, index: Int, at: Int) -> List<Int> {
+  if @spreads[index % @spreads.size] { [at, at + 1] } else { [at] }
+}
+
+fn Naming.numbers(self, image: [Int], width: Size = 1) -> Text {
+  image.map(at => @numeral(at + 1).pad_start(width, '0')).join("-")
+}
+
+fn Naming.stem(self, image: [Int], shot: Int) -> Text {
+  at = image[0]
   (page, leaf, is_back) = (at + 1, at / 2 + 1, at % 2 == 1)
   (part, name) = if @is_front { (1, "prelim") } else { (2, "text") }
   match @scheme {
-    :named => "{name}_{page.zero_pad(3)}"
-    :folders => "ms7/vol{part}/p{page}"
-    :bare_numbers => "{part}_{page.zero_pad(4)}"
-    :padding_changes => "{name}{page.zero_pad(if page < 8 { 1 } else { 3 })}"
-    :padding_outgrown => "{name}{page.zero_pad(2)}"
-    :roman_front => "book_{@numeral(page)}"
+    :named => "{name}_{@numbers(image, 3)}"
+    :folders => "ms7/vol{part}/p{@numbers(image)}"
+    :bare_numbers => "{part}_{@numbers(image, 4)}"
+    :padding_changes => "{name}{@numbers(image, if page < 8 { 1 } else { 3 })}"
+    :padding_outgrown => "{name}{@numbers(image, 2)}"
+    :roman_front => "book_{@numbers(image)}"
     :leaves => "{name}_f{leaf.zero_pad(2)}{if is_back { "v" } else { "r" }}"
     :unmarked_fronts => "{name}_{leaf}{if is_back { "_verso" } else { "" }}"
-    :dated => "{name}_{page}_2027-0{page / 168 + 1}-{(page / 6 % 28 + 1).zero_pad(2)}"
-    :padded_front => page.zero_pad(if @is_front { 3 } else { 1 })
-    :padded_body => page.zero_pad(if @is_front { 1 } else { 3 })
-    :counter_first => "scan{shot.zero_pad(4)}_p{page}"
-    :counter_last => "p{page}_{shot.zero_pad(4)}"
+    :dated => "{name}_{@numbers(image)}_2027-0{page / 168 + 1}-{(page / 6 % 28 + 1).zero_pad(2)}"
+    :padded_front => @numbers(image, if @is_front { 3 } else { 1 })
+    :padded_body => @numbers(image, if @is_front { 1 } else { 3 })
+    :counter_first => "scan{shot.zero_pad(4)}_p{@numbers(image)}"
+    :counter_last => "p{@numbers(image)}_{shot.zero_pad(4)}"
     :counted_leaves => "scan{shot}_f{leaf}{if is_back { "v" } else { "r" }}"
   }
 }
@@ -153,18 +166,20 @@ data Book {
 }
 
 fn Book.scan(edit self, naming: Naming, fates: [Fate], contents: Contents? = none) {
-  var pages = List<Page>()
-  for at, fate in fates {
+  var pages = List<Page>(), next = 0
+  for index, fate in fates {
+    image = naming.image(index, next)
+    next += image.size
     var files = List<Text>()
     for ending in fate.endings {
       files.push(
-        "{naming.title.text}{naming.stem(at, shot: @files.size + files.size + 1)}{ending}.tif"
+        "{naming.title.text}{naming.stem(image, shot: @files.size + files.size + 1)}{ending}.tif"
       )
     }
 
     @files.extend(files)
     if fate != :lost {
-      pages.push(Page { at, files, has_original: fate.endings.has("") })
+      pages.extend(image.map(at => Page { at, files, has_original: fate.endings.has("") }))
     }
   }
 
@@ -198,7 +213,8 @@ fn Book.note_lone_rescans(edit self, naming: Naming, pages: [Page]) {
       continue
     }
 
-    files = if lone.size == 1 { page.files[0] } else { "{lone[0].files[0]} to {page.files[0]}" }
+    first = lone[0].files[0]
+    files = if first == page.files[0] { first } else { "{first} to {page.files[0]}" }
     @doubtful.push(
       "{naming.pages(lone[0].at, page.at)}: only what may be a rescan or an insert, {files}"
     )
@@ -222,7 +238,7 @@ fn Book.note_ends(edit self, naming: Naming, pages: [Page]) {
 fn Book.note_run(edit self, naming: Naming, pages: [Page], ending: Str) {
   (first, last) = (pages[0], pages[pages.size - 1])
   @runs.push(
-    "{naming.pages(first.at, last.at)} in {pages.sum(page => page.files.size)} files, "
+    "{naming.pages(first.at, last.at)} in {Set.of(pages.flat_map(page => page.files)).size} files, "
       + "from {first.files[0]} to {last.files[0]}{ending}"
   )
   for page in pages {
@@ -261,7 +277,12 @@ fn Book.note_differences(edit self, naming: Naming, pages: [Page], contents: Con
     if contents.has(naming.number(first)) == scanned.has(first) { continue }
 
     if scanned.has(first) {
-      files = if first == last { scanned[first] } else { "{scanned[first]} to {scanned[last]}" }
+      files = if scanned[first] == scanned[last] {
+        scanned[first]
+      } else {
+        "{scanned[first]} to {scanned[last]}"
+      }
+
       @doubtful.push("{naming.pages(first, last)}: not in the book, {files}")
     } else {
       @missing.push("{naming.pages(first, last)}, {nearest_files(pages, first)}")
@@ -296,10 +317,16 @@ fn Book.expect_report(self) {
   })
 }
 
-fn book_of(title: Title, scheme: Scheme, front: [Fate], body: [Fate]) -> Book {
+fn book_of(
+  title: Title,
+  scheme: Scheme,
+  front: [Fate],
+  body: [Fate],
+  spreads: Spreads = [false],
+) -> Book {
   var book = Book {}
-  book.scan(Naming { title, scheme, is_front: true }, front)
-  book.scan(Naming { title, scheme, is_front: false }, body)
+  book.scan(Naming { title, scheme, is_front: true, spreads }, front)
+  book.scan(Naming { title, scheme, is_front: false, spreads }, body)
   book
 }
 
@@ -416,5 +443,49 @@ test "with a description, one page's fate decides the exit code" with scenarios 
   var book = Book {}
   book.scan(front, List.filled(4, Fate.kept), Contents { range: (1, front.number(3)), lacks: [] })
   book.scan(body, fates, contents)
+  book.expect_report()
+}
+
+// Names with sides have no spreads.
+type PagedScheme = DistinctScheme where it is not :leaves | :unmarked_fronts
+
+test "the report says exactly what was lost from a book with spreads" (
+  title: Title,
+  scheme: PagedScheme,
+  spreads: Spreads,
+  front: Section,
+  body: Section,
+) with scenarios {
+  book_of(title, scheme, front.fates(), body.fates(), spreads).expect_report()
+}
+
+// The sections are kept as in the tests above on padding and on counters, and for the same reasons.
+test "sections with spreads may differ by only their padding or a counter" (
+  spreads: Spreads,
+  front: (Edge, Edge),
+  body: (Edge, Edge),
+) with scenarios {
+  scheme = each(Scheme.padded_front, :padded_body, :counter_first, :counter_last)
+  (front_fates, body_fates) = (
+    [Fate.kept] + front.0 + List.filled(16, Fate.kept) + front.1 + [Fate.kept],
+    [Fate.kept] + body.0 + List.filled(60, Fate.kept) + body.1 + [Fate.kept],
+  )
+  book_of(:untitled, scheme, front_fates, body_fates, spreads).expect_report()
+}
+
+test "the report says exactly how spreads differ from the description" (
+  title: Title,
+  scheme: PagedScheme,
+  spreads: Spreads,
+  front: (Section, Guess),
+  body: (Section, Guess),
+) with scenarios {
+  var book = Book {}
+  for (is_front, (section, guess)) in [(true, front), (false, body)] {
+    (naming, fates) = (Naming { title, scheme, is_front, spreads }, section.fates())
+    page_count = batches.pages(0, fates.size - 1).sum(index => naming.image(index, 0).size)
+    book.scan(naming, fates, guess.contents(page_count))
+  }
+
   book.expect_report()
 }

@@ -12,7 +12,7 @@ pub fn find(readings: [Reading]) -> Counter? {
   if originals.size < min_shots { return none }
 
   others = originals.map(reading => reading.other_numbers())
-  pages = originals.map(reading => reading.number).sorted()
+  pages = originals.flat_map(reading => reading.pages()).sorted()
   for at in 0..others[0].size {
     shots = Set.of(others.filter_map(numbers => numbers.get(at))).keys().sorted()
     if shots.size * 4 > originals.size * 3 {

@@ -51,9 +51,9 @@ fn odd_endings(groups: Map<Ending, List<Reading>>) -> Set<Ending> {
       .filter(entry => not odd.has(entry.key))
       .max_by(entry => { (entry.value.size, -entry.key.words.size) })
     else return odd
-  usual_numbers = Set.of(usual.value.map(reading => reading.number))
+  usual_numbers = names.pages_of(usual.value)
   for ending, group in groups {
-    repeats_a_page = group.any(reading => usual_numbers.has(reading.number))
+    repeats_a_page = names.pages_of(group).any(page => usual_numbers.has(page))
     if ending != usual.key and (is_rare(group, usual.value) or repeats_a_page) { odd.add(ending) }
   }
 

@@ -12,17 +12,19 @@ table Head  | text: Str {
   chapter_2 | "c2_p"
 }
 
-table Number | text: Str {
-  zero       | "0"
-  one        | "1"
-  two        | "2"
-  padded     | "02"
-  three      | "003"
-  five       | "5"
-  huge       | "999999999999999999"
-  roman_one  | "i"
-  roman_four | "iv"
-  absent     | "cover"
+table Number   | text: Str {
+  zero         | "0"
+  one          | "1"
+  two          | "2"
+  padded       | "02"
+  three        | "003"
+  five         | "5"
+  huge         | "999999999999999999"
+  roman_one    | "i"
+  roman_four   | "iv"
+  absent       | "cover"
+  spread       | "3-04"
+  roman_spread | "iv-v"
 }
 
 table Tail | text: Str {
@@ -58,7 +60,7 @@ test "every name is printed once, in a run or as unplaced" (mess: Mess) with sce
     second_pages = runs.infer(batch(names.join(" "))).runs
       .flat_map(run => run.scans.filter(scan => scan.is_second_page))
       .map(scan => scan.file.name)
-    expect second_pages.all(name => name.ends_with("1-2"))
+    expect second_pages.all(name => ["1-2", "3-04", "iv-v"].any(pair => name.contains(pair)))
     expect shown.sorted() == (names + second_pages).sorted()
   })
 }

@@ -23,8 +23,14 @@ data Section { readings: List<Reading>, first: PageNumber, last: PageNumber }
 
 // Takes its files in page order.
 fn Section.new(readings: [Reading]) -> Section {
-  Section { readings, first: readings[0].number, last: readings[readings.size - 1].number }
+  last = readings.map(reading => reading.last_page()).max() else panic("a section has a file")
+  Section { readings, first: readings[0].number, last }
 }
+
+// The page that its last image begins on. That's before `last` only if the image is a spread.
+fn Section.last_image(self) -> PageNumber { @readings[@readings.size - 1].number }
+
+fn Section.is_one_image(self) -> Bool { @first == @last_image() }
 
 // Whether they differ only in numbers that have no label, such as a time.
 fn Section.is_labeled_like(self, other: Section) -> Bool {
@@ -84,7 +90,7 @@ fn exact_cuts(before: Section, rest: [Section]) -> List<(Section, Section)> {
   var cuts = List<(Section, Section)>()
   for section in rest {
     earlier = if cuts.last() is some((_, beginning)) { beginning } else { before }
-    if not (section.first == 1 <= earlier.last < section.last) {
+    if not (section.first == 1 <= earlier.last < section.last_image()) {
       (ending, _) = cuts.last() else break
       if carries_straight_on(earlier, section) and not turns_leaf(ending, section) { return cuts }
       break
@@ -92,7 +98,7 @@ fn exact_cuts(before: Section, rest: [Section]) -> List<(Section, Section)> {
 
     at = section.readings.partition_point(reading => reading.number <= earlier.last)
     (lower, higher) = (Section(section.readings[..at]), Section(section.readings[at..]))
-    is_unbroken = names.count_numbers(lower.readings) == lower.last
+    is_unbroken = names.pages_of(lower.readings).size == lower.last
     if not (is_unbroken and carries_straight_on(earlier, higher)) { break }
     cuts.push((higher, lower))
   }
@@ -121,20 +127,29 @@ fn all_start_over(sections: [Section]) -> Bool {
   }
 
   starting = sections.count(section => section.first <= 1)
-  starting > max(following, 1) and sections.any(section => section.last > section.first)
+  starting > max(following, 1) and sections.any(section => not section.is_one_image())
 }
 
 // Under a counter, a page's other side or its second shot is a section with the same number.
 fn carries_on(earlier: Section, later: Section) -> Bool {
-  later.first > earlier.last or later.first == later.last == earlier.last
+  later.first > earlier.last
+    or later.first == later.last == earlier.last
+    or is_reshot_as_spread(earlier, later)
 }
 
-// Whether `rest` goes back for one page, and then on from just where `earlier` left off. A section
+// Whether `later` is just a spread that goes back no further than the image before it.
+fn is_reshot_as_spread(earlier: Section, later: Section) -> Bool {
+  later.is_one_image()
+    and earlier.last_image() <= later.first < later.last
+    and earlier.is_labeled_like(later)
+}
+
+// Whether `rest` goes back for one image, and then on from just where `earlier` left off. A section
 // that started over would have had to lose exactly the pages on both sides of that one.
 fn is_detour(earlier: Section, rest: [Section]) -> Bool {
   page = rest[0].first
-  next =
-    rest.first_where(section => section.first != page or section.last != page) else return false
+  next = rest.first_where(section => section.first != page or not section.is_one_image())
+    else return false
   1 < page < earlier.last and earlier.last <= next.first <= earlier.last + 1
 }
 
@@ -144,9 +159,11 @@ fn split_by_style(originals: [Reading]) -> List<List<Reading>> {
   var runs = List<List<Reading>>(), taken = List<Set<PageNumber>>()
   all = strands(originals)
   for strand in all {
-    numbers = Set.of(strand.map(reading => reading.number))
-    has_originals = strand.any(reading => not reading.is_rescan)
-    if taken.find_where(other => not (has_originals and starts_over(numbers, other))) is some(at) {
+    numbers = names.pages_of(strand)
+
+    // One image isn't a section, even if it's a spread.
+    may_start = names.count_numbers(strand) > 1 and strand.any(reading => not reading.is_rescan)
+    if taken.find_where(other => not (may_start and starts_over(numbers, other))) is some(at) {
       runs[at].extend(
         if all.size > max_strands { strand } else { mark_stand_ins(strand, runs[at]) }
       )
@@ -174,7 +191,9 @@ fn mark_stand_ins(take strand: List<Reading>, run: [Reading]) -> List<Reading> {
   for edit reading in strand {
     // After a long overlap, the run has more likely lost its opening than changed its style.
     is_past_start = overlap > max_overlap or others[0] <= reading.place()
-    if is_past_start and reading.place() <= others[others.size - 1] { reading.is_rescan = true }
+    if is_past_start and reading.last_place() <= others[others.size - 1] {
+      reading.is_rescan = true
+    }
   }
 
   strand
@@ -183,7 +202,7 @@ fn mark_stand_ins(take strand: List<Reading>, run: [Reading]) -> List<Reading> {
 // Returns each place that has an original, in order.
 fn original_places(readings: [Reading]) -> List<Place> {
   originals = readings.filter(reading => not reading.is_rescan)
-  Set.of(originals.map(reading => reading.place())).keys().sorted()
+  Set.of(originals.flat_map(reading => [reading.place(), reading.last_place()])).keys().sorted()
 }
 
 // Groups the files by style, padding and pass, with the most originals first.
@@ -245,7 +264,6 @@ fn split_by_pass(alike: [Reading]) -> List<List<Reading>> {
 // A new section covers most numbers from 1 to its last, and mostly repeats those already taken.
 // Rescans are scattered, and a change of padding brings new numbers.
 fn starts_over(numbers: Set<PageNumber>, taken: Set<PageNumber>) -> Bool {
-  numbers.size > 1
-    and numbers.all(number => number < numbers.size * 2)
+  numbers.all(number => number < numbers.size * 2)
     and numbers.count(number => taken.has(number)) * 2 >= numbers.size
 }

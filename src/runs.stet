@@ -126,13 +126,15 @@ fn home_of(rescan: Reading, groups: [List<Reading>], group_counters: [Counter?])
       is_same_section =
         counter?.is_same_section(original, rescan) else (original.section == rescan.section)
       if not is_same_section { continue }
+      distance =
+        max(max(original.number - rescan.last_page(), rescan.number - original.last_page()), 0)
       likeness = (
         original.may_be_padded_like(rescan),
         original.tail == rescan.tail,
         fit,
-        original.number == rescan.number,
+        distance == 0,
         original.prefix == rescan.prefix and original.extension == rescan.extension,
-        -(original.number - rescan.number).abs(),
+        -distance,
       )
       if home is none or likeness > best {
         home = at

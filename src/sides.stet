@@ -12,7 +12,7 @@ pub type Unit =
 
 pub fn unit_of(originals: [Reading]) -> Unit {
   marked = originals.filter(reading => reading.side is not none)
-  are_most_marked = names.count_numbers(marked) * 2 > names.count_numbers(originals)
+  are_most_marked = names.count_numbers(marked) * 2 > names.pages_of(originals).size
   if not are_most_marked and not marks_only_versos(marked) { return :page }
   if sides_have_own_numbers(marked) { return :page }
 

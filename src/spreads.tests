@@ -258,3 +258,38 @@ test "a counter that skips between spreads is doubtful, unless that's told as a 
     == ["pages may be missing between 3_05-06 and 6_07-08, where another number skips"]
   expect places("1_01-02 2_03-04 3_05-06 5_09-10") == ["pages 7 to 8, between 3_05-06 and 5_09-10"]
 }
+
+test "under a counter, shooting a spread again neither makes nor hides a gap" {
+  again = each("p6-7", "p2-3", "p7")
+  expect places("s1_p1 s2_p2-3 s3_p4-5 s4_p6-7 s5_{again} s6_p8-9 s7_p12-13")
+    == ["pages 10 to 11, between s6_p8-9 and s7_p12-13"]
+}
+
+test "a chapter of one spread starts over" {
+  expect report_on("ch1_p1-2 ch2_p1-2").ends == ["ch1_p1-2 (page 2)", "ch2_p1-2 (page 2)"]
+}
+
+test "spreads may start over within a minute, if they fit exactly" {
+  expect places("0901_p1-2 0902_p3-4 0902_p1-2 0903_p3-4 0903_p5").is_empty()
+  expect places("0901_p1-2 0902_p1 0902_p2-3").is_empty()
+}
+
+test "a change of style may overlap by one page of a spread" {
+  expect places("p01-02 p03-04 p004 p005 p006 p007 p008").is_empty()
+  expect places("p01 p02 p03 p04 p004-005").is_empty()
+}
+
+test "one spread in another style isn't a section of its own" {
+  expect places("p1 p2 p002-003 p4") == ["page 3: only what may be a rescan or an insert, p002-003"]
+}
+
+test "a spread with an odd ending doesn't stand in for an original" {
+  odd = each("p4-5_again", "p4-5(2)", "p4-5-2", "p4-5_v2")
+  expect places("p1 p2-3 {odd} p6-7")
+    == ["pages 4 to 5: only what may be a rescan or an insert, {odd}"]
+}
+
+test "a rescan of one page goes to the run that has it in a spread" {
+  expect report_on("s1_p1 s2_p2-3 s3_p4-5 s4_p1 s5_p2 s6_p3-4 s7_p5_redo").repeats
+    == ["page 5: s3_p4-5, s7_p5_redo"]
+}

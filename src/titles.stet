@@ -5,10 +5,13 @@ import ./names { Reading }
 // Returns its commonest rescan word, as many times as the title has it. The names then have to be
 // read again, since their other rescan words may still be real marks.
 pub fn find_words(all_series: [List<Reading>]) -> List<Text>? {
-  original_count = all_series.sum(series => series.count(reading => not reading.is_rescan))
+  original_count = all_series.sum(series => {
+    series.sum(reading => if reading.is_rescan { 0 } else { reading.pages().size })
+  })
+
   marked = all_series.filter(series => series.all(reading => reading.is_rescan))
-  book = try marked.max_by(series => names.count_numbers(series))
-  if names.count_numbers(book) <= original_count { return none }
+  book = try marked.max_by(series => names.pages_of(series).size)
+  if names.pages_of(book).size <= original_count { return none }
 
   // For each word, how often it's in each of the names that have it
   var counts = Map<Text, List<Size>>()
