@@ -55,9 +55,18 @@ fn confirm(
 
 // Returns the readings of one name, with each of these spreads in place of its two numbers.
 fn joined(readings: [Reading], spreads: [Reading]) -> List<Reading> {
-  others = readings.filter(reading => {
+  var others = readings.filter(reading => {
     not spreads.any(spread => spread.start() <= reading.start() < spread.end())
   })
+
+  // An earlier reading sees a spread as one number, just as in a single page's name.
+  for spread in spreads {
+    for edit other in others {
+      if other.start() < spread.start() {
+        other.tail.remove(other.tail.size - spread.tail.size - 1)
+      }
+    }
+  }
 
   (others + spreads).sorted_by(reading => reading.start())
 }
@@ -106,8 +115,9 @@ fn hyphen_number(reading: Reading) -> Int? {
 
 // What the names of one series show about its candidates.
 data Naming {
-  has_spreads: Bool,  // Most of them make sense as spreads or single pages.
-  shots: Set<Int>,    // The numbers after its hyphens, if those are takes or a counter's
+  has_spreads: Bool,   // Most of them make sense as spreads or single pages.
+  shots: Set<Int>,     // The numbers after its hyphens, if those are takes or a counter's
+  shapes: Set<Shape>,  // Those of its names that can't be spreads
   has_versos: Bool,
   has_numbered_sides: Bool,
 }
@@ -134,6 +144,7 @@ fn Naming.new(readings: [Reading], candidates: [Reading]) -> Naming {
     } else {
       Set()
     },
+    shapes: Set.of(others.map(reading => shape_of(reading))),
     has_versos: others.any(
       reading => reading.side is not none and reading.tail.first() is some("r" | "v")
     ),
@@ -143,8 +154,11 @@ fn Naming.new(readings: [Reading], candidates: [Reading]) -> Naming {
 
 // Whether the candidate really has a take, a counter or a side.
 fn Naming.rules_out(self, candidate: Reading) -> Bool {
-  @shots.has(candidate.last_page() - 1)
-    or @shots.has(candidate.last_page() + 1)
+  fits_shots = @shots.has(candidate.last_page() - 1) or @shots.has(candidate.last_page() + 1)
+
+  // Beside p1-1, the take in p2-3-1 comes after the spread.
+  has_own_shot = hyphen_number(candidate) is not none and @shapes.has(shape_of(candidate))
+  (fits_shots and not has_own_shot)
     or (@has_versos and candidate.second_digits == "v")
     or (@has_numbered_sides and names.numbered_side(candidate) is not none)
 }

@@ -293,3 +293,12 @@ test "a rescan of one page goes to the run that has it in a spread" {
   expect report_on("s1_p1 s2_p2-3 s3_p4-5 s4_p1 s5_p2 s6_p3-4 s7_p5_redo").repeats
     == ["page 5: s3_p4-5, s7_p5_redo"]
 }
+
+test "a spread may have a take or a counter after another hyphen" {
+  expect places(each("p1-1 p2-3-1 p4-1", "p1-01 p2-3-02 p4-03 p5-04", "1-1 2-3-1 4-1")).is_empty()
+}
+
+test "a few spreads in different chapters don't pass for a counter" {
+  book = "1_01 1_02 1_03 1_04 1_05-06 2_01 2_02 2_03 2_04-05 2_06-07 2_09"
+  expect places(book) == ["page 8, between 2_06-07 and 2_09"]
+}
