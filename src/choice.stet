@@ -11,7 +11,7 @@ data Behavior {
   keeps_up_with_counter: Bool,
   is_like_counter: Bool,  // It skips no number, and none comes again after different ones.
   has_both_sides: Bool,   // It's directly followed by recto in some names, and by verso in others.
-  has_spreads: Bool,
+  has_spreads: Bool,      // Some originals are spreads, and nearly all have a number of their own.
 }
 
 // Takes the possible readings of each file, from left to right, and returns one for each file.
@@ -72,7 +72,8 @@ fn behavior_of(readings: [Reading]) -> Behavior {
     is_like_counter: numbers[numbers.size - 1] - numbers[0] + 1 == numbers.size
       and Set.of(readings.map(reading => (reading.section, reading.number))).size == numbers.size,
     has_both_sides: has_side(readings, "r", "recto") and has_side(readings, "v", "verso"),
-    has_spreads: originals.any(reading => reading.is_spread()),
+    has_spreads: originals.any(reading => reading.is_spread())
+      and names.count_numbers(originals) * 4 > originals.size * 3,
   }
 }
 
@@ -126,9 +127,7 @@ fn best(readings: [Reading], behaviors: Map<Series, Behavior>, starting_over: Se
 
   // A counter has one number for each shot, so spreads that keep up with it are the pages.
   for at, each in reverse seen {
-    if each.has_spreads and each.keeps_up_with_counter and each.distinct_numbers * 4 > most * 3 {
-      return at
-    }
+    if each.has_spreads and each.keeps_up_with_counter { return at }
   }
 
   // Chapters and a scanner's counter go up too, but they usually come before the page.

@@ -302,3 +302,8 @@ test "a few spreads in different chapters don't pass for a counter" {
   book = "1_01 1_02 1_03 1_04 1_05-06 2_01 2_02 2_03 2_04-05 2_06-07 2_09"
   expect places(book) == ["page 8, between 2_06-07 and 2_09"]
 }
+
+test "rescans don't make a counter after spreads pass for the page" {
+  expect places("1-2_01 1-2_02_redo 3-4_03 3-4_04_redo 7-8_05")
+    == ["pages 5 to 6, between 3-4_03 and 7-8_05"]
+}
