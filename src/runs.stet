@@ -181,7 +181,14 @@ fn Layout.add_run(edit self, readings: [Reading]) {
   })
 }
 
-fn place(take reading: Reading, unit: Unit, side: Side) -> Placed {
+fn place(reading: Reading, unit: Unit, side: Side) -> Placed {
+  // A spread is at its own number and the next, and any other file is at just its own.
+  claim result.reading == reading and unit.number_at(result.position) == reading.number
+  claim match result.second_position {
+    none => not reading.is_spread()
+    some(position) => reading.is_spread() and unit.number_at(position) == reading.number + 1
+  }
+
   position = unit.position(reading.number, side)
   second_position = if reading.is_spread() {
     unit.position(reading.last_page(), side)
@@ -193,6 +200,30 @@ fn place(take reading: Reading, unit: Unit, side: Side) -> Placed {
 }
 
 fn scans_of(placed: [Placed]) -> List<Scan> {
+  // A file stands for each of its pages, so neither page of a spread can be called missing.
+  claim every each in placed {
+    result.any(scan => scan.file == each.reading.file and scan.position == each.position)
+  }
+
+  claim every each in placed {
+    if each.second_position is some(position) {
+      result.any(scan => scan.file == each.reading.file and scan.position == position)
+    }
+  }
+
+  // It stands for no other page, and a rescan is the original of neither.
+  claim every scan in result {
+    any each in placed {
+      scan.file == each.reading.file
+        and scan.is_rescan == each.reading.is_rescan
+        and if scan.is_second_page {
+          each.second_position == scan.position
+        } else {
+          each.position == scan.position
+        }
+    }
+  }
+
   var scans = List<Scan>()
   for each in placed {
     scan = Scan {
