@@ -68,6 +68,21 @@ expect_exit 1 timeout 60 "$PROGRAM" --book book thick
 expect_text out '2 gaps found'
 expect_text out 'pages 105001 to 999999999999999999, after ms7_p05000.tif'
 
+# A very thick book that was shot two pages at a time, whole and then with one image lost.
+seq -f '%03g' 10000 | paste -d- - - | sed 's/.*/bk_&.tif/' > spreads
+expect_exit 0 timeout 60 "$PROGRAM" spreads
+expect_text out 'pages 1 to 10000 in 5,000 files, from bk_001-002.tif to bk_9999-10000.tif'
+grep -v _777- spreads > fewer_spreads
+echo 'bk_#.tif: 1-10000' > book
+expect_exit 1 timeout 60 "$PROGRAM" --book book fewer_spreads
+expect_text out '4,999 files: 4,999 in 1 run, 0 unplaced. 1 gap found.'
+expect_text out 'pages 777 to 778, between bk_775-776.tif and bk_779-780.tif'
+
+# Any two of these numbers could be a spread, and trying them all stays quick.
+for n in 1 2 3; do echo "$(seq -s- 400)_p$n.tif"; done > many_pairs
+expect_exit 0 timeout 20 "$PROGRAM" many_pairs
+expect_text out 'pages 1 to 3 in 3 files'
+
 expect_exit 2 "$PROGRAM" missing
 expect_text err 'no such file or folder'
 
