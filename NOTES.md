@@ -7,6 +7,8 @@
 - Is `p3-04` a spread where the other names have a take or a counter after a hyphen, as in
   `p1-01 p2-02 p2-03 p3-04 p5-05`? It's taken not to be, for the sake of rules 1 and 9. But if every
   such number is the next page's, as in `p1-02 p2-03 p4-05`, they're spreads, and page 3 is passed.
+- Should a pair that's unplaced, as a single page with its name would be, still fill a gap? It
+  doesn't, so in `f1r f1v f2-3 f4r f4v` leaves 2 to 3 are missing, and `f2-3` is said to lack a side.
 - May one rare kind of list with no spread get a different report than before? Three second shots
   such as `2_03(2) 1_04(2) 2_05(2)` could make a whole book's chapters pass for its pages, and so
   hide a gap. That's mended, since rule 1 comes first.
@@ -29,7 +31,7 @@
    value of a number before the page, as given below.
 10. With a description, exit 0 means that every page the book has, first and last included, has an
     original, and every extra is there.
-11. Neither page of a spread is called missing.
+11. Neither page of a spread is called missing from its run.
 12. Looking for spreads changes nothing in the report on a list that has none.
 
 ## Other rules
