@@ -61,3 +61,77 @@ These whole books get false alarms:
 - `issue{1,2,3-4,5}_p{1..8}.tif`: pages "may be missing" between issues 2 and 5.
 - 300 pages with a random hex id in each name get 147 gaps if it comes first (`dc5c7986_p001.tif`).
   If it comes last, most are taken for rescans.
+
+## 2027-01-06, a second review, at b73791e
+I read the code, and ran the built program on about 200 more lists made by hand, where the first
+review didn't look: takes, folders, thumbnails, words after the page or the side, other spellings of
+sides, dates, and odd descriptions. Links, pipes, a folder as the list, a list cut short, UTF-16 and
+closed streams were all handled, and nothing panicked. 30,000 short names took 33 seconds, and 5,000
+runs took 5. The lists are written and run as above.
+
+### Bugs, worst first
+1. **One more take of a page hides a lost leaf elsewhere.**
+   - List: `{001..049}_take{1,2}.tif {052..100}_take{1,2}.tif 007_take3.tif`
+   - Right: pages 50 to 51 missing, and exit 1, as without `007_take3.tif`. SPEC.md says that a
+     rescan must never hide a gap.
+   - Seen: 98 runs such as "pages 1 to 2 in 2 files, from 001_take1.tif to 001_take2.tif", no gap, no
+     doubt, and **exit 0**. Likewise with `_v1`, `_v2` and `_v3`, or if only half the pages were
+     retaken, twice each.
+2. **Letters of one leaf, each in its own folder, fill each other's gaps.**
+   - List: `letter{1,2,4,5}/f1{r,v}.tif letter3/f1v.tif`
+   - Right: the front of letter 3 is missing or doubtful, and exit 1. It's missing with `_` in place
+     of `/`, and doubtful once letter 5 has a second leaf.
+   - Seen: 1 run, "leaf 1 in 9 files", the letters listed as repeats of each other, and **exit 0**.
+   - With all of letter 3 lost it exits with 0 too, though a skip after `letter` never may (rule 8).
+     So does `letter{1,2,3,5,6}/p1.tif`.
+3. **Half the backs can be lost unnoticed, if fronts are unmarked and a word follows the side.**
+   - List: `f{001..100}_600dpi.tif f{001..050}v_600dpi.tif`
+   - Right: the backs of leaves 51 to 99 missing, the last doubtful, and exit 1, as without
+     `_600dpi`. By NOTES.md a run counts leaves "if only backs are marked and two say `v` or `verso`".
+   - Seen: "pages 1 to 100 in 150 files", each back a repeat of its front, and **exit 0**, even with
+     the description `f#: 1-100`. Names like `f001_verso_master.tif` exit with 0 too.
+4. **Thumbnails hide a lost leaf in a volume that doesn't begin at page 1.**
+   - List: `p{301..349}.tif p{352..400}.tif p{301..400}_thumb.jpg`, described as `p#.tif: 301-400`
+   - Right: pages 350 to 351 missing or doubtful, and exit 1, since a thumbnail is no original (rule
+     10). The same loss is found in pages 1 to 100. NOTES.md lets the two styles share a run, but
+     README.md only excuses one file in another format, or a section that lost half its pages or its
+     opening.
+   - Seen: 1 run "from p301_thumb.jpg to p400_thumb.jpg, checked against the book", and **exit 0**.
+     Likewise with `_again.tif` in place of `_thumb.jpg`.
+5. **A second take passes for the original in a run of leaves.**
+   - List: `f{1,3}{r,v}_1.tif f2r_2.tif f2v_1.tif`
+   - Right: leaf 2 front is doubtful, and exit 1. NOTES.md makes a later take a rescan where most
+     names end with a bare 1. It's doubtful with `_take1` and `_take2`, or with pages (`p10_2`).
+   - Seen: no doubt, and **exit 0**.
+6. **A fourth shot of one page makes a false run, if the pages have no label.**
+   - List: `scan_{001..100}.tif "scan_007 ("{2,3,4}").tif"`
+   - Right: 1 run, page 7 scanned more than once, and exit 0, as with `p` in place of `scan_`.
+     NOTES.md says that such names are "always further shots, and never a second section".
+   - Seen: a second run of "pages 2 to 4", "page 1 may be missing before scan_007 (2).tif", and exit 1.
+7. **The word "a" or "b" anywhere after the page is taken for a side, so whole books are held back.**
+   - List: `p{001..020}_appendix_a.tif p{001..012}_appendix_b.tif`
+   - Right: 2 whole runs and exit 0, as with `_g` and `_h`. Starting over isn't a loss (rule 3).
+   - Seen: 1 run of leaves, with 7 gaps such as "leaf 13 back", and exit 1.
+   - Likewise, `p{001..100}_A_Tale.tif` gets "only one side of each leaf is here", even with
+     `p#: 1-100`.
+
+### For the owner to decide
+These could let a book go back with pages lost. Each exited with 0.
+- `p{001..030}.tif p{091..100}.tif p{001..100}.jpg`: 60 masters are lost, and their JPEG copies, or
+  even thumbnails, stand in. README.md gives this limit only for a *short* section.
+- `p{1..9}_take01.tif p10_take02.tif p11_take01.tif`: page 10 has only a second take. That's
+  doubtful with `take1`, but not with `take01` or `take1_600dpi`.
+- `p{001..049}.tif p{050,051}\*.tif p{052..100}.tif`: inserts that are marked by a star or a prime
+  (`p050'`) fill a hole, where `p050b` is doubtful.
+- `recto/{001..020}.tif verso/{001..018}.tif`: a side in the folder's name, or before the number,
+  makes a run of its own, so the two lost backs get only the usual warning about ends.
+
+These whole books get false alarms:
+- `p{001..020}_{L,R}.tif`: `R` is read as recto, so "only one side of each leaf is here".
+- `scans/p{1..20}.tif rescans/p{3,7}.tif`: each rescan "matches no run".
+- `p{1..20}_intro.tif p{21..100}_text.tif`: pages 1 to 20 "may be a rescan or an insert".
+
+Also:
+- A short list whose names are parted by carriage returns or spaces is read as one file, the last
+  one's page, with no advice to put each on its own line. If that's page 1, it exits with 0.
+- Long paths are far slower than README.md's times: 5,000 names of about 240 bytes took 24 seconds.
