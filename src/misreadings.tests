@@ -3,6 +3,7 @@
 import server/scenarios { CommandResult, run_command, write_file }
 import ./batches { pages }
 import ./main { with_tool }
+import ./report { report_on }
 
 fn expect_held_back(names: [Text], stdout: Str, book: Str = "") {
   with_tool(() => {
@@ -35,4 +36,72 @@ test "thumbnails are a run of their own in a volume that starts at 301" with sce
 
     """
   expect_held_back(names, stdout, book: "p#.tif: 301-308\n")
+}
+
+type Few = Int where 0 <= it <= 3
+type Several = Int where 1 <= it <= 12
+type Start = Int where 1 <= it <= 1200
+type Flags = List<Bool> where it.size <= 10
+
+// Returns the numbers from `first` to `last`, less any of the ten after the first that were lost.
+fn kept(first: Int, last: Int, are_lost: Flags) -> List<Int> {
+  pages(first, last).filter(number => are_lost.get(number - first - 1) != true)
+}
+
+// Returns the lines that tell of the holes in one run's pages.
+fn gaps_in(scanned: [Int], name: fn(Int) -> Text) -> List<Text> {
+  var lines = List<Text>()
+  for at in 1..scanned.size {
+    (first, last) = (scanned[at - 1] + 1, scanned[at] - 1)
+    if first > last { continue }
+    lost = if first == last { "page {first}" } else { "pages {first} to {last}" }
+    lines.push("{lost}, between {name(first - 1)} and {name(last + 1)}")
+  }
+
+  lines
+}
+
+table Copies | ending: Str {
+  thumbnails | "_thumb.jpg"
+  jpegs      | ".jpg"
+  again      | "_again.tif"
+}
+
+test "wherever a volume starts, a full set of copies hides none of its lost pages" (
+  copies: Copies,
+  start: Start,
+  are_lost: Flags,
+  is_end_lost: Bool,
+) {
+  end = start + 59
+  masters = kept(start, if is_end_lost { start + 22 } else { end }, are_lost)
+  names =
+    masters.map(page => "p{page}.tif") + pages(start, end).map(page => "p{page}{copies.ending}")
+  report = report_on(names.join(" "))
+  expect report.missing == gaps_in(masters, page => "p{page}.tif")
+  expect report.runs.size == 2
+}
+
+type Repeats = List<Several> where it.size <= 6
+
+test "a few repeats in another style join a volume that starts late" (
+  copies: Copies,
+  start: Start,
+  repeats: Repeats,
+) {
+  names = pages(start + 21, start + 32).map(page => "p{page}.tif")
+    + Set.of(repeats).map(page => "p{start + 20 + page}{copies.ending}")
+  report = report_on(names.join(" "))
+  expect report.missing == [] and report.runs.size == 1
+}
+
+test "however many rescans a volume that starts late has, they don't hide its lost last page" (
+  start: Start,
+  skipped: Several,
+) {
+  end = start + 60
+  names = pages(start + 40, end - 1).map(page => "p{page}")
+    + pages(start + 41 + skipped, end).map(page => "p{page}_again")
+  expect report_on(names.join(" ")).doubtful
+    .has("page {end}: only what may be a rescan or an insert, p{end}_again")
 }
