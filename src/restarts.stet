@@ -9,6 +9,8 @@ const max_overlap = 2  // An operator who comes back to a book may shoot the las
 // which files share a strand.
 const max_strands = 8
 
+const max_few_repeats = 9
+
 // All that two names in a series can differ by, apart from their numbers, padding and sides.
 data Style { prefix: List<u8>, tail: List<Text>, extension: Text, has_side: Bool }
 
@@ -156,26 +158,34 @@ fn is_detour(earlier: Section, rest: [Section]) -> Bool {
 // Tells a change of style partway through, as in p98 p99 p0100, from a new section, as in p01 p02
 // p001 p002.
 fn split_by_style(originals: [Reading]) -> List<List<Reading>> {
-  var runs = List<List<Reading>>(), taken = List<Set<PageNumber>>()
+  var runs = List<Group>()
   all = strands(originals)
+  first = originals.map(reading => reading.number).min() else panic("a stretch has a file")
   for strand in all {
-    numbers = names.pages_of(strand)
+    own = Group { readings: strand, pages: names.pages_of(strand) }
 
     // One image isn't a section, even if it's a spread.
     may_start = names.count_numbers(strand) > 1 and strand.any(reading => not reading.is_rescan)
-    if taken.find_where(other => not (may_start and starts_over(numbers, other))) is some(at) {
-      runs[at].extend(
-        if all.size > max_strands { strand } else { mark_stand_ins(strand, runs[at]) }
+    if runs.find_where(run => not (may_start and starts_over(own, run, first))) is some(at) {
+      edit run = runs[at]
+      run.readings.extend(
+        if all.size > max_strands { strand } else { mark_stand_ins(strand, run.readings) }
       )
-      taken[at].add_all(numbers)
+      run.pages.add_all(own.pages)
     } else {
-      runs.push(strand)
-      taken.push(numbers)
+      runs.push(own)
     }
   }
 
-  runs
+  runs.map(run => run.readings)
 }
+
+// The files of a strand or a run, and the pages that they have.
+data Group { readings: List<Reading>, pages: Set<PageNumber> }
+
+fn Group.ending_size(self) -> Size { plain_tail(@readings[0]).size }
+
+fn Group.last_page(self) -> PageNumber { @pages.keys().max() else panic("a group has a page") }
 
 // A strand that joins a run takes over from it, or hands over to it. But one that mostly repeats
 // the run, or ends on a page that the run has, may be rescans or a short section. So where it fills
@@ -263,7 +273,27 @@ fn split_by_pass(alike: [Reading]) -> List<List<Reading>> {
 
 // A new section covers most numbers from 1 to its last, and mostly repeats those already taken.
 // Rescans are scattered, and a change of padding brings new numbers.
-fn starts_over(numbers: Set<PageNumber>, taken: Set<PageNumber>) -> Bool {
-  numbers.all(number => number < numbers.size * 2)
-    and numbers.count(number => taken.has(number)) * 2 >= numbers.size
+fn starts_over(strand: Group, run: Group, first_page: PageNumber) -> Bool {
+  size = strand.pages.size
+  if strand.pages.count(page => run.pages.has(page)) * 2 < size { return false }
+  if strand.covers_most_from(1) { return true }
+
+  // Copies of a volume that starts late begin where it does. But no section starts over there, so
+  // it takes more to tell them from rescans.
+  strand.covers_most_from(first_page) and not strand.is_like_rescans_of(run)
+}
+
+// Names with a longer ending can join a run and hide nothing. On their own they'd have false gaps,
+// or leave a lost last page untold. Any others may be all that's left of the masters.
+fn Group.is_like_rescans_of(self, run: Group) -> Bool {
+  is_few = @pages.size <= max_few_repeats
+  if @ending_size() > run.ending_size() {
+    (is_few and @pages.size < run.pages.size) or @last_page() > run.last_page()
+  } else {
+    is_few and @pages.size * 2 <= run.pages.size
+  }
+}
+
+fn Group.covers_most_from(self, first: PageNumber) -> Bool {
+  @pages.all(page => page - first + 1 < @pages.size * 2)
 }
