@@ -105,3 +105,30 @@ test "however many rescans a volume that starts late has, they don't hide its lo
   expect report_on(names.join(" ")).doubtful
     .has("page {end}: only what may be a rescan or an insert, p{end}_again")
 }
+
+test "a third take of one page doesn't hide a lost leaf" with scenarios {
+  names = ["003_take3.tif"] + (pages(1, 5) + pages(8, 12)).flat_map(
+    page => pages(1, 2).map(shot => "{page.zero_pad(3)}_take{shot}.tif")
+  )
+  stdout = """
+    21 files: 21 in 2 runs, 0 unplaced. 2 gaps found.
+
+    Missing:
+      pages 6 to 7, between 005_take1.tif and 008_take1.tif
+      pages 6 to 7, between 005_take2.tif and 008_take2.tif
+
+    Pages lost from the end of a run leave no gap, and nor does a whole lost run.
+    Check in the book what comes after:
+      012_take1.tif (page 12)
+      012_take2.tif (page 12)
+
+    Runs:
+      pages 1 to 12 in 11 files, from 001_take1.tif to 012_take1.tif
+      pages 1 to 12 in 10 files, from 001_take2.tif to 012_take2.tif
+
+    Scanned more than once, and counted once:
+      page 3: 003_take1.tif, 003_take3.tif
+
+    """
+  expect_held_back(names, stdout)
+}
