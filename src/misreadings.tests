@@ -132,3 +132,30 @@ test "a third take of one page doesn't hide a lost leaf" with scenarios {
     """
   expect_held_back(names, stdout)
 }
+
+// The names have PG where a label could go.
+fn expect_read_as_if_labeled(names: [Text]) {
+  labeled = names.join(" ")
+  expect report_on(labeled.replace("PG", "")).text() == report_on(labeled).text().replace("PG", "")
+}
+
+// How many further takes each page has. The list repeats for as long as it's needed.
+type Retakes = List<Few> where 1 <= it.size <= 8
+
+test "however many takes its pages have, a book is read as it is with a label" (
+  start: Start,
+  retakes: Retakes,
+  are_lost: Flags,
+) {
+  (word, tail) = each(("_take", ""), ("_v", ""), ("-shot_", ""), ("_version", "_600dpi"))
+  expect_read_as_if_labeled(kept(start, start + 19, are_lost).flat_map(page => {
+    pages(1, 1 + retakes[page % retakes.size]).map(shot => "bk_PG{page}{word}{shot}{tail}")
+  }))
+}
+
+test "shots may still be the pages, after a counter or in many rolls" {
+  expect report_on("1_shot1 2_shot2 3_shot2 4_shot4 5_shot5 6_shot6").missing
+    == ["page 3, between 2_shot2 and 4_shot4"]
+  rolls = pages(1, 20).flat_map(roll => pages(1, 10 + roll % 3).map(shot => "{roll}_shot{shot}"))
+  expect report_on(rolls.join(" ")).is_clean()
+}
