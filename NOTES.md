@@ -46,6 +46,8 @@
   upward across the batch's originals, or else the one that varies most. A number after `ch`, `vol`,
   `letter`, `item` or the like is passed over if a later one varies. Roman numerals that are nearly
   all different count upward, however far apart they are.
+- A number after `take`, `v`, `ver` or `version` isn't the page if an earlier one counts upward, and
+  has at least as many values. That one can't be a section's or a counter's.
 - A number that's followed by `r` in some names and `v` in others counts as labeled. An unbroken
   number after an unlabeled one is a counter if it starts no lower, and has more values, but under a
   third more.
@@ -79,7 +81,7 @@
 - Where the pages start after 1, such names are also a separate run if they cover over half the
   numbers from that first page to their last. But they still join if they have at most nine pages
   and at most half as many as the run. With a longer ending, they join if they have at most nine
-  and fewer than the run, or if they go on past its last page.
+  and fewer than the run, or if they go on past its last page. So do later takes, however many.
 - A number with no leading zeros goes with the padding that came nearest to it, so `100` follows
   `99` sooner than `012`. In a tie it goes with the wider.
 - `rescan`, `re-scan`, `redo`, `retake`, `reshoot`, `copy`, `dup` and the like mark a rescan,

@@ -9,6 +9,7 @@ data Behavior {
   lowest: PageNumber,
   counts_upward: Bool,
   keeps_up_with_counter: Bool,
+  varies_alone: Bool,     // It changes somewhere while the numbers before it stay the same.
   is_like_counter: Bool,  // It skips no number, and none comes again after different ones.
   has_both_sides: Bool,   // It's directly followed by recto in some names, and by verso in others.
   has_spreads: Bool,      // Some originals are spreads, and nearly all have a number of their own.
@@ -25,7 +26,8 @@ pub fn choose(options: [List<Reading>]) -> List<Reading> {
 
   options.map(readings => {
     candidates = after_sections(readings, behaviors)
-    var page = candidates[best(candidates, behaviors, starting_over)]
+    likeliest = candidates[best(candidates, behaviors, starting_over)]
+    var page = page_before(likeliest, readings, behaviors) else likeliest
     page.series.starts_over_before_counter = starting_over.has(page.series)
     page
   })
@@ -43,6 +45,21 @@ fn after_sections(readings: [Reading], behaviors: Map<Series, Behavior>) -> List
   }
 
   readings
+}
+
+// Three takes count upward as well as pages do. If that's what `rival` counts, this returns the
+// page that they're takes of.
+fn page_before(rival: Reading, readings: [Reading], behaviors: Map<Series, Behavior>) -> Reading? {
+  later = behaviors[rival.series]
+  if not (rival.series.names_a_take() and later.varies_alone) { return none }
+
+  try readings.last_where(reading => {
+    earlier = behaviors[reading.series]
+    reading.start() < rival.start()
+      and not (reading.series.names_a_section() or reading.series.names_a_take())
+      and earlier.counts_upward
+      and earlier.distinct_numbers >= later.distinct_numbers
+  })
 }
 
 fn behavior_of(readings: [Reading]) -> Behavior {
@@ -69,6 +86,9 @@ fn behavior_of(readings: [Reading]) -> Behavior {
     // This still holds if every page was shot twice.
     keeps_up_with_counter: steps_up(shots) * 3 > shots.size
       and counters.find(originals) is not none,
+    varies_alone: originals
+      .group_by(reading => reading.section)
+      .any((_, section) => names.count_numbers(section) > 1),
     is_like_counter: numbers[numbers.size - 1] - numbers[0] + 1 == numbers.size
       and Set.of(readings.map(reading => (reading.section, reading.number))).size == numbers.size,
     has_both_sides: has_side(readings, "r", "recto") and has_side(readings, "v", "verso"),

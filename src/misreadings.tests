@@ -147,15 +147,22 @@ test "however many takes its pages have, a book is read as it is with a label" (
   retakes: Retakes,
   are_lost: Flags,
 ) {
-  (word, tail) = each(("_take", ""), ("_v", ""), ("-shot_", ""), ("_version", "_600dpi"))
+  (word, tail) = each(("_take", ""), ("_v", ""), ("-Take_", ""), ("_version", "_600dpi"))
   expect_read_as_if_labeled(kept(start, start + 19, are_lost).flat_map(page => {
     pages(1, 1 + retakes[page % retakes.size]).map(shot => "bk_PG{page}{word}{shot}{tail}")
   }))
 }
 
+test "second takes of most pages make no gap in a volume that starts late" {
+  names = pages(301, 340).map(page => "{page}_take1")
+    + pages(301, 340).filter(page => page % 3 > 0).map(page => "{page}_take2")
+  expect report_on(names.join(" ")).missing == []
+}
+
 test "shots may still be the pages, after a counter or in many rolls" {
-  expect report_on("1_shot1 2_shot2 3_shot2 4_shot4 5_shot5 6_shot6").missing
-    == ["page 3, between 2_shot2 and 4_shot4"]
-  rolls = pages(1, 20).flat_map(roll => pages(1, 10 + roll % 3).map(shot => "{roll}_shot{shot}"))
+  word = each("shot", "take")
+  expect report_on("1_X1 2_X2 3_X2 4_X4 5_X5 6_X6".replace("X", word)).missing
+    == ["page 3, between 2_{word}2 and 4_{word}4"]
+  rolls = pages(1, 20).flat_map(roll => pages(1, 2 + roll % 3).map(shot => "{roll}_shot{shot}"))
   expect report_on(rolls.join(" ")).is_clean()
 }

@@ -21,6 +21,9 @@ const section_labels: List<Text> = [
   "doc", "document", "article", "issue", "tract", "quire", "gathering",
 ]
 
+// "shot" isn't one of these, since roll1_shot2 may well be a page.
+const take_labels: List<Text> = ["v", "ver", "version", "take"]
+
 const rescan_words: List<Text> = [
   "rescan", "rescans", "rescanned", "redo", "retake", "retakes", "reshoot", "reshot", "copy", "dup",
   "duplicate",
@@ -58,6 +61,8 @@ pub fn Series.is_labeled(self) -> Bool {
 pub fn Series.names_a_section(self) -> Bool {
   @words.last() is some(word) and section_labels.has(word)
 }
+
+pub fn Series.names_a_take(self) -> Bool { @words.last() is some(word) and take_labels.has(word) }
 
 // A name, with one of its numbers taken as the page.
 pub data Reading {
@@ -153,6 +158,11 @@ fn label_named(word: Str) -> Label {
   } else {
     :unlabeled
   }
+}
+
+pub fn Reading.is_later_take(self) -> Bool {
+  at = @tail.find_last_where(word => take_labels.has(word)) else return false
+  @tail.get(at + 1)?.to_int() is some(number) and number > 1
 }
 
 pub fn numbers_in(tail: [Text]) -> List<Int> { tail.filter_map(word => word.to_int()) }

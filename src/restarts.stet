@@ -283,12 +283,13 @@ fn starts_over(strand: Group, run: Group, first_page: PageNumber) -> Bool {
   strand.covers_most_from(first_page) and not strand.is_like_rescans_of(run)
 }
 
-// Names with a longer ending can join a run and hide nothing. On their own they'd have false gaps,
-// or leave a lost last page untold. Any others may be all that's left of the masters.
+// Later takes and names with a longer ending aren't the masters. On their own they'd have false
+// gaps, or leave a lost last page untold. Any others may be all that's left of the masters.
 fn Group.is_like_rescans_of(self, run: Group) -> Bool {
   is_few = @pages.size <= max_few_repeats
-  if @ending_size() > run.ending_size() {
-    (is_few and @pages.size < run.pages.size) or @last_page() > run.last_page()
+  are_retakes = @readings.all(reading => reading.is_later_take())
+  if are_retakes or @ending_size() > run.ending_size() {
+    ((is_few or are_retakes) and @pages.size < run.pages.size) or @last_page() > run.last_page()
   } else {
     is_few and @pages.size * 2 <= run.pages.size
   }
