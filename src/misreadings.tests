@@ -166,3 +166,31 @@ test "shots may still be the pages, after a counter or in many rolls" {
   rolls = pages(1, 20).flat_map(roll => pages(1, 2 + roll % 3).map(shot => "{roll}_shot{shot}"))
   expect report_on(rolls.join(" ")).is_clean()
 }
+
+test "three volumes that are named after the page are three runs" with scenarios {
+  names = pages(1, 3).flat_map(volume => {
+    pages(1, 12)
+      .filter(page => volume < 3 or page is not 6 | 7)
+      .map(page => "{page.zero_pad(3)}_vol{volume}.tif")
+  })
+
+  stdout = """
+    34 files: 34 in 3 runs, 0 unplaced. 1 gap found.
+
+    Missing:
+      pages 6 to 7, between 005_vol3.tif and 008_vol3.tif
+
+    Pages lost from the end of a run leave no gap, and nor does a whole lost run.
+    Check in the book what comes after:
+      012_vol1.tif (page 12)
+      012_vol2.tif (page 12)
+      012_vol3.tif (page 12)
+
+    Runs:
+      pages 1 to 12 in 12 files, from 001_vol1.tif to 012_vol1.tif
+      pages 1 to 12 in 12 files, from 001_vol2.tif to 012_vol2.tif
+      pages 1 to 12 in 10 files, from 001_vol3.tif to 012_vol3.tif
+
+    """
+  expect_held_back(names, stdout)
+}
