@@ -3,7 +3,8 @@
 import server/scenarios { CommandResult, run_command, write_file }
 import ./batches { pages }
 import ./main { with_tool }
-import ./report { report_on }
+import ./report { places, report_on }
+import ./roman { Roman }
 
 fn expect_held_back(names: [Text], stdout: Str, book: Str = "") {
   with_tool(() => {
@@ -193,4 +194,65 @@ test "three volumes that are named after the page are three runs" with scenarios
 
     """
   expect_held_back(names, stdout)
+}
+
+// What follows the page in each of a volume's names.
+type Volumes = numbered | chapters | roman | with_size | with_take
+
+fn Volumes.file(self, volume: Int, page: Int) -> Text {
+  "{page.zero_pad(3)}" + match self {
+    :numbered => "_vol{volume}"
+    :chapters => "-Chapter-{volume.zero_pad(2)}"
+    :roman => "_part_{roman.text(Roman(volume)).upper_ascii()}"
+    :with_size => "_vol{volume}_600dpi"
+    :with_take => "_vol{volume}_take1"
+  }
+}
+
+type FurtherVolumes = List<(Few, Flags)> where 2 <= it.size <= 6
+
+test "each volume that's named after the page is a run, with just its own lost pages" (
+  naming: Volumes,
+  further: FurtherVolumes,
+) {
+  var names = pages(1, 14).map(page => naming.file(1, page)), expected = List<Text>()
+  for at, (extra, are_lost) in further {
+    scanned = kept(1, 12 + extra, are_lost)
+    names.extend(scanned.map(page => naming.file(at + 2, page)))
+    expected.extend(gaps_in(scanned, page => naming.file(at + 2, page)))
+  }
+
+  // By README.md, volumes that keep just two files for each page may be read as repeats.
+  names.extend(pages(1, 14).map(page => naming.file(further.size + 2, page)))
+  expect places(names.join(" ")).sorted() == expected.sorted()
+  expect report_on(names.join(" ")).runs.size == further.size + 2
+}
+
+fn skip_between(before: Str, after: Str) -> Text {
+  "pages may be missing between {before} and {after}, where another number skips"
+}
+
+fn late_start_before(file: Str) -> Text {
+  "pages may be missing before {file}, where another number starts late"
+}
+
+test "a whole volume that's lost before the last is doubtful" (naming: Volumes, earlier: Few) {
+  names = pages(1, 6)
+    .filter(volume => volume != earlier + 1)
+    .flat_map(volume => pages(1, 9).map(page => naming.file(volume, page)))
+  next = naming.file(earlier + 2, 1)
+  expect places(names.join(" ")) == [
+    if earlier == 0 {
+      late_start_before(next)
+    } else {
+      skip_between(naming.file(earlier, 9), next)
+    },
+  ]
+}
+
+test "parts may still be the pages, of a few maps or of many volumes" {
+  (word, count, size) = each(("map", 3, 9), ("vol", 9, 3))
+  names =
+    pages(1, count).flat_map(at => pages(1, size + at % 2).map(part => "{word}{at}_part{part}"))
+  expect places(names.join(" ")) == []
 }
