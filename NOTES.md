@@ -26,7 +26,7 @@
    hide a gap.
 7. I'm warned that pages lost from the end of a run leave no gap, for every run that isn't checked.
 8. A skip in another number, of a kind given below, never exits with 0, and its line names the files
-   on either side.
+   on either side, or just the first file if the number starts late.
 9. A whole book gets no gap and no doubt if it starts over before an unbroken counter, or within one
    value of a number before the page, as given below.
 10. With a description, exit 0 means that every page the book has, first and last included, has an
@@ -46,8 +46,11 @@
   upward across the batch's originals, or else the one that varies most. A number after `ch`, `vol`,
   `letter`, `item` or the like is passed over if a later one varies. Roman numerals that are nearly
   all different count upward, however far apart they are.
-- A number after `take`, `v`, `ver` or `version` isn't the page if an earlier one counts upward, and
-  has at least as many values. That one can't be a section's or a counter's.
+- A number after `take`, `v`, `vol`, `part`, `ch` or the like isn't the page if an earlier one counts
+  upward, and has at least as many values, or three times as many if a word runs into it (`map3`).
+  That one can't be a section's or a counter's. Each such volume is then a run of its own, however
+  much it lost, unless some name in the set has a different form before the volume's number.
+- The `V` in `part_V` is no side.
 - A number that's followed by `r` in some names and `v` in others counts as labeled. An unbroken
   number after an unlabeled one is a counter if it starts no lower, and has more values, but under a
   third more.

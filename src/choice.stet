@@ -2,7 +2,7 @@
 // each behaves across the batch.
 import ./bare_pages
 import ./counters
-import ./names { PageNumber, Place, Reading, Series }
+import ./names { Item, PageNumber, Place, Reading, Series }
 
 data Behavior {
   distinct_numbers: Size,
@@ -47,19 +47,31 @@ fn after_sections(readings: [Reading], behaviors: Map<Series, Behavior>) -> List
   readings
 }
 
-// Three takes count upward as well as pages do. If that's what `rival` counts, this returns the
-// page that they're takes of.
+// Three takes or volumes count upward as well as pages do. If that's what `rival` counts, this
+// returns the page that comes before it.
 fn page_before(rival: Reading, readings: [Reading], behaviors: Map<Series, Behavior>) -> Reading? {
   later = behaviors[rival.series]
-  if not (rival.series.names_a_take() and later.varies_alone) { return none }
+  is_named = rival.series.names_a_take() or rival.series.names_a_division()
+  if not (is_named and later.varies_alone) { return none }
 
-  try readings.last_where(reading => {
+  page = try readings.last_where(reading => {
     earlier = behaviors[reading.series]
+
+    // In map3_part2, the part may well be the page.
+    margin = if reading.follows_a_word() { 3 } else { 1 }
     reading.start() < rival.start()
       and not (reading.series.names_a_section() or reading.series.names_a_take())
       and earlier.counts_upward
-      and earlier.distinct_numbers >= later.distinct_numbers
+      and earlier.distinct_numbers >= later.distinct_numbers * margin
   })
+
+  volume = readings.first_where(reading => {
+    reading.start() > page.start()
+      and reading.series.names_a_division()
+      and behaviors[reading.series].counts_upward
+  })
+
+  Reading { ..page, item: volume.map(reading => Item { number: reading.number }) }
 }
 
 fn behavior_of(readings: [Reading]) -> Behavior {

@@ -256,3 +256,8 @@ test "parts may still be the pages, of a few maps or of many volumes" {
     pages(1, count).flat_map(at => pages(1, size + at % 2).map(part => "{word}{at}_part{part}"))
   expect places(names.join(" ")) == []
 }
+
+test "a spread or an insert stays in its volume" {
+  names = pages(1, 3).flat_map(volume => pages(1, 9).map(page => "{page}_vol{volume}"))
+  expect places("{names.join(" ")} {each("10-11_vol2", "4bis_vol2 7bis_vol2")}") == []
+}

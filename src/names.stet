@@ -16,10 +16,13 @@ const image_extensions: List<Text> = [
 
 const page_labels: List<Text> = ["p", "pp", "pg", "page", "f", "fo", "fol", "folio", "leaf"]
 
-const section_labels: List<Text> = [
-  "ch", "chap", "chapter", "part", "pt", "sec", "section", "vol", "volume", "letter", "item",
-  "doc", "document", "article", "issue", "tract", "quire", "gathering",
+// These name a part of a book, while the other sections may each be just one image.
+const division_labels: List<Text> = [
+  "ch", "chap", "chapter", "part", "pt", "sec", "section", "vol", "volume", "quire", "gathering",
 ]
+
+const section_labels: List<Text> =
+  division_labels + ["letter", "item", "doc", "document", "article", "issue", "tract"]
 
 // "shot" isn't one of these, since roll1_shot2 may well be a page.
 const take_labels: List<Text> = ["v", "ver", "version", "take"]
@@ -62,7 +65,15 @@ pub fn Series.names_a_section(self) -> Bool {
   @words.last() is some(word) and section_labels.has(word)
 }
 
+pub fn Series.names_a_division(self) -> Bool {
+  @words.last() is some(word) and division_labels.has(word)
+}
+
 pub fn Series.names_a_take(self) -> Bool { @words.last() is some(word) and take_labels.has(word) }
+
+// A number that counts upward as pages do, but counts things with pages of their own, as in
+// 001_vol3.
+pub data Item { number: PageNumber }
 
 // A name, with one of its numbers taken as the page.
 pub data Reading {
@@ -79,6 +90,7 @@ pub data Reading {
   tail: List<Text>,   // The words and numbers after it, in lower case
   extension: Text,
   second_digits: Text? = none,  // In a spread, the next page's number. `tail` comes after it.
+  item: Item? = none,
 }
 
 pub fn Reading.is_spread(self) -> Bool { @second_digits is not none }
@@ -119,6 +131,11 @@ pub fn Reading.end(self) -> Int {
   }
 
   @start() + size + if @second_digits is some(digits) { 1 + digits.size } else { 0 }
+}
+
+// Whether a word runs straight into the number, as in map3.
+pub fn Reading.follows_a_word(self) -> Bool {
+  @prefix.bytes.last() is some(byte) and kind_of(byte) == :letter
 }
 
 // The number's width, if it has leading zeros.
@@ -341,6 +358,12 @@ fn roman_with_side(word: Str) -> Numeral? {
   Numeral { numerals: :roman, number: try roman.parse(stem), side: side_named(word[stem.size..]) }
 }
 
+// Items can only divide a series if each of its files is in one.
+pub fn settle_items(edit series: [Reading]) {
+  if series.all(reading => reading.item is not none) { return }
+  for edit reading in series { reading.item = none }
+}
+
 // Finds the sides that only the other names in the series can show.
 pub fn find_sides(edit series: [Reading]) {
   find_roman_backs(edit series)
@@ -402,7 +425,8 @@ fn side_after(page: Token, tail: [Token]) -> Side? {
     // The v in 12_v2 is a version, but the one in 12v2 is a side.
     has_own_number =
       token.start != page.end and tail.get(at + 1) is some(next) and next.start == token.end
-    if side_named(token.text) is some(side) and not has_own_number { return side }
+    is_numeral = token.text == "v" and at > 0 and division_labels.has(tail[at - 1].text)
+    if side_named(token.text) is some(side) and not (has_own_number or is_numeral) { return side }
   }
 
   none

@@ -266,9 +266,13 @@ fn describe_missing(run: Run, lost: Stretch) -> Text {
 }
 
 fn describe_skip(skip: Skip) -> Text {
-  claim result.contains(skip.before.name) and result.contains(skip.after.name)
+  claim if skip.before is some(file) { result.contains(file.name) }
+  claim result.contains(skip.after.name)
 
-  "pages may be missing between {skip.before.name} and {skip.after.name}, where another number skips"
+  some(before) = skip.before
+    else return "pages may be missing before {skip.after.name}, where another number starts late"
+
+  "pages may be missing between {before.name} and {skip.after.name}, where another number skips"
 }
 
 fn late_start(run: Run, all_runs: [Run]) -> Text? {

@@ -16,7 +16,10 @@ data Style { prefix: List<u8>, tail: List<Text>, extension: Text, has_side: Bool
 
 // Takes the originals of a series, and returns those of each of its runs.
 pub fn split(originals: [Reading]) -> List<List<Reading>> {
-  split_by_section(originals)
+  originals
+    .group_by(reading => reading.item)
+    .values()
+    .flat_map(item => split_by_section(item))
     .flat_map(stretch => split_by_style(endings.mark_further_shots(stretch)))
 }
 

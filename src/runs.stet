@@ -52,6 +52,7 @@ fn propose(files: [File]) -> Layout {
   var layout = Layout { runs: [], unplaced: batch.unreadable }
   for edit series in batch.series {
     names.find_sides(edit series)
+    names.settle_items(edit series)
     if is_numbering(series) {
       layout.add_series(series)
     } else {
@@ -68,9 +69,13 @@ fn propose(files: [File]) -> Layout {
 }
 
 fn Layout.add_skips_between_runs(edit self) {
-  for (earlier, later) in skips.between(@runs.map(run => run.extent)) {
-    skip = Skip { before: @runs[earlier].last().file, after: @runs[later].first().file }
-    @runs[earlier].skips.push(skip)
+  for each in skips.between(@runs.map(run => run.extent)) {
+    skip = Skip {
+      before: each.earlier.map(at => @runs[at].last().file),
+      after: @runs[each.later].first().file,
+    }
+
+    @runs[each.earlier else each.later].skips.push(skip)
   }
 }
 

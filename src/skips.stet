@@ -1,10 +1,11 @@
 // Finds where a number other than the page skips. The names can't settle whether pages were lost
 // there, so these are only doubts, and they change no run.
 import ./gaps { Position }
-import ./names { Reading }
+import ./names { Item, Reading }
 import ./order { File }
 
-pub data Skip { before: File, after: File }
+// There's no file before a number that skips its first values.
+pub data Skip { before: File?, after: File }
 
 // A file of a run, and where it is in that run. Only a spread has a second position.
 pub data Placed { reading: Reading, position: Position, second_position: Position? }
@@ -140,19 +141,51 @@ fn section_of(reading: Reading) -> List<Int> {
   section
 }
 
-// Returns the indexes of the runs on either side of each skip in a section's number.
-pub fn between(runs: [Extent]) -> List<(Int, Int)> {
-  in_order = List.filled_by(runs.size, at => at).sorted_by(at => section_of(runs[at].first))
-  var pairs = List<(Int, Int)>()
+// The indexes of the runs on either side of a skip.
+pub data Break { earlier: Int?, later: Int }
+
+// Finds each skip in a section's or an item's number.
+pub fn between(runs: [Extent]) -> List<Break> {
+  in_order = List
+    .filled_by(runs.size, at => at)
+    .sorted_by(at => (section_of(runs[at].first), runs[at].first.item?.number else 0))
+  var breaks = Set<Break>()
   for _, alike in in_order.group_by(at => runs[at].first.series.words) {
     var furthest = alike[0]
     for at in alike[1..] {
-      if skips_a_section(runs[furthest].last, runs[at].first) { pairs.push((furthest, at)) }
+      if skips_a_section(runs[furthest].last, runs[at].first) {
+        breaks.add(Break { earlier: furthest, later: at })
+      }
+
       if section_of(runs[at].last) >= section_of(runs[furthest].last) { furthest = at }
+    }
+
+    breaks.extend(between_items(alike.filter_map(at => ItemRun {
+      at,
+      item: try runs[at].first.item,
+    })))
+  }
+
+  breaks.keys()
+}
+
+data ItemRun { at: Int, item: Item }
+
+// Items count upward from 1, and may start over.
+fn between_items(runs: [ItemRun]) -> List<Break> {
+  var breaks = List<Break>()
+  for index, run in runs {
+    if index > 0 and runs[index - 1].item.number <= run.item.number {
+      before = runs[index - 1]
+      if run.item.number - before.item.number > 1 {
+        breaks.push(Break { earlier: before.at, later: run.at })
+      }
+    } else if run.item.number > 1 {
+      breaks.push(Break { earlier: none, later: run.at })
     }
   }
 
-  pairs
+  breaks
 }
 
 // Whether a section's number skips, while every other number before the page stays the same.

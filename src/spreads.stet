@@ -19,29 +19,25 @@ pub fn choose(options: [List<Reading>]) -> List<Reading> {
     each.retain(spread => not namings[spread.series].rules_out(spread))
   }
 
-  found = confirm(options, candidates, namings)
+  pages = choice.choose(List.filled_by(options.size, at => {
+    joined(options[at], candidates[at].filter(each => namings[each.series].has_spreads))
+  }))
+
+  found = confirm(pages, candidates)
 
   // A spread settles where the page is, in its own name and in those like it. With none, this is
   // just the usual choice.
   shapes = Set.of(found.filter_map(spread => shape_of(try spread)))
   choice.choose(List.filled_by(options.size, at => {
     settled = found[at] else options[at].first_where(reading => shapes.has(shape_of(reading)))
-    if settled is some(page) { [page] } else { options[at] }
+    if settled is some(page) { [Reading { ..page, item: pages[at].item }] } else { options[at] }
   }))
 }
 
 // Returns each file's spread, if it has a candidate in the place of its page number.
-fn confirm(
-  options: [List<Reading>],
-  candidates: [List<Reading>],
-  namings: Map<Series, Naming>,
-) -> List<Reading?> {
-  pages = choice.choose(List.filled_by(options.size, at => {
-    joined(options[at], candidates[at].filter(each => namings[each.series].has_spreads))
-  }))
-
+fn confirm(pages: [Reading], candidates: [List<Reading>]) -> List<Reading?> {
   shapes = Set.of(pages.map(page => shape_of(page)))
-  List.filled_by(options.size, at => candidates[at].first_where(each => {
+  List.filled_by(pages.size, at => candidates[at].first_where(each => {
     page = pages[at]
     if page.start() == each.start() {
       // In 1-02 2-03 1-04, the second number is the counter.
