@@ -261,3 +261,39 @@ test "a spread or an insert stays in its volume" {
   names = pages(1, 3).flat_map(volume => pages(1, 9).map(page => "{page}_vol{volume}"))
   expect places("{names.join(" ")} {each("10-11_vol2", "4bis_vol2 7bis_vol2")}") == []
 }
+
+test "each of many deeds of two pages is a run" with scenarios {
+  names = pages(1, 8).flat_map(deed => pages(1, 2).map(page => "deed{deed}_p{page}.tif"))
+    + ["deed9_p1.tif", "deed9_p3.tif"]
+  stdout = """
+    18 files: 18 in 9 runs, 0 unplaced. 1 gap found.
+
+    Missing:
+      page 2, between deed9_p1.tif and deed9_p3.tif
+
+    Pages lost from the end of a run leave no gap, and nor does a whole lost run.
+    Check in the book what comes after:
+      deed1_p2.tif (page 2)
+      deed2_p2.tif (page 2)
+      deed3_p2.tif (page 2)
+      deed4_p2.tif (page 2)
+      deed5_p2.tif (page 2)
+      deed6_p2.tif (page 2)
+      deed7_p2.tif (page 2)
+      deed8_p2.tif (page 2)
+      deed9_p3.tif (page 3)
+
+    Runs:
+      pages 1 to 2 in 2 files, from deed1_p1.tif to deed1_p2.tif
+      pages 1 to 2 in 2 files, from deed2_p1.tif to deed2_p2.tif
+      pages 1 to 2 in 2 files, from deed3_p1.tif to deed3_p2.tif
+      pages 1 to 2 in 2 files, from deed4_p1.tif to deed4_p2.tif
+      pages 1 to 2 in 2 files, from deed5_p1.tif to deed5_p2.tif
+      pages 1 to 2 in 2 files, from deed6_p1.tif to deed6_p2.tif
+      pages 1 to 2 in 2 files, from deed7_p1.tif to deed7_p2.tif
+      pages 1 to 2 in 2 files, from deed8_p1.tif to deed8_p2.tif
+      pages 1 to 3 in 2 files, from deed9_p1.tif to deed9_p3.tif
+
+    """
+  expect_held_back(names, stdout)
+}
