@@ -297,3 +297,71 @@ test "each of many deeds of two pages is a run" with scenarios {
     """
   expect_held_back(names, stdout)
 }
+
+table Items | word: Str | label: Str {
+  deeds     | "deed"    | "_p"
+  bare      | ""        | "_page_"
+  boxed     | "box3/x-" | "-fol"
+}
+
+fn Items.file(self, item: Int, page: Int) -> Text { "{@word}{item}{@label}{page}" }
+
+fn Items.of_two_pages(self, numbers: [Int]) -> List<Text> {
+  numbers.flat_map(item => pages(1, 2).map(page => @file(item, page)))
+}
+
+test "however many short items there are, each is a run with just its own lost pages" (
+  items: Items,
+  dozens: Few,
+  count: Several,
+  lost_count: Few,
+) {
+  last = dozens * 12 + count + 1
+  names =
+    items.of_two_pages(pages(1, last - 1)) + [items.file(last, 1), items.file(last, lost_count + 2)]
+  expect places(names.join(" ")) == gaps_in([1, lost_count + 2], page => items.file(last, page))
+  expect report_on(names.join(" ")).runs.size == last
+}
+
+test "each stretch of short items that's lost is doubtful" (items: Items, are_lost: Flags) {
+  scanned = kept(1, 16, are_lost)
+
+  // By NOTES.md, a word has to name the items if one of them is long.
+  length = if items == :bare { 2 } else { each(2, 9) }
+  names = items.of_two_pages(scanned) + pages(3, length).map(page => items.file(16, page))
+  expect places(names.join(" "))
+    == pages(1, scanned.size - 1)
+      .filter(at => scanned[at] > scanned[at - 1] + 1)
+      .map(at => skip_between(items.file(scanned[at - 1], 2), items.file(scanned[at], 1)))
+}
+
+test "among many items of two pages, no file is lost before the last without a word" (
+  items: Items,
+  item: Several,
+  is_first_page: Bool,
+  copies: Copies?,
+) {
+  lost = items.file(item, if is_first_page { 1 } else { 2 })
+  var names =
+    items.of_two_pages(pages(1, 13)).filter(name => name != lost).map(name => "{name}.tif")
+  if copies is some(kind) {
+    names.extend(items.of_two_pages([item]).map(name => "{name}{kind.ending}"))
+  }
+
+  told = places(names.join(" "))
+  expect told.size == 1 and told[0].contains(" {items.word}{item}{items.label}")
+}
+
+test "many short items may lack their first, or a whole volume of them" {
+  expect places(Items.deeds.of_two_pages(pages(3, 12)).join(" ")) == [late_start_before("deed3_p1")]
+
+  deeds = Items.deeds.of_two_pages(pages(1, 9))
+  expect places([1, 3].flat_map(volume => deeds.map(name => "vol{volume}/{name}")).join(" "))
+    == [skip_between("vol1/deed9_p2", "vol3/deed1_p1")]
+}
+
+test "the items are still the pages if most have just one" {
+  single = each("_p1", "")
+  names = Items.deeds.of_two_pages(pages(7, 10)) + [1, 2, 3, 5, 6].map(deed => "deed{deed}{single}")
+  expect report_on(names.join(" ")).missing == ["page 4, between deed3{single} and deed5{single}"]
+}
