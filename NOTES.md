@@ -50,6 +50,13 @@
   upward, and has at least as many values, or three times as many if a word runs into it (`map3`).
   That one can't be a section's or a counter's. Each such volume is then a run of its own, however
   much it lost, unless some name in the set has a different form before the volume's number.
+- A labeled number is also the page after many short items: at least half of them have from two
+  pages to a third as many as there are items, and most begin at 0 or 1. A skip in the item's
+  number is then doubtful, if it counts upward after any word.
+- Where the items are three times as many as even the longest one's pages, each is its own run, and
+  any skip is doubtful. So is a first item above 1. So is an item that lacks a file which most have,
+  up to the last that has it, unless its own run already tells of that page. None of this applies
+  after `letter`, `ch` or the like, which keep their own rules.
 - The `V` in `part_V` is no side.
 - A number that's followed by `r` in some names and `v` in others counts as labeled. An unbroken
   number after an unlabeled one is a counter if it starts no lower, and has more values, but under a

@@ -9,10 +9,12 @@ data Behavior {
   lowest: PageNumber,
   counts_upward: Bool,
   keeps_up_with_counter: Bool,
-  varies_alone: Bool,     // It changes somewhere while the numbers before it stay the same.
+  section_sizes: List<Size>,  // How many values it has in each section, fewest first
+  mostly_starts_over: Bool,  // Most of those sections begin at 0 or 1.
+  total: Int,  // The sum of those sizes
   is_like_counter: Bool,  // It skips no number, and none comes again after different ones.
-  has_both_sides: Bool,   // It's directly followed by recto in some names, and by verso in others.
-  has_spreads: Bool,      // Some originals are spreads, and nearly all have a number of their own.
+  has_both_sides: Bool,  // It's directly followed by recto in some names, and by verso in others.
+  has_spreads: Bool,  // Some originals are spreads, and nearly all have a number of their own.
 }
 
 // Takes the possible readings of each file, from left to right, and returns one for each file.
@@ -26,8 +28,10 @@ pub fn choose(options: [List<Reading>]) -> List<Reading> {
 
   options.map(readings => {
     candidates = after_sections(readings, behaviors)
-    likeliest = candidates[best(candidates, behaviors, starting_over)]
-    var page = page_before(likeliest, readings, behaviors) else likeliest
+    at = best(candidates, behaviors, starting_over)
+    var page = page_before(candidates[at], readings, behaviors)
+      else page_after(candidates[at], candidates[at + 1..], behaviors)
+      else with_item(candidates[at], candidates[..at], behaviors)
     page.series.starts_over_before_counter = starting_over.has(page.series)
     page
   })
@@ -52,7 +56,9 @@ fn after_sections(readings: [Reading], behaviors: Map<Series, Behavior>) -> List
 fn page_before(rival: Reading, readings: [Reading], behaviors: Map<Series, Behavior>) -> Reading? {
   later = behaviors[rival.series]
   is_named = rival.series.names_a_take() or rival.series.names_a_division()
-  if not (is_named and later.varies_alone) { return none }
+
+  // After a counter, each section has just one value.
+  if not is_named or later.sections_over(1) == 0 { return none }
 
   page = try readings.last_where(reading => {
     earlier = behaviors[reading.series]
@@ -71,7 +77,43 @@ fn page_before(rival: Reading, readings: [Reading], behaviors: Map<Series, Behav
       and behaviors[reading.series].counts_upward
   })
 
-  Reading { ..page, item: volume.map(reading => Item { number: reading.number }) }
+  Reading { ..page, item: volume.map(reading => Item { kind: :volume, number: reading.number }) }
+}
+
+// Many short items vary far more than their pages do. If that's what `rival` counts, this returns
+// the labeled page that comes after it.
+fn page_after(rival: Reading, later: [Reading], behaviors: Map<Series, Behavior>) -> Reading? {
+  page = try later.last_where(reading => counts_items_of(rival, reading, behaviors))
+  Reading { ..page, item: Item { kind: :one_of_many, number: rival.number } }
+}
+
+// Returns the page, with its item if a word names one.
+fn with_item(page: Reading, earlier: [Reading], behaviors: Map<Series, Behavior>) -> Reading {
+  item = earlier.last_where(reading => {
+    counts_items_of(reading, page, behaviors)
+      and behaviors[reading.series].counts_upward
+      and reading.series.words.last() is some(word)
+      and word != "#"
+  }) else return page
+
+  Reading { ..page, item: Item { kind: :one_of_several, number: item.number } }
+}
+
+// Whether at least half the items have over one page, and at most a third as many as there are
+// items.
+fn counts_items_of(item: Reading, page: Reading, behaviors: Map<Series, Behavior>) -> Bool {
+  if item.series.is_labeled() or not page.series.is_labeled() { return false }
+  items = behaviors[item.series]
+  pages = behaviors[page.series]
+  short_count = pages.sections_over(1) - pages.sections_over(items.total / 3)
+  pages.mostly_starts_over
+    and not items.has_both_sides
+    and short_count * 2 >= max(items.total, pages.section_sizes.size)
+}
+
+// Counts the sections in which it has more values than this.
+fn Behavior.sections_over(self, size: Int) -> Int {
+  @section_sizes.size - @section_sizes.partition_point(each => each <= size)
 }
 
 fn behavior_of(readings: [Reading]) -> Behavior {
@@ -86,6 +128,7 @@ fn behavior_of(readings: [Reading]) -> Behavior {
     .map(reading => (reading.other_numbers(), reading.place(), reading.last_place()))
     .sorted()
   numbers = Set.of(readings.map(reading => reading.number)).keys().sorted()
+  sections = originals.group_by(reading => reading.section).values()
   Behavior {
     // Without a label, a pair such as 1914-1915 doesn't vary just by having two numbers.
     distinct_numbers: if readings[0].series.is_labeled() {
@@ -98,9 +141,10 @@ fn behavior_of(readings: [Reading]) -> Behavior {
     // This still holds if every page was shot twice.
     keeps_up_with_counter: steps_up(shots) * 3 > shots.size
       and counters.find(originals) is not none,
-    varies_alone: originals
-      .group_by(reading => reading.section)
-      .any((_, section) => names.count_numbers(section) > 1),
+    section_sizes: sections.map(section => names.count_numbers(section)).sorted(),
+    mostly_starts_over: sections.count(section => section.any(each => each.number <= 1)) * 2
+      > sections.size,
+    total: sections.sum(section => names.count_numbers(section)),
     is_like_counter: numbers[numbers.size - 1] - numbers[0] + 1 == numbers.size
       and Set.of(readings.map(reading => (reading.section, reading.number))).size == numbers.size,
     has_both_sides: has_side(readings, "r", "recto") and has_side(readings, "v", "verso"),

@@ -71,9 +71,13 @@ pub fn Series.names_a_division(self) -> Bool {
 
 pub fn Series.names_a_take(self) -> Bool { @words.last() is some(word) and take_labels.has(word) }
 
-// A number that counts upward as pages do, but counts things with pages of their own, as in
-// 001_vol3.
-pub data Item { number: PageNumber }
+// A number that counts upward as pages do, but counts things with pages of their own.
+pub data Item { kind: ItemKind, number: PageNumber }
+
+pub type ItemKind =
+  | volume          // It follows the page, as in 001_vol3.
+  | one_of_many     // As in deed9_p1, where the deeds far outnumber the pages of the longest
+  | one_of_several  // The same, where they only far outnumber the pages of most
 
 // A name, with one of its numbers taken as the page.
 pub data Reading {
@@ -200,6 +204,12 @@ pub fn count_numbers(readings: [Reading]) -> Size {
 
 pub fn pages_of(readings: [Reading]) -> Set<PageNumber> {
   Set.of(readings.flat_map(reading => reading.pages()))
+}
+
+// Returns each place that has an original, in order.
+pub fn original_places(readings: [Reading]) -> List<Place> {
+  originals = readings.filter(reading => not reading.is_rescan)
+  Set.of(originals.flat_map(reading => [reading.place(), reading.last_place()])).keys().sorted()
 }
 
 // A stretch of letters or of digits, in lower case.

@@ -16,8 +16,9 @@ data Style { prefix: List<u8>, tail: List<Text>, extension: Text, has_side: Bool
 
 // Takes the originals of a series, and returns those of each of its runs.
 pub fn split(originals: [Reading]) -> List<List<Reading>> {
+  // Just a few items may be chapters or minutes, and carry on from each other.
   originals
-    .group_by(reading => reading.item)
+    .group_by(reading => if reading.item?.kind == :one_of_several { none } else { reading.item })
     .values()
     .flat_map(item => split_by_section(item))
     .flat_map(stretch => split_by_style(endings.mark_further_shots(stretch)))
@@ -194,7 +195,7 @@ fn Group.last_page(self) -> PageNumber { @pages.keys().max() else panic("a group
 // the run, or ends on a page that the run has, may be rescans or a short section. So where it fills
 // a hole in the run, it counts as rescans.
 fn mark_stand_ins(take strand: List<Reading>, run: [Reading]) -> List<Reading> {
-  (own, others) = (original_places(strand), original_places(run))
+  (own, others) = (names.original_places(strand), names.original_places(run))
   if others.is_empty() { return strand }
 
   taken = Set.of(others)
@@ -210,12 +211,6 @@ fn mark_stand_ins(take strand: List<Reading>, run: [Reading]) -> List<Reading> {
   }
 
   strand
-}
-
-// Returns each place that has an original, in order.
-fn original_places(readings: [Reading]) -> List<Place> {
-  originals = readings.filter(reading => not reading.is_rescan)
-  Set.of(originals.flat_map(reading => [reading.place(), reading.last_place()])).keys().sorted()
 }
 
 // Groups the files by style, padding and pass, with the most originals first.

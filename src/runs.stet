@@ -180,7 +180,7 @@ fn Layout.add_run(edit self, readings: [Reading]) {
     unit,
     scans: scans_of(placed),
     surroundings: Set.of(placed.map(each => each.reading.surroundings())).keys(),
-    extent: Extent(readings),
+    extent: Extent(readings, placed),
     skips: skips.within(placed),
     misorders: zeros.find(readings),
   })

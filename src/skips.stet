@@ -1,7 +1,8 @@
 // Finds where a number other than the page skips. The names can't settle whether pages were lost
 // there, so these are only doubts, and they change no run.
 import ./gaps { Position }
-import ./names { Item, Reading }
+import ./items { Break, ItemRun }
+import ./names { Reading }
 import ./order { File }
 
 // There's no file before a number that skips its first values.
@@ -118,15 +119,16 @@ fn among_parts(take parts: List<Part>) -> List<Skip> {
 }
 
 // A file from a run's first section and one from its last, since a run can carry on through
-// several.
-pub type Extent { first: Reading, last: Reading }
+// several. `placed` has its files, with every rescan marked.
+pub type Extent { first: Reading, last: Reading, placed: List<Reading> }
 
 // Takes the files of one run.
-pub fn Extent.new(readings: [Reading]) -> Extent {
+pub fn Extent.new(readings: [Reading], placed: [Placed]) -> Extent {
   unmarked = readings.filter(reading => reading.marks.is_empty())
   Extent {
     first: unmarked.min_by(reading => section_of(reading)) else panic("a run has an original"),
     last: unmarked.max_by(reading => section_of(reading)) else panic("a run has an original"),
+    placed: placed.map(each => each.reading),
   }
 }
 
@@ -140,9 +142,6 @@ fn section_of(reading: Reading) -> List<Int> {
 
   section
 }
-
-// The indexes of the runs on either side of a skip.
-pub data Break { earlier: Int?, later: Int }
 
 // Finds each skip in a section's or an item's number.
 pub fn between(runs: [Extent]) -> List<Break> {
@@ -160,44 +159,29 @@ pub fn between(runs: [Extent]) -> List<Break> {
       if section_of(runs[at].last) >= section_of(runs[furthest].last) { furthest = at }
     }
 
-    breaks.extend(between_items(alike.filter_map(at => ItemRun {
+    breaks.extend(items.breaks(alike.filter_map(at => ItemRun {
       at,
-      item: try runs[at].first.item,
+      first: try runs[at].first.item,
+      last: try runs[at].last.item,
+      readings: runs[at].placed,
     })))
   }
 
   breaks.keys()
 }
 
-data ItemRun { at: Int, item: Item }
-
-// Items count upward from 1, and may start over.
-fn between_items(runs: [ItemRun]) -> List<Break> {
-  var breaks = List<Break>()
-  for index, run in runs {
-    if index > 0 and runs[index - 1].item.number <= run.item.number {
-      before = runs[index - 1]
-      if run.item.number - before.item.number > 1 {
-        breaks.push(Break { earlier: before.at, later: run.at })
-      }
-    } else if run.item.number > 1 {
-      breaks.push(Break { earlier: none, later: run.at })
-    }
-  }
-
-  breaks
-}
-
-// Whether a section's number skips, while every other number before the page stays the same.
+// Whether a section's number skips, while every other number before the page stays the same. The
+// number of one of many items may change too.
 fn skips_a_section(earlier: Reading, later: Reading) -> Bool {
   (from, to) = (section_of(earlier), section_of(later))
+  has_items = earlier.item?.kind == :one_of_many
   for at, low in from {
     high = to.get(at) else break
     if high == low { continue }
     if high - low <= 1 { return false }
     return at >= earlier.section.size
       or (earlier.other_labels()[at] == :section
-        and earlier.section[at + 1..] == later.section[at + 1..])
+        and (has_items or earlier.section[at + 1..] == later.section[at + 1..]))
   }
 
   false
