@@ -90,8 +90,9 @@
   run that falls back or changes style more than seven times, as times of day do.
 - Where the pages start after 1, such names are also a separate run if they cover over half the
   numbers from that first page to their last. But they still join if they have at most nine pages
-  and at most half as many as the run. With a longer ending, they join if they have at most nine
-  and fewer than the run, or if they go on past its last page. So do later takes, however many.
+  and at most half as many files as the run. With a longer ending, they join if they have at most
+  nine pages and fewer files than the run, or if they go on past its last page. So do later takes,
+  however many pages they have.
 - A number with no leading zeros goes with the padding that came nearest to it, so `100` follows
   `99` sooner than `012`. In a tie it goes with the wider.
 - `rescan`, `re-scan`, `redo`, `retake`, `reshoot`, `copy`, `dup` and the like mark a rescan,

@@ -96,6 +96,11 @@ test "a few repeats in another style join a volume that starts late" (
   expect report.missing == [] and report.runs.size == 1
 }
 
+test "repeats of one side of most leaves are still just a few" {
+  leaves = pages(301, 307).map(leaf => "f{leaf}r.tif f{leaf}v.tif").join(" ")
+  expect report_on("{leaves} f302v.jpg f303r.jpg f305v.jpg f307v.jpg").missing == []
+}
+
 test "however many rescans a volume that starts late has, they don't hide its lost last page" (
   start: Start,
   skipped: Several,

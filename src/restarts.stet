@@ -287,9 +287,10 @@ fn Group.is_like_rescans_of(self, run: Group) -> Bool {
   is_few = @pages.size <= max_few_repeats
   are_retakes = @readings.all(reading => reading.is_later_take())
   if are_retakes or @ending_size() > run.ending_size() {
-    ((is_few or are_retakes) and @pages.size < run.pages.size) or @last_page() > run.last_page()
+    ((is_few or are_retakes) and @readings.size < run.readings.size)
+      or @last_page() > run.last_page()
   } else {
-    is_few and @pages.size * 2 <= run.pages.size
+    is_few and @readings.size * 2 <= run.readings.size
   }
 }
 
