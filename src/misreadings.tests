@@ -370,3 +370,30 @@ test "the items are still the pages if most have just one" {
   names = Items.deeds.of_two_pages(pages(7, 10)) + [1, 2, 3, 5, 6].map(deed => "deed{deed}{single}")
   expect report_on(names.join(" ")).missing == ["page 4, between deed3{single} and deed5{single}"]
 }
+
+test "each letter of one leaf in its own folder is a run" with scenarios {
+  names = [1, 2, 5].flat_map(letter => ["r", "v"].map(side => "letter{letter}/f1{side}.tif"))
+    + ["letter3/f1v.tif"]
+  stdout = """
+    7 files: 7 in 4 runs, 0 unplaced. 0 gaps found.
+
+    Doubtful:
+      only one side of each leaf is here, from letter3/f1v.tif to letter3/f1v.tif
+      pages may be missing between letter3/f1v.tif and letter5/f1r.tif, where another number skips
+
+    Pages lost from the end of a run leave no gap, and nor does a whole lost run.
+    Check in the book what comes after:
+      letter1/f1v.tif (leaf 1 back)
+      letter2/f1v.tif (leaf 1 back)
+      letter3/f1v.tif (leaf 1)
+      letter5/f1v.tif (leaf 1 back)
+
+    Runs:
+      leaf 1 in 2 files, from letter1/f1r.tif to letter1/f1v.tif
+      leaf 1 in 2 files, from letter2/f1r.tif to letter2/f1v.tif
+      leaf 1 in 1 file, from letter3/f1v.tif to letter3/f1v.tif
+      leaf 1 in 2 files, from letter5/f1r.tif to letter5/f1v.tif
+
+    """
+  expect_held_back(names, stdout)
+}
