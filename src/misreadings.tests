@@ -397,3 +397,34 @@ test "each letter of one leaf in its own folder is a run" with scenarios {
     """
   expect_held_back(names, stdout)
 }
+
+// What was scanned of an item of one leaf.
+table Leaf | sides: [Str] {
+  whole    | ["r", "v"]
+  lost     | []
+  front    | ["r"]
+  back     | ["v"]
+}
+
+type Leaves = List<Leaf> where it.size <= 8
+
+test "items of one leaf have the same places to recheck as when one has a second" (drawn: Leaves) {
+  word = each("letter", "ms7/Item-", "deed")
+  var names = List<Text>()
+  for at, leaf in [Leaf.whole] + drawn + [Leaf.whole] {
+    names.extend(leaf.sides.map(side => "{word}{at + 1}/f1{side}"))
+  }
+
+  expect places(names.join(" ")) == places("{names.join(" ")} {word}1/f2r {word}1/f2v")
+  expect report_on(names.join(" ")).repeats == []
+}
+
+test "one letter's page is never a repeat of another's" (are_lost: Flags, has_counter: Bool) {
+  names = kept(1, 12, are_lost)
+    .map(letter => "letter{letter}/{if has_counter { "scan{letter}_" } else { "" }}p1")
+  report = report_on("letter0/{if has_counter { "scan0_" } else { "" }}p1 {names.join(" ")}")
+  expect report.runs.size == names.size + 1
+
+  // By README.md, a skipped letter isn't noticed where a counter changes too.
+  expect has_counter or report.is_clean() == (names.size == 12)
+}
