@@ -77,6 +77,8 @@
   the one before them ended. So of just two chapters, a second that lost exactly as many opening
   pages as the first has is read as carrying on. Any other unmarked rescan of an earlier page starts
   a run of its own, which can show gaps that aren't real.
+- Sections that all have just one page or leaf start over like that only if a word such as `letter`
+  names them, or if each is a folder and some have both sides. Otherwise they're a counter's shots.
 - One value of an unlabeled number before the page, such as a minute, ends one run and begins the
   next if the fit is exact: its higher pages begin just after the last of the value before, its
   lower ones run unbroken from 1, and the value after begins just after those. That value may be

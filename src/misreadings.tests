@@ -415,16 +415,26 @@ test "items of one leaf have the same places to recheck as when one has a second
     names.extend(leaf.sides.map(side => "{word}{at + 1}/f1{side}"))
   }
 
-  expect places(names.join(" ")) == places("{names.join(" ")} {word}1/f2r {word}1/f2v")
+  last = "{word}{drawn.size + 2}"
+  expect places(names.join(" ")) == places("{names.join(" ")} {last}/f2r {last}/f2v")
   expect report_on(names.join(" ")).repeats == []
 }
 
 test "one letter's page is never a repeat of another's" (are_lost: Flags, has_counter: Bool) {
-  names = kept(1, 12, are_lost)
-    .map(letter => "letter{letter}/{if has_counter { "scan{letter}_" } else { "" }}p1")
-  report = report_on("letter0/{if has_counter { "scan0_" } else { "" }}p1 {names.join(" ")}")
-  expect report.runs.size == names.size + 1
+  letters = kept(1, 12, are_lost)
+  names = letters.flat_map(letter => {
+    files: List<Text> = if has_counter {
+      ["s{letter * 2}_f1r", "s{letter * 2 + 1}_f1v"]
+    } else {
+      ["p1"]
+    }
+
+    files.map(file => "letter{letter}/{file}")
+  })
+
+  report = report_on(names.join(" "))
+  expect report.runs.size == letters.size
 
   // By README.md, a skipped letter isn't noticed where a counter changes too.
-  expect has_counter or report.is_clean() == (names.size == 12)
+  expect has_counter or report.is_clean() == (letters.size == 12)
 }

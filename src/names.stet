@@ -124,6 +124,8 @@ pub fn Reading.surroundings(self) -> Surroundings {
   Surroundings { before: @file.name[..@start()], after: @file.name[@end()..] }
 }
 
+pub fn Reading.folder(self) -> Str { @file.name[..folder_size_of(@file.name)] }
+
 // Where the page number starts in the name.
 pub fn Reading.start(self) -> Int { @prefix.size + @label_size }
 

@@ -133,13 +133,30 @@ fn all_start_over(sections: [Section]) -> Bool {
   }
 
   starting = sections.count(section => section.first <= 1)
-  starting > max(following, 1) and sections.any(section => not section.is_one_image())
+  starting > max(following, 1)
+    and (sections.any(section => not section.is_one_image()) or are_items(sections))
 }
 
-// Under a counter, a page's other side or its second shot is a section with the same number.
+// Whether sections of one page or leaf are something more than a counter's shots. They are if a
+// label says so, or if they're folders that hold both sides.
+fn are_items(sections: [Section]) -> Bool {
+  has_leaves = sections.any(section => names.original_places(section.readings).size > 1)
+  for at in 1..sections.size {
+    is_new_folder = sections[at - 1].readings[0].folder() != sections[at].readings[0].folder()
+    if sections[at - 1].is_labeled_like(sections[at]) and not (has_leaves and is_new_folder) {
+      return false
+    }
+  }
+
+  true
+}
+
+// Under a counter, a page's other side or its second shot is a section with the same number. But
+// page 1 of another letter is neither.
 fn carries_on(earlier: Section, later: Section) -> Bool {
   later.first > earlier.last
-    or later.first == later.last == earlier.last
+    or (later.first == later.last == earlier.last
+      and (later.first > 1 or earlier.is_labeled_like(later)))
     or is_reshot_as_spread(earlier, later)
 }
 
