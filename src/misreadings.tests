@@ -438,3 +438,22 @@ test "one letter's page is never a repeat of another's" (are_lost: Flags, has_co
   // By README.md, a skipped letter isn't noticed where a counter changes too.
   expect has_counter or report.is_clean() == (letters.size == 12)
 }
+
+test "a counter that's one ahead of the page doesn't make spreads" with scenarios {
+  names = [1, 2, 3, 5, 6, 7, 8].map(page => "p{page.zero_pad(3)}-{(page + 1).zero_pad(4)}.tif")
+  stdout = """
+    7 files: 7 in 1 run, 0 unplaced. 1 gap found.
+
+    Missing:
+      page 4, between p003-0004.tif and p005-0006.tif
+
+    Pages lost from the end of a run leave no gap, and nor does a whole lost run.
+    Check in the book what comes after:
+      p008-0009.tif (page 8)
+
+    Runs:
+      pages 1 to 8 in 7 files, from p001-0002.tif to p008-0009.tif
+
+    """
+  expect_held_back(names, stdout)
+}
