@@ -457,3 +457,36 @@ test "a counter that's one ahead of the page doesn't make spreads" with scenario
     """
   expect_held_back(names, stdout)
 }
+
+type Width = Int where 1 <= it <= 4
+
+// An underscore never makes a spread. By README.md, most pairs have to overlap, so 30 pages follow
+// the losses.
+test "a counter at any distance from the page is read the same after a hyphen" (
+  lead: Few,
+  widths: (Width, Width),
+  are_lost: Flags,
+  repeated: Several,
+) {
+  (head, again) = each(("p", "_rescan"), ("vol2/page_", "_again"))
+  names = kept(1, 41, are_lost)
+    .map(page => "{head}{page.zero_pad(widths.0)}~{(page + lead).zero_pad(widths.1)}")
+  list = "{names.join(" ")} {names[repeated]}{again}"
+  expect report_on(list.replace("~", "-")).text().replace("-", "_")
+    == report_on(list.replace("~", "_")).text()
+}
+
+test "spreads stay spreads beside their repeats, a few overlaps, and names that aren't like them" {
+  even = pages(1, 6).map(at => "p{at * 2 - 1}-{at * 2}")
+  odd = ["p1"] + pages(1, 6).map(at => "p{at * 2}-{at * 2 + 1}")
+  others: List<Text> = each(
+    even.map(name => "{name}_again"),
+    even.map(name => "{name}(2)"),
+    ["p4-5"],
+    odd.map(name => "rescans/{name}"),
+    odd.map(name => "{name}.jpg"),
+    odd.map(name => "{name}_vol2"),
+    (even + odd[1..]).map(name => "index_{name}"),
+  )
+  expect report_on((even + others).join(" ")).missing == []
+}
