@@ -4,9 +4,6 @@
 - Is `p1-2` beside `p1` a spread, or a second shot of page 1? By the ticket it's a spread, but then a
   rescan could hide the loss of page 2, against rule 1. So it's a spread that counts as a rescan, and
   in `p1 p1-2 p3` page 2 is doubtful.
-- Is `p3-04` a spread where the other names have a take or a counter after a hyphen, as in
-  `p1-01 p2-02 p2-03 p3-04 p5-05`? It's taken not to be, for the sake of rules 1 and 9. But if every
-  such number is the next page's, as in `p1-02 p2-03 p4-05`, they're spreads, and page 3 is passed.
 - Should a pair that's unplaced, as a single page with its name would be, still fill a gap? It
   doesn't, so in `f1r f1v f2-3 f4r f4v` leaves 2 to 3 are missing, and `f2-3` is said to lack a side.
 - May one rare kind of list with no spread get a different report than before? Three second shots
@@ -147,6 +144,9 @@
   `p1-2` beside `p1`, or `p2-3` beside `p2-2`. It doesn't if both numbers have the same leading zeros.
 - Where most names have a hyphen and some other number after the page, a number that comes next to
   one of those is a take or a counter, and makes no spread: `p1-1 p1-2 p2-1`.
+- Among names that are the same but for their page or pair, none is a spread if over half are pairs
+  that overlap a neighbor with the same padding. A repeated pair counts once. The same then goes for
+  their marked rescans, and for names that add to their ending and are under half as common.
 - With no label, a pair is tried as the page if most names that begin like it are single pages, or
   such pairs that overlap no neighbor. So `1-1 1-2 1-3` and `000-1 001-2 002-3` have no spread.
   Spreads that keep up with a counter are the pages, on whichever side of them it is.

@@ -111,9 +111,10 @@ fn hyphen_number(reading: Reading) -> Int? {
 
 // What the names of one series show about its candidates.
 data Naming {
-  has_spreads: Bool,   // Most of them make sense as spreads or single pages.
-  shots: Set<Int>,     // The numbers after its hyphens, if those are takes or a counter's
-  shapes: Set<Shape>,  // Those of its names that can't be spreads
+  has_spreads: Bool,       // Most of them make sense as spreads or single pages.
+  shots: Set<Int>,         // The numbers after its hyphens, if those are takes or a counter's
+  shapes: Set<Shape>,      // Those of its names that can't be spreads
+  overlapping: Set<Size>,  // The ranks of the files that overlap too much to be spreads
   has_versos: Bool,
   has_numbered_sides: Bool,
 }
@@ -141,6 +142,12 @@ fn Naming.new(readings: [Reading], candidates: [Reading]) -> Naming {
       Set()
     },
     shapes: Set.of(others.map(reading => shape_of(reading))),
+    overlapping: Set.of(
+      (others + candidates)
+        .group_by(reading => reading.section)
+        .values()
+        .flat_map(section => overlapping_pairs(section).map(pair => pair.file.rank))
+    ),
     has_versos: others.any(
       reading => reading.side is not none and reading.tail.first() is some("r" | "v")
     ),
@@ -154,9 +161,35 @@ fn Naming.rules_out(self, candidate: Reading) -> Bool {
 
   // Beside p1-1, the take in p2-3-1 comes after the spread.
   has_own_shot = hyphen_number(candidate) is not none and @shapes.has(shape_of(candidate))
-  (fits_shots and not has_own_shot)
+  ((fits_shots or @overlapping.has(candidate.file.rank)) and not has_own_shot)
     or (@has_versos and candidate.second_digits == "v")
     or (@has_numbered_sides and names.numbered_side(candidate) is not none)
+}
+
+// Takes one section's candidates and single pages. Where most names that are otherwise alike
+// overlap, as in p1-2 p2-3 p3-4, the second number is a counter. So it is in their rescans.
+fn overlapping_pairs(section: [Reading]) -> List<Reading> {
+  groups = section.group_by(reading => reading.surroundings()).values()
+  largest = groups.filter(alike => mostly_overlap(alike)).max_by(alike => alike.size) else return []
+  groups
+    .filter(alike => {
+      adds_to_ending = alike[0].tail.first_items(largest[0].tail.size) == largest[0].tail
+      mostly_overlap(alike)
+        or (adds_to_ending and (alike[0].is_rescan or alike.size * 2 < largest.size))
+    })
+    .flat_map(alike => alike.filter(reading => reading.is_spread()))
+}
+
+// Marked rescans can't show this by themselves.
+fn mostly_overlap(alike: [Reading]) -> Bool {
+  pairs = alike.filter(reading => reading.is_spread() and not reading.is_rescan)
+  by_number = pairs.group_by(pair => Int(pair.number))
+  overlapping = pairs.filter(pair => [pair.number - 1, pair.number + 1].any(number => {
+    by_number.get(number) is some(neighbors)
+      and neighbors.any(each => each.may_be_padded_like(pair))
+  }))
+
+  count_different(overlapping) * 2 > count_different(alike)
 }
 
 // Counts the candidates that overlap a neighbor, as 1-2 does beside 1-3 or 2-3.

@@ -136,8 +136,10 @@ test "a doubt names a spread once if it's about no other file" {
   expect places("p1 p2-3_redo p4_redo p5") == ["pages 2 to 4: {doubt}, p2-3_redo to p4_redo"]
 }
 
-test "spreads may overlap, but one that's listed twice is doubtful" {
-  expect report_on("p1-2 p2-3 p3-4").repeats == ["page 2: p1-2, p2-3", "page 3: p2-3, p3-4"]
+test "some spreads may overlap, but one that's listed twice is doubtful" {
+  expect report_on("p1-2 p2-3 p3-4").ends == ["p3-4 (page 3)"]
+  expect report_on("p1-2 p2-3 p3-4 p5-6 p7 p8-9").repeats
+    == ["page 2: p1-2, p2-3", "page 3: p2-3, p3-4"]
   expect places("p1 p2-3 p2-3")
     == ["p2-3 is listed twice. If that's two sections, give each name its folder"]
 }
