@@ -262,6 +262,15 @@ test "parts may still be the pages, of a few maps or of many volumes" {
   expect places(names.join(" ")) == []
 }
 
+test "volumes may pair their pages differently" {
+  names = pages(1, 3).flat_map(volume => {
+    single: List<Text> = if volume == 2 { ["1_vol2"] } else { [] }
+    single + pages(1, 6).map(at => "{at * 2 - 1 + single.size}-{at * 2 + single.size}_vol{volume}")
+  })
+
+  expect places(names.join(" ")) == []
+}
+
 test "a spread or an insert stays in its volume" {
   names = pages(1, 3).flat_map(volume => pages(1, 9).map(page => "{page}_vol{volume}"))
   expect places("{names.join(" ")} {each("10-11_vol2", "4bis_vol2 7bis_vol2")}") == []

@@ -183,6 +183,12 @@ fn label_named(word: Str) -> Label {
   }
 }
 
+// The number of a volume or the like that follows the page, as it's written.
+pub fn Reading.division(self) -> Text? {
+  at = try @tail.find_where(word => division_labels.has(word))
+  try @tail.get(at + 1)
+}
+
 pub fn Reading.is_later_take(self) -> Bool {
   at = @tail.find_last_where(word => take_labels.has(word)) else return false
   @tail.get(at + 1)?.to_int() is some(number) and number > 1

@@ -195,12 +195,12 @@ fn mostly_overlap(alike: [Reading]) -> Bool {
 // Counts the candidates that overlap a neighbor, as 1-2 does beside 1-3 or 2-3.
 fn count_by_chance(candidates: [Reading], pairs: [Reading]) -> Size {
   paired = Set.of(pairs.map(each => each.number))
-  starts = Set.of(candidates.map(each => (each.section, Int(each.number))))
-  count_different(candidates.filter(each => {
-    paired.has(each.number)
-      or starts.has((each.section, each.number - 1))
-      or starts.has((each.section, each.number + 1))
-  }))
+  candidates.group_by(each => (each.section, each.division())).values().sum(section => {
+    starts = Set.of(section.map(each => Int(each.number)))
+    count_different(section.filter(each => {
+      paired.has(each.number) or starts.has(each.number - 1) or starts.has(each.number + 1)
+    }))
+  })
 }
 
 // Names with the same numbers count once, so that rescanning them changes nothing.
