@@ -499,3 +499,26 @@ test "spreads stay spreads beside their repeats, a few overlaps, and names that 
   )
   expect report_on((even + others).join(" ")).missing == []
 }
+
+test "a padded second shot of page 1 doesn't pass for page 2" with scenarios {
+  names = ["p001-002.tif", "p005-002.tif"] + [1, 3, 4, 5, 6].map(page => "p00{page}.tif")
+  stdout = """
+    7 files: 7 in 1 run, 0 unplaced. 0 gaps found.
+
+    Doubtful:
+      page 2: only what may be a rescan or an insert, p001-002.tif
+
+    Pages lost from the end of a run leave no gap, and nor does a whole lost run.
+    Check in the book what comes after:
+      p006.tif (page 6)
+
+    Runs:
+      pages 1 to 6 in 7 files, from p001.tif to p006.tif
+
+    Scanned more than once, and counted once:
+      page 1: p001.tif, p001-002.tif
+      page 5: p005.tif, p005-002.tif
+
+    """
+  expect_held_back(names, stdout)
+}
