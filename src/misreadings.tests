@@ -522,3 +522,16 @@ test "a padded second shot of page 1 doesn't pass for page 2" with scenarios {
     """
   expect_held_back(names, stdout)
 }
+
+test "however its shots are padded, a page doesn't stand in for the next" (
+  widths: (Width, Width),
+  page: Several,
+  shots: Several,
+) {
+  stem = "p{page.zero_pad(widths.0)}"
+  names =
+    pages(1, 40).filter(number => number != page + 1).map(number => "p{number.zero_pad(widths.0)}")
+  again = pages(2, shots + 1).map(shot => "{stem}-{shot.zero_pad(widths.1)}")
+  told = places((names + again).join(" "))
+  expect told.size == 1 and told[0].split_in(ascii_set(",:")).first() == "page {page + 1}"
+}
