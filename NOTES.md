@@ -141,7 +141,7 @@
   doubt about just its two pages names it once.
 - With `--book`, `#` stands for both numbers and their hyphen, and each page is checked on its own.
 - A spread counts as a rescan if its second number could count the next shot of its first page:
-  `p1-2` beside `p1`, or `p2-3` beside `p2-2`. It doesn't if both numbers have the same leading zeros.
+  `p1-2` beside `p1`, or `p2-3` beside `p2-2`. Padding makes no difference.
 - Where most names have a hyphen and some other number after the page, a number that comes next to
   one of those is a take or a counter, and makes no spread: `p1-1 p1-2 p2-1`.
 - Among names that are the same but for their page or pair, none is a spread if over half are pairs

@@ -215,11 +215,8 @@ pub fn mark_possible_shots(take readings: List<Reading>) -> List<Reading> {
   singles = readings.filter(reading => reading.marks.is_empty() and not reading.is_spread())
   shots = Set.of(singles.map(reading => (reading.number, hyphen_number(reading) else 1)))
   for edit reading in readings {
-    digits = reading.second_digits else continue
-    is_written_as_page = reading.series.numerals == :roman or reading.padding() == digits.size
-    if not is_written_as_page and shots.has((reading.number, reading.last_page() - 1)) {
-      reading.is_rescan = true
-    }
+    if not reading.is_spread() or reading.series.numerals == :roman { continue }
+    if shots.has((reading.number, reading.last_page() - 1)) { reading.is_rescan = true }
   }
 
   readings

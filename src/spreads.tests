@@ -146,10 +146,10 @@ test "some spreads may overlap, but one that's listed twice is doubtful" {
 
 test "a spread that may be a further shot doesn't hide the loss of its second page" {
   doubt = "only what may be a rescan or an insert"
-  shot = each("p1-2", "p001-2", "p001-02")
+  shot = each("p1-2", "p001-2", "p001-02", "p001-002")
   expect places("p1 {shot} p3") == ["page 2: {doubt}, {shot}"]
   expect places("p1 p2 p2-2 p2-3 p4") == ["page 3: {doubt}, p2-3"]
-  expect places(each("p1 p1-2 p2 p3", "p1-2 p3", "p001 p001-002 p003", "p1 p2 p2-3 p4")).is_empty()
+  expect places(each("p1 p1-2 p2 p3", "p1-2 p3", "p1 p2 p2-3 p4")).is_empty()
 }
 
 test "a take or a counter that's one more than its page doesn't make a spread" {
