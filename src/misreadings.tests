@@ -535,3 +535,34 @@ test "however its shots are padded, a page doesn't stand in for the next" (
   told = places((names + again).join(" "))
   expect told.size == 1 and told[0].split_in(ascii_set(",:")).first() == "page {page + 1}"
 }
+
+test "Roman pages may be padded with zeros" with scenarios {
+  names = ["000i", "00ii", "0iii", "00iv", "000v", "0vii", "viii"].map(page => "bk_{page}.tif")
+    + pages(1, 6).map(page => "bk_000{page}.tif")
+    + ["reshoot/bk_0002.tif", "reshoot/bk_0005.tif"]
+  stdout = """
+    15 files: 15 in 2 runs, 0 unplaced. 1 gap found.
+
+    Missing:
+      page vi, between bk_000v.tif and bk_0vii.tif
+
+    Pages lost from the end of a run leave no gap, and nor does a whole lost run.
+    Check in the book what comes after:
+      bk_0006.tif (page 6)
+      bk_viii.tif (page viii)
+
+    Runs:
+      pages 1 to 6 in 8 files, from bk_0001.tif to bk_0006.tif
+      pages i to viii in 7 files, from bk_000i.tif to bk_viii.tif
+
+    Scanned more than once, and counted once:
+      page 2: bk_0002.tif, reshoot/bk_0002.tif
+      page 5: bk_0005.tif, reshoot/bk_0005.tif
+
+    """
+  expect_held_back(names, stdout)
+}
+
+test "the l of fol is no part of a numeral" {
+  expect places("foli folii foliv") == ["page iii, between folii and foliv"]
+}
