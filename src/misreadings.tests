@@ -50,12 +50,13 @@ fn kept(first: Int, last: Int, are_lost: Flags) -> List<Int> {
 }
 
 // Returns the lines that tell of the holes in one run's pages.
-fn gaps_in(scanned: [Int], name: fn(Int) -> Text) -> List<Text> {
+fn gaps_in(scanned: [Int], name: fn(Int) -> Text, is_roman: Bool = false) -> List<Text> {
   var lines = List<Text>()
   for at in 1..scanned.size {
     (first, last) = (scanned[at - 1] + 1, scanned[at] - 1)
     if first > last { continue }
-    lost = if first == last { "page {first}" } else { "pages {first} to {last}" }
+    ends = [first, last].map(page => if is_roman { roman.text(Roman(page)) } else { "{page}" })
+    lost = if first == last { "page {ends[0]}" } else { "pages {ends.join(" to ")}" }
     lines.push("{lost}, between {name(first - 1)} and {name(last + 1)}")
   }
 
@@ -565,4 +566,50 @@ test "Roman pages may be padded with zeros" with scenarios {
 
 test "the l of fol is no part of a numeral" {
   expect places("foli folii foliv") == ["page iii, between folii and foliv"]
+}
+
+table Label | text: Str {
+  title     | "bk_"
+  shelfmark | "ms7_"
+  p         | "p"
+  page      | "page"
+  f         | "f"
+  fo        | "fo"
+  fol       | "ms7_Fol"
+  folio     | "folio"
+}
+
+type FrontLength = Int where 12 <= it <= 110
+
+test "Roman pages are read from i, with any label and padding" (
+  label: Label,
+  width: Width,
+  length: FrontLength,
+  are_lost: Flags,
+) {
+  front =
+    List.filled_by(length, at => "{label.text}{roman.text(Roman(at + 1)).pad_start(width, '0')}")
+  scanned = kept(1, length, are_lost)
+  body = pages(1, 9).map(page => "{label.text}{page.zero_pad(width)}")
+  report = report_on((scanned.map(page => front[page - 1]) + body).join(" "))
+  expect report.missing == gaps_in(scanned, page => front[page - 1], is_roman: true)
+  expect report.doubtful + report.unplaced + report.misorders == []
+}
+
+test "a padded numeral may have a side or be in a spread" {
+  expect places("f_00ir f_00iv f_0iir f_iiir f_iiiv") == ["leaf ii back, between f_0iir and f_iiir"]
+  expect places("b_00i b_0ii-iii b_0iv-00v b_0vi b_001 b_002") == []
+}
+
+test "a side or an insert of page 0 is no numeral" {
+  body = each("f0r f0v f1r f1v", "f00v f01r f01v", "f0 f0v f1 f1v", "f0 f0c f0d f1 f2 f3 f4")
+  expect places("{body} {each("", "fi fii fiii")}") == []
+}
+
+test "a pattern's # stands for a numeral with its zeros" with scenarios {
+  with_tool(() => {
+    write_file("book.txt", "bk_#.tif: i-iii\nfol#.tif: i-ii")
+    input = "bk_00i.tif bk_0ii.tif bk_iii.tif foli.tif folii.tif".replace(" ", "\n")
+    expect run_command("--book book.txt", input: input).exit_code == 0
+  })
 }
