@@ -66,6 +66,10 @@
   where it doesn't start over. Further shots such as `1_07 (2)` can't show this by themselves.
 - An unlabeled number that's the same in all such names (`map_1890`) is unplaced. So are Roman
   numerals that never vary, or are all single letters (`appendix_c`).
+- Zeros just before a Roman numeral are its padding, if names like it have another numeral, and one
+  of them has several letters. From xl up, the other has to be within ten, so `000c` is an insert.
+  `000v` is the back of leaf 0 beside `000` or `000r`, or among sides if no other numeral is padded.
+- `foli` is `fol` and i, unless names like it have `fo` and a numeral from xl to xlix.
 - Names with different words before the page number are in different runs.
 - Where a number before the page changes (a chapter, a date, a counter), the run goes on if the page
   number rises, and a new one starts if it doesn't. It also goes on past one earlier page, other

@@ -133,7 +133,8 @@ pub fn Reading.start(self) -> Int { @prefix.size + @label_size }
 pub fn Reading.end(self) -> Int {
   size = match @series.numerals {
     :arabic => @digits.size
-    :roman => roman.text(Roman(@number)).size  // `digits` may end with a side.
+    // `digits` may end with a side.
+    :roman => @digits.count("0") + roman.text(Roman(@number)).size
   }
 
   @start() + size + if @second_digits is some(digits) { 1 + digits.size } else { 0 }
@@ -224,7 +225,8 @@ pub fn original_places(readings: [Reading]) -> List<Place> {
 data Token { text: Text, start: Size, end: Size, number: PageNumber? }
 
 // Returns a reading for each number that could be the page, from left to right. Each of the
-// `title_words` is an ordinary word where it first appears, though it could mark a rescan.
+// `title_words` is an ordinary word where it first appears, though it could mark a rescan. A
+// number such as 000v gets two readings, and `numerals.settle` picks one.
 pub fn readings(file: File, title_words: [Text] = []) -> List<Reading> {
   if file.name.size > max_path_bytes { fail Reason.too_long }
 
@@ -241,26 +243,24 @@ pub fn readings(file: File, title_words: [Text] = []) -> List<Reading> {
   var found = List<Reading>()
   for at, token in tokens {
     if token.start < folder_size { continue }
-    numeral = numeral_in(token) else continue
-
-    // The letters in 12v and c3 aren't Roman numerals.
-    touches_digits = tokens.any(other => other.end == token.start or other.start == token.end)
-    if numeral.numerals == :roman and touches_digits { continue }
-
-    found.push(Reading {
-      file,
-      series: Series { words: masked(tokens[..at]) + numeral.label, numerals: numeral.numerals },
-      section: tokens[..at].filter_map(each => each.number.map(value => Int(value))),
-      number: numeral.number,
-      side: numeral.side else side_after(token, tokens[at + 1..]),
-      is_rescan: not marks.is_empty(),
-      marks,
-      prefix: stem[..token.start],
-      digits: token.text,
-      label_size: numeral.label.sum(label => label.size),
-      tail: tokens[at + 1..].map(each => each.text),
-      extension,
-    })
+    for numeral in numerals_in(token) {
+      first = first_token(numeral, tokens, at) else continue
+      before = tokens[..first]
+      found.push(Reading {
+        file,
+        series: Series { words: masked(before) + numeral.label, numerals: numeral.numerals },
+        section: before.filter_map(each => each.number.map(value => Int(value))),
+        number: numeral.number,
+        side: numeral.side else side_after(token, tokens[at + 1..]),
+        is_rescan: not marks.is_empty(),
+        marks,
+        prefix: stem[..tokens[first].start],
+        digits: stem[tokens[first].start..token.end].lower_ascii(),
+        label_size: numeral.label.sum(label => label.size),
+        tail: tokens[at + 1..].map(each => each.text),
+        extension,
+      })
+    }
   }
 
   if found.is_empty() { fail Reason.no_number }
@@ -335,7 +335,8 @@ fn split_off_marks(
 
     // A digit counts the attempts in "p5_rescan_2" and "rescan2/p5", but not in "rescan_5".
     next = tokens.get(at) else break
-    follows_page = kept.any(token => token.start >= folder_size and numeral_in(token) is not none)
+    follows_page =
+      kept.any(token => token.start >= folder_size and not numerals_in(token).is_empty())
     precedes_page = tokens[at + 1..].any(token => token.number is not none)
     is_attempt = if at + 1 == tokens.size {
       follows_page
@@ -358,16 +359,23 @@ fn rescan_mark_size(tokens: [Token]) -> Size {
 // No punctuation need part a Roman numeral from its label or its side, as in "pxii" and "iir".
 data Numeral { numerals: Numerals, number: PageNumber, label: List<Text> = [], side: Side? = none }
 
-fn numeral_in(token: Token) -> Numeral? {
-  if token.number is some(number) { return Numeral { numerals: :arabic, number } }
-  if roman_with_side(token.text) is some(numeral) { return numeral }
-  for label in page_labels {
-    if token.text.strip_prefix(label) is some(rest) and roman_with_side(rest) is some(numeral) {
-      return Numeral { ..numeral, label: [label] }
-    }
-  }
+// There are two ways to read "foli", and the one with the shorter label comes first.
+fn numerals_in(token: Token) -> List<Numeral> {
+  if token.number is some(number) { return [Numeral { numerals: :arabic, number }] }
+  if roman_with_side(token.text) is some(numeral) { return [numeral] }
+  page_labels.filter_map(label => {
+    numeral = try roman_with_side(try token.text.strip_prefix(label))
+    Numeral { ..numeral, label: [label] }
+  })
+}
 
-  none
+// Where the numeral in the token at `at` begins, which is a token earlier in 00ii. Returns none for
+// the letters in 12v and c3, which aren't Roman numerals.
+fn first_token(numeral: Numeral, tokens: [Token], at: Size) -> Size? {
+  if numeral.numerals == :arabic { return at }
+  if tokens.get(at + 1)?.start == tokens[at].end { return none }
+  if at == 0 or tokens[at - 1].end != tokens[at].start { return at }
+  if tokens[at - 1].number == 0 and numeral.label.is_empty() { at - 1 } else { none }
 }
 
 fn roman_with_side(word: Str) -> Numeral? {

@@ -237,7 +237,9 @@ fn strands(originals: [Reading]) -> List<List<Reading>> {
   // Within one section, the digits before the page can differ only by padding, as in 1/ and 01/.
   is_one_section = originals.all(reading => reading.section == originals[0].section)
   by_style = originals.group_by(reading => Style {
-    prefix: reading.prefix.bytes.filter(byte => is_one_section or not byte.is_digit()),
+    prefix: reading.file.name[..reading.start()].bytes.filter(
+      byte => is_one_section or not byte.is_digit()
+    ),
     tail: names.pattern_of(plain_tail(reading)),
     extension: reading.extension,
     has_side: marks_fronts and reading.side is not none,

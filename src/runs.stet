@@ -3,6 +3,7 @@ import ./counters { Counter }
 import ./endings
 import ./gaps { Scan }
 import ./names { Numerals, Reading, Reason, Side, Surroundings }
+import ./numerals
 import ./order { File }
 import ./restarts
 import ./roman { Roman }
@@ -92,7 +93,8 @@ fn read_batch(files: [File], title_words: [Text]) -> Batch {
     options.push(readings)
   }
 
-  Batch { series: spreads.choose(options).group_by(reading => reading.series).values(), unreadable }
+  pages = spreads.choose(numerals.settle(options))
+  Batch { series: pages.group_by(reading => reading.series).values(), unreadable }
 }
 
 fn is_numbering(series: [Reading]) -> Bool {

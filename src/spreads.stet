@@ -101,7 +101,8 @@ fn next_number(reading: Reading) -> Int? {
   word = try reading.tail.first()
   match reading.series.numerals {
     :arabic => word.to_int()
-    :roman => Int(try roman.parse(word))
+    // Its padding is a word of its own.
+    :roman => Int(try roman.parse(if word.to_int() == 0 { try reading.tail.get(1) } else { word }))
   }
 }
 
