@@ -537,10 +537,10 @@ test "however its shots are padded, a page doesn't stand in for the next" (
   expect told.size == 1 and told[0].split_in(ascii_set(",:")).first() == "page {page + 1}"
 }
 
-test "Roman pages may be padded with zeros" with scenarios {
+test "Roman pages may be padded with zeros, and rescans may be in reshoots" with scenarios {
   names = ["000i", "00ii", "0iii", "00iv", "000v", "0vii", "viii"].map(page => "bk_{page}.tif")
     + pages(1, 6).map(page => "bk_000{page}.tif")
-    + ["reshoot/bk_0002.tif", "reshoot/bk_0005.tif"]
+    + ["reshoots/bk_0002.tif", "reshoot/bk_0005.tif"]
   stdout = """
     15 files: 15 in 2 runs, 0 unplaced. 1 gap found.
 
@@ -557,8 +557,8 @@ test "Roman pages may be padded with zeros" with scenarios {
       pages i to viii in 7 files, from bk_000i.tif to bk_viii.tif
 
     Scanned more than once, and counted once:
-      page 2: bk_0002.tif, reshoot/bk_0002.tif
-      page 5: bk_0005.tif, reshoot/bk_0005.tif
+      page 2: bk_0002.tif, reshoots/bk_0002.tif
+      page 5: bk_0005.tif, reshoots/bk_0005.tif
 
     """
   expect_held_back(names, stdout)
@@ -612,4 +612,9 @@ test "a pattern's # stands for a numeral with its zeros" with scenarios {
     input = "bk_00i.tif bk_0ii.tif bk_iii.tif foli.tif folii.tif".replace(" ", "\n")
     expect run_command("--book book.txt", input: input).exit_code == 0
   })
+}
+
+test "a whole book with a reshoots folder has no gap" {
+  book = pages(1, 39).map(page => "p{page.zero_pad(3)}.tif").join(" ")
+  expect places("{book} reshoots/p006.tif reshoots/p022.tif") == []
 }
