@@ -618,3 +618,11 @@ test "a whole book with a reshoots folder has no gap" {
   book = pages(1, 39).map(page => "p{page.zero_pad(3)}.tif").join(" ")
   expect places("{book} reshoots/p006.tif reshoots/p022.tif") == []
 }
+
+test "a word that marks a rescan does so in the plural too, wherever it is" {
+  word = each("rescan", "redo", "retake", "Reshoot", "dup", "duplicate") + each("", "s")
+  (head, tail) = each(("{word}/", ""), ("{word}_", ""), ("", "_{word}"))
+  (repeat, lone) = ("{head}p1{tail}", "{head}p4{tail}")
+  expect places("p1 p2 p3 p5 p6 {repeat} {lone}")
+    == ["page 4: only what may be a rescan or an insert, {lone}"]
+}
