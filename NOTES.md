@@ -101,6 +101,7 @@
 - `rescan`, `re-scan`, `redo`, `retake`, `reshoot`, `copy`, `dup` and the like mark a rescan,
   anywhere in the path. A rescan that matches no run is unplaced. If the name ends with such a word
   and one digit, and has another number, the digit counts attempts, so `ms7_rescan_5` isn't page 5.
+- Those words may end with `s`, as in `reshoots`. `copies` marks nothing, since it may name a section.
 - If names that all have such a word cover more pages than the batch has originals, their commonest
   one is part of the title (`copy_book/`). It's then an ordinary word in every name, as many times
   as the title has it. Other rescan words still mark rescans.

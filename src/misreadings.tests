@@ -540,7 +540,7 @@ test "however its shots are padded, a page doesn't stand in for the next" (
 test "Roman pages may be padded with zeros, and rescans may be in reshoots" with scenarios {
   names = ["000i", "00ii", "0iii", "00iv", "000v", "0vii", "viii"].map(page => "bk_{page}.tif")
     + pages(1, 6).map(page => "bk_000{page}.tif")
-    + ["reshoots/bk_0002.tif", "reshoot/bk_0005.tif"]
+    + ["reshoots/bk_0002.tif", "reshoots/bk_0005.tif"]
   stdout = """
     15 files: 15 in 2 runs, 0 unplaced. 1 gap found.
 

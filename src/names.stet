@@ -27,9 +27,9 @@ const section_labels: List<Text> =
 // "shot" isn't one of these, since roll1_shot2 may well be a page.
 const take_labels: List<Text> = ["v", "ver", "version", "take"]
 
+// Each of these may also end with an s.
 const rescan_words: List<Text> = [
-  "rescan", "rescans", "rescanned", "redo", "retake", "retakes", "reshoot", "reshot", "copy", "dup",
-  "duplicate",
+  "rescan", "rescanned", "redo", "retake", "reshoot", "reshot", "copy", "dup", "duplicate",
 ]
 
 pub type PageNumber = Int where 0 <= it <= max_number
@@ -353,7 +353,7 @@ fn split_off_marks(
 fn rescan_mark_size(tokens: [Token]) -> Size {
   words = tokens.first_items(2).map(token => token.text)
   if words == ["re", "scan"] or words == ["copy", "of"] { return 2 }
-  if words.first() is some(word) and rescan_words.has(word) { 1 } else { 0 }
+  if words.first() is some(word) and rescan_words.has(word.trim_suffix("s")) { 1 } else { 0 }
 }
 
 // No punctuation need part a Roman numeral from its label or its side, as in "pxii" and "iir".
