@@ -111,6 +111,8 @@
   does `p12_v2`, where most end with `v1`, `take1` or a bare 1. An ending is let off if it's over
   half as common as the usual one, shares no page with it and doesn't just add a word to it
   (`1_left 2_right`).
+- Where `take2` or a later take is a run of its own, its pages after the last first take count as
+  rescans. Those of `v2` don't, since that may be a longer volume.
 - Beside `p5`, `p5-2` and `p5 (2)` are always further shots, and never a second section or an
   original. A longer number (`p5_0012`) is one only if plain names are at least as common.
 - `r`, `recto`, `a`, `f` and `front` after the number mean a front, and `v`, `verso`, `b` and `back`

@@ -160,6 +160,12 @@ test "however many takes its pages have, a book is read as it is with a label" (
   }))
 }
 
+test "later takes don't stand in for the last page's first" {
+  names = pages(1, 9).flat_map(page => pages(1, 3).map(shot => "{page}_take{shot}"))
+  expect places("{names.join(" ")} 10_take2")
+    == ["page 10: only what may be a rescan or an insert, 10_take2"]
+}
+
 test "second takes of most pages make no gap in a volume that starts late" {
   names = pages(301, 340).map(page => "{page}_take1")
     + pages(301, 340).filter(page => page % 3 > 0).map(page => "{page}_take2")
@@ -261,6 +267,12 @@ test "parts may still be the pages, of a few maps or of many volumes" {
   names =
     pages(1, count).flat_map(at => pages(1, size + at % 2).map(part => "{word}{at}_part{part}"))
   expect places(names.join(" ")) == []
+}
+
+test "a rescan from a lost volume is no repeat of another's page" {
+  names = pages(1, 3).flat_map(volume => pages(1, 9).map(page => "{page}_vol{volume}"))
+  expect places("{names.join(" ")} 5_vol4_redo")
+    == ["5_vol4_redo: it's a rescan that matches no run"]
 }
 
 test "volumes may pair their pages differently" {

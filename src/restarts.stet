@@ -198,7 +198,21 @@ fn split_by_style(originals: [Reading]) -> List<List<Reading>> {
     }
   }
 
-  runs.map(run => run.readings)
+  end = originals.filter(each => not is_retake(each)).map(each => each.last_place()).max()
+  runs.map(run => mark_retakes_after(end, run.readings))
+}
+
+// v2 may be a second volume, which can be longer than the first.
+fn is_retake(reading: Reading) -> Bool { reading.is_later_take() and reading.tail.has("take") }
+
+// Later takes may be a run of their own. Where it goes on past the first takes, those were lost.
+fn mark_retakes_after(end: Place?, take run: List<Reading>) -> List<Reading> {
+  if not run.all(reading => is_retake(reading)) { return run }
+  for edit reading in run {
+    if end is some(last) and reading.place() > last { reading.is_rescan = true }
+  }
+
+  run
 }
 
 // The files of a strand or a run, and the pages that they have.

@@ -132,7 +132,7 @@ fn home_of(rescan: Reading, groups: [List<Reading>], group_counters: [Counter?])
     for original in group {
       is_same_section =
         counter?.is_same_section(original, rescan) else (original.section == rescan.section)
-      if not is_same_section { continue }
+      if not is_same_section or original.item != rescan.item { continue }
       distance =
         max(max(original.number - rescan.last_page(), rescan.number - original.last_page()), 0)
       likeness = (
