@@ -83,6 +83,23 @@ for n in 1 2 3; do echo "$(seq -s- 400)_p$n.tif"; done > many_pairs
 expect_exit 0 timeout 20 "$PROGRAM" many_pairs
 expect_text out 'pages 1 to 3 in 3 files'
 
+# Very many deeds of two pages, less one whole deed and another's second page.
+{ seq -f 'deed%g_p1.tif' 2500; seq -f 'deed%g_p2.tif' 2500; } |
+  grep -v -e deed777_ -e deed900_p2 > deeds
+expect_exit 1 timeout 60 "$PROGRAM" deeds
+expect_text out '4,997 files: 4,997 in 2,499 runs'
+[ "$(grep -c 'where another number skips' out)" = 2 ]
+
+# Three very thick volumes that are named after the page, one of which lost a page.
+for n in 1 2 3; do seq -f "%04g_vol$n.tif" 1600; done | grep -v 0777_vol3 > volumes
+expect_exit 1 timeout 60 "$PROGRAM" volumes
+expect_text out '4,799 files: 4,799 in 3 runs, 0 unplaced. 1 gap found.'
+
+# A very thick book whose counter is one ahead of its pages.
+for n in $(seq 5000); do echo "p$n-$((n + 1)).tif"; done | grep -v p777- > counted
+expect_exit 1 timeout 60 "$PROGRAM" counted
+expect_text out 'page 777, between p776-777.tif and p778-779.tif'
+
 expect_exit 2 "$PROGRAM" missing
 expect_text err 'no such file or folder'
 
