@@ -164,6 +164,17 @@ pub fn Reading.other_labels(self) -> List<Label> {
     + labels_in(@tail, word => word.to_int() is not none)
 }
 
+// The numbers before the page that have a label, as a volume's does and a time doesn't.
+pub fn Reading.labeled_section(self) -> List<Int> {
+  labels = @other_labels()
+  var numbers = List<Int>()
+  for at, number in @section {
+    if labels[at] != :unlabeled { numbers.push(number) }
+  }
+
+  numbers
+}
+
 fn labels_in(words: [Text], is_number: fn(Text) -> Bool) -> List<Label> {
   var labels = List<Label>(), latest = Label.unlabeled
   for word in words {

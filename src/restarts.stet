@@ -40,12 +40,7 @@ fn Section.is_one_image(self) -> Bool { @first == @last_image() }
 
 // Whether they differ only in numbers that have no label, such as a time.
 fn Section.is_labeled_like(self, other: Section) -> Bool {
-  labels = @readings[0].other_labels()
-  for at, number in @readings[0].section {
-    if labels[at] != :unlabeled and number != other.readings[0].section[at] { return false }
-  }
-
-  true
+  @readings[0].labeled_section() == other.readings[0].labeled_section()
 }
 
 // A number before the page may be a chapter, a date or a scanner's counter. Where it changes, the

@@ -143,12 +143,7 @@ fn Naming.new(readings: [Reading], candidates: [Reading]) -> Naming {
       Set()
     },
     shapes: Set.of(others.map(reading => shape_of(reading))),
-    overlapping: Set.of(
-      (others + candidates)
-        .group_by(reading => reading.section)
-        .values()
-        .flat_map(section => overlapping_pairs(section).map(pair => pair.file.rank))
-    ),
+    overlapping: Set.of(counted_pairs(others + candidates).map(pair => pair.file.rank)),
     has_versos: others.any(
       reading => reading.side is not none and reading.tail.first() is some("r" | "v")
     ),
@@ -165,6 +160,24 @@ fn Naming.rules_out(self, candidate: Reading) -> Bool {
   ((fits_shots or @overlapping.has(candidate.file.rank)) and not has_own_shot)
     or (@has_versos and candidate.second_digits == "v")
     or (@has_numbered_sides and names.numbered_side(candidate) is not none)
+}
+
+// Spreads also overlap in a minute that ends one run and begins the next. So sections that no label
+// tells apart have to agree.
+fn counted_pairs(readings: [Reading]) -> List<Reading> {
+  readings.group_by(reading => reading.labeled_section()).values().flat_map(all => {
+    pairs = all.group_by(each => each.section).values().flat_map(each => overlapping_pairs(each))
+    originals = all.count(each => each.is_spread() and not each.is_rescan)
+    if pairs.count(pair => not pair.is_rescan) * 2 > originals or is_one_section(all) {
+      pairs
+    } else {
+      []
+    }
+  })
+}
+
+fn is_one_section(readings: [Reading]) -> Bool {
+  readings.all(reading => reading.section == readings[0].section)
 }
 
 // Takes one section's candidates and single pages. Where most names that are otherwise alike

@@ -273,6 +273,7 @@ test "a chapter of one spread starts over" {
 
 test "spreads may start over within a minute, if they fit exactly" {
   expect places("0901_p1-2 0902_p3-4 0902_p1-2 0903_p3-4 0903_p5").is_empty()
+  expect places("0900_p1 0900_p2-3 0901_p4-5 0901_p1-2 0901_p3-4 0902_p5-6 0902_p7-8").is_empty()
   expect places("0901_p1-2 0902_p1 0902_p2-3").is_empty()
 }
 
