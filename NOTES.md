@@ -1,14 +1,11 @@
 # Notes
 
 ## Open questions
-- Is `p1-2` beside `p1` a spread, or a second shot of page 1? By the ticket it's a spread, but then a
-  rescan could hide the loss of page 2, against rule 1. So it's a spread that counts as a rescan, and
-  in `p1 p1-2 p3` page 2 is doubtful.
-- Should a pair that's unplaced, as a single page with its name would be, still fill a gap? It
-  doesn't, so in `f1r f1v f2-3 f4r f4v` leaves 2 to 3 are missing, and `f2-3` is said to lack a side.
-- May one rare kind of list with no spread get a different report than before? Three second shots
-  such as `2_03(2) 1_04(2) 2_05(2)` could make a whole book's chapters pass for its pages, and so
-  hide a gap. That's mended, since rule 1 comes first.
+- Among many deeds of two pages, should one with a single page, or a first deed above 1, be
+  doubtful? A short list passes both, but by rule 13 they're doubtful in a long one, though the
+  batch may be whole. The same goes for a first volume above 1, as in `001_vol2`.
+- Should a whole book get gaps where most of its pages have a third take, but not all? It does with
+  `p`, since that take is then a run of its own, and unlabeled pages are read the same way.
 
 ## Rules that must always hold
 1. A rescan never hides a gap, even if it makes the count come out right.
@@ -30,6 +27,8 @@
     original, and every extra is there.
 11. Neither page of a spread is called missing from its run.
 12. Looking for spreads changes nothing in the report on a list that has none.
+13. A change leaves each loss that's told still told, as missing or doubtful. It gives no whole book
+    a new gap, except where its ticket calls for that.
 
 ## Other rules
 - The list's own order doesn't matter. Blank lines and spaces around a name are ignored. A list
@@ -43,10 +42,10 @@
   upward across the batch's originals, or else the one that varies most. A number after `ch`, `vol`,
   `letter`, `item` or the like is passed over if a later one varies. Roman numerals that are nearly
   all different count upward, however far apart they are.
-- A number after `take`, `v`, `vol`, `part`, `ch` or the like isn't the page if an earlier one counts
-  upward, and has at least as many values, or three times as many if a word runs into it (`map3`).
-  That one can't be a section's or a counter's. Each such volume is then a run of its own, however
-  much it lost, unless some name in the set has a different form before the volume's number.
+- A number after `take`, `v`, `vol`, `part`, `ch` or the like isn't the page if an earlier one
+  counts upward, and has at least as many values, or three times as many if a word runs into it
+  (`map3`). That one can't be a section's or a counter's. Each such volume is then a run of its own,
+  however much it lost, unless some name in the set has a different form before the volume's number.
 - A labeled number is also the page after many short items: at least half of them have from two
   pages to a third as many as there are items, and most begin at 0 or 1. A skip in the item's
   number is then doubtful, if it counts upward after any word.
@@ -83,8 +82,8 @@
 - One value of an unlabeled number before the page, such as a minute, ends one run and begins the
   next if the fit is exact: its higher pages begin just after the last of the value before, its
   lower ones run unbroken from 1, and the value after begins just after those. That value may be
-  shared in turn. Any labeled numbers, such as `vol2`, have to stay the same. Once a value is shared,
-  any other in such names that begins just where the one before it ended carries on its run.
+  shared in turn. Any labeled numbers, such as `vol2`, have to stay the same. Once a value is
+  shared, any other in such names that begins just where the one before it ended carries on its run.
 - Names that differ only in padding, punctuation, ending or format are a separate run if they cover
   over half the numbers from 1 to their last, and at least half of those are already taken. So are
   names whose page falls back while a counter or a date after it goes on. Otherwise they join the
@@ -101,7 +100,8 @@
 - `rescan`, `re-scan`, `redo`, `retake`, `reshoot`, `copy`, `dup` and the like mark a rescan,
   anywhere in the path. A rescan that matches no run is unplaced. If the name ends with such a word
   and one digit, and has another number, the digit counts attempts, so `ms7_rescan_5` isn't page 5.
-- Those words may end with `s`, as in `reshoots`. `copies` marks nothing, since it may name a section.
+- Those words may end with `s`, as in `reshoots`. `copies` marks nothing, since it may name a
+  section.
 - If names that all have such a word cover more pages than the batch has originals, their commonest
   one is part of the title (`copy_book/`). It's then an ordinary word in every name, as many times
   as the title has it. Other rescan words still mark rescans.
@@ -164,6 +164,7 @@
   `fm_i-ii` with no other front matter.
 - Like one page, one spread starts no run by being in another style, or shot again under a counter.
 - In a run of leaves, a spread is like any other name with no side: unplaced, or else two fronts.
+  An unplaced pair fills no gap.
 - `iv-v` is the back of leaf iv if there are names like `iv-r` or `iii-v`.
 
 ## Other rules, with `--book`

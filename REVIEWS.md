@@ -1,4 +1,6 @@
 # Reviews
+Of the bugs below, the first review's 3, and the second's 3, 5, 6 and 7, are still open. The rest
+are mended. So are the padded second shot and `p1-02 p2-03 p4-05`, among the limits.
 
 ## 2027-01-06, at a136346
 I read the code, and ran the built program on about 120 lists made by hand, some with `--book`, and
