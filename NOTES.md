@@ -154,7 +154,7 @@
 - Among names that are the same but for their page or pair, none is a spread if over half are pairs
   that overlap a neighbor with the same padding. A repeated pair counts once. The same then goes for
   their marked rescans, and for names that add to their ending and are under half as common.
-  Where an unlabeled number before the page changes, as a minute does, over half the pairs under all
+  Where an unlabeled number beside the page changes, as a minute does, over half the pairs under all
   its values have to be like that, for the sake of rule 9.
 - With no label, a pair is tried as the page if most names that begin like it are single pages, or
   such pairs that overlap no neighbor. So `1-1 1-2 1-3` and `000-1 001-2 002-3` have no spread.

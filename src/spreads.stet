@@ -162,22 +162,21 @@ fn Naming.rules_out(self, candidate: Reading) -> Bool {
     or (@has_numbered_sides and names.numbered_side(candidate) is not none)
 }
 
-// Spreads also overlap in a minute that ends one run and begins the next. So sections that no label
-// tells apart have to agree.
+// Spreads also overlap in a minute that ends one run and begins the next. So names that differ just
+// by a number with no label have to agree.
 fn counted_pairs(readings: [Reading]) -> List<Reading> {
-  readings.group_by(reading => reading.labeled_section()).values().flat_map(all => {
-    pairs = all.group_by(each => each.section).values().flat_map(each => overlapping_pairs(each))
-    originals = all.count(each => each.is_spread() and not each.is_rescan)
-    if pairs.count(pair => not pair.is_rescan) * 2 > originals or is_one_section(all) {
-      pairs
-    } else {
-      []
-    }
+  pairs = readings.group_by(each => each.section).values().flat_map(each => overlapping_pairs(each))
+  all = readings.filter(each => each.is_spread() and not each.is_rescan)
+  originals = all.group_by(each => each.labeled_section())
+  pairs.group_by(pair => pair.labeled_section()).values().flat_map(found => {
+    kinds = Set.of(found.map(pair => kind_of(pair)))
+    alike = originals[found[0].labeled_section()].count(each => kinds.has(kind_of(each)))
+    if found.count(pair => not pair.is_rescan) * 2 > alike { found } else { [] }
   })
 }
 
-fn is_one_section(readings: [Reading]) -> Bool {
-  readings.all(reading => reading.section == readings[0].section)
+fn kind_of(reading: Reading) -> (Shape, Text?, Text) {
+  (shape_of(reading), reading.division(), reading.extension)
 }
 
 // Takes one section's candidates and single pages. Where most names that are otherwise alike

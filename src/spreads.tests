@@ -277,6 +277,11 @@ test "spreads may start over within a minute, if they fit exactly" {
   expect places("0901_p1-2 0902_p1 0902_p2-3").is_empty()
 }
 
+test "spreads that overlap in just one minute after the page are still spreads" {
+  book = "p1_0900 p2-3_0900 p4-5_0901 p1-2_0901 p3-4_0901 p5-6_0902 p7-8_0902 p9-10_0903"
+  expect report_on(book).missing == []
+}
+
 test "a change of style may overlap by one page of a spread" {
   expect places("p01-02 p03-04 p004 p005 p006 p007 p008").is_empty()
   expect places("p01 p02 p03 p04 p004-005").is_empty()
