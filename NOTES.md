@@ -1,18 +1,17 @@
 # Notes
 
 ## Open questions
-- Among many deeds of two pages, should one with a single page, or a first deed above 1, be
-  doubtful? A short list passes both, but by rule 13 they're doubtful in a long one, though the
-  batch may be whole. The same goes for a first volume above 1, as in `001_vol2`.
-- Should a whole book get gaps where most of its pages have a third take, but not all? It does with
-  `p`, since that take is then a run of its own, and unlabeled pages are read the same way.
+There are none.
 
 ## Rules that must always hold
 1. A rescan never hides a gap, even if it makes the count come out right.
 2. If a page between two scanned pages of a run has no file, I'm told. In a checked run that goes
    instead for each page that the book has, and a page that it doesn't have is never called missing.
-   No page that has a file is called missing.
-3. A section that starts its numbering over isn't reported as lost pages.
+   No page that has a file in a run is called missing from it, and that includes both pages of a
+   spread.
+3. A section that starts its numbering over isn't reported as lost pages. A whole book gets no gap
+   and no doubt even if it starts over before an unbroken counter, or within one value of a number
+   before the page, as given below.
 4. Every filename that I give lands in one run, or is shown as unplaced.
 5. Each gap in a run names the files on either side of it, or the nearest one if it's at an end of a
    checked run.
@@ -21,14 +20,8 @@
 7. I'm warned that pages lost from the end of a run leave no gap, for every run that isn't checked.
 8. A skip in another number, of a kind given below, never exits with 0, and its line names the files
    on either side, or just the first file if the number starts late.
-9. A whole book gets no gap and no doubt if it starts over before an unbroken counter, or within one
-   value of a number before the page, as given below.
-10. With a description, exit 0 means that every page the book has, first and last included, has an
-    original, and every extra is there.
-11. Neither page of a spread is called missing from its run.
-12. Looking for spreads changes nothing in the report on a list that has none.
-13. A change leaves each loss that's told still told, as missing or doubtful. It gives no whole book
-    a new gap, except where its ticket calls for that.
+9. With a description, exit 0 means that every page the book has, first and last included, has an
+   original, and every extra is there.
 
 ## Other rules
 - The list's own order doesn't matter. Blank lines and spaces around a name are ignored. A list
@@ -51,8 +44,9 @@
   number is then doubtful, if it counts upward after any word.
 - Where the items are three times as many as even the longest one's pages, each is its own run, and
   any skip is doubtful. So is a first item above 1. So is an item that lacks a file which most have,
-  up to the last that has it, unless its own run already tells of that page. None of this applies
-  after `letter`, `ch` or the like, which keep their own rules.
+  up to the last that has it, unless its own run already tells of that page. The batch may be whole,
+  and these are doubtful all the same, as is a first volume above 1 (`001_vol2`). None of this
+  applies after `letter`, `ch` or the like, which keep their own rules.
 - The `V` in `part_V` is no side.
 - A number that's followed by `r` in some names and `v` in others counts as labeled. An unbroken
   number after an unlabeled one is a counter if it starts no lower, and has more values, but under a
@@ -111,8 +105,9 @@
   does `p12_v2`, where most end with `v1`, `take1` or a bare 1. An ending is let off if it's over
   half as common as the usual one, shares no page with it and doesn't just add a word to it
   (`1_left 2_right`).
-- Where `take2` or a later take is a run of its own, its pages after the last first take count as
-  rescans. Those of `v2` don't, since that may be a longer volume.
+- A later take that most pages have is a run of its own, with or without `p`, so the pages that lack
+  it are gaps. Where that's `take2` or later, its pages after the last first take count as rescans.
+  Those of `v2` don't, since that may be a longer volume.
 - Beside `p5`, `p5-2` and `p5 (2)` are always further shots, and never a second section or an
   original. A longer number (`p5_0012`) is one only if plain names are at least as common.
 - `r`, `recto`, `a`, `f` and `front` after the number mean a front, and `v`, `verso`, `b` and `back`
@@ -155,7 +150,7 @@
   that overlap a neighbor with the same padding. A repeated pair counts once. The same then goes for
   their marked rescans, and for names that add to their ending and are under half as common.
   Where an unlabeled number beside the page changes, as a minute does, over half the pairs under all
-  its values have to be like that, for the sake of rule 9.
+  its values have to be like that, for the sake of rule 3.
 - With no label, a pair is tried as the page if most names that begin like it are single pages, or
   such pairs that overlap no neighbor. So `1-1 1-2 1-3` and `000-1 001-2 002-3` have no spread.
   Spreads that keep up with a counter are the pages, on whichever side of them it is.
