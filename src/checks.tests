@@ -1,18 +1,11 @@
 // These tests run the real main with --book.
-import server/scenarios { CommandResult, run_command, write_file }
-import ./main { with_tool }
-
-// The names have spaces between them.
-fn expect_output(book: [u8], names: Str, expected: CommandResult) {
-  with_tool(() => {
-    write_file("book.txt", book)
-    expect run_command("--book book.txt", input: names.replace(" ", "\n")) == expected
-  })
-}
+import server/scenarios
+import ./batches { listed }
+import ./main { expect_output }
 
 test "pages lost from either end are missing, and one that the book lacks isn't" with scenarios {
   book = "\n  p# : 1-10 lacks 6  \n"
-  names = "p003.tif p004.tif p008.tif p009.tif"
+  names = listed("p003.tif p004.tif p008.tif p009.tif")
   stdout = """
     4 files: 4 in 1 run, 0 unplaced. 4 gaps found.
 
@@ -26,12 +19,12 @@ test "pages lost from either end are missing, and one that the book lacks isn't"
       pages 3 to 9 in 4 files, from p003.tif to p009.tif, checked against the book
 
     """
-  expect_output(book, names, CommandResult { exit_code: 1, stdout })
+  expect_output(names, stdout, exit_code: 1, book: book)
 }
 
 test "a section counts whole leaves where its run does" with scenarios {
   book = "*_f#: 1-4\n"
-  names = "ms_f02r.tif ms_f02v.tif ms_f03r.tif ms_f03v.tif ms_f04r_rescan.tif"
+  names = listed("ms_f02r.tif ms_f02v.tif ms_f03r.tif ms_f03v.tif ms_f04r_rescan.tif")
   stdout = """
     5 files: 5 in 1 run, 0 unplaced. 2 gaps found.
 
@@ -46,12 +39,12 @@ test "a section counts whole leaves where its run does" with scenarios {
       leaf 2 front to leaf 4 front in 5 files, from ms_f02r.tif to ms_f04r_rescan.tif, checked against the book
 
     """
-  expect_output(book, names, CommandResult { exit_code: 1, stdout })
+  expect_output(names, stdout, exit_code: 1, book: book)
 }
 
 test "pages that the book doesn't have are doubtful" with scenarios {
   book = "p#: 1-6 lacks 3\n"
-  names = "p1.tif p2.tif p2_rescan.tif p3.tif p5.tif p8.tif p9.tif"
+  names = listed("p1.tif p2.tif p2_rescan.tif p3.tif p5.tif p8.tif p9.tif")
   stdout = """
     7 files: 7 in 1 run, 0 unplaced. 2 gaps found.
 
@@ -70,12 +63,12 @@ test "pages that the book doesn't have are doubtful" with scenarios {
       page 2: p2.tif, p2_rescan.tif
 
     """
-  expect_output(book, names, CommandResult { exit_code: 1, stdout })
+  expect_output(names, stdout, exit_code: 1, book: book)
 }
 
 test "a whole lost section is noticed" with scenarios {
   book = "ch1_p#: 1-2\nch2_p#: 1\nch3_p#: 1-2\n"
-  names = "ch1_p1.tif ch1_p2.tif ch3_p1.tif ch3_p2.tif"
+  names = listed("ch1_p1.tif ch1_p2.tif ch3_p1.tif ch3_p2.tif")
   stdout = """
     4 files: 4 in 2 runs, 0 unplaced. 0 gaps found.
 
@@ -88,12 +81,12 @@ test "a whole lost section is noticed" with scenarios {
       pages 1 to 2 in 2 files, from ch3_p1.tif to ch3_p2.tif, checked against the book
 
     """
-  expect_output(book, names, CommandResult { exit_code: 1, stdout })
+  expect_output(names, stdout, exit_code: 1, book: book)
 }
 
 test "a section that fits two runs checks neither" with scenarios {
   book = "ch*_p#: 1-5 lacks 3\n"
-  names = "ch1_p1.tif ch1_p2.tif ch1_p3.tif ch2_p1.tif ch2_p2.tif ch2_p4.tif ch2_p5.tif"
+  names = listed("ch1_p1.tif ch1_p2.tif ch1_p3.tif ch2_p1.tif ch2_p2.tif ch2_p4.tif ch2_p5.tif")
   stdout = """
     7 files: 7 in 2 runs, 0 unplaced. 1 gap found.
 
@@ -113,13 +106,15 @@ test "a section that fits two runs checks neither" with scenarios {
       pages 1 to 5 in 4 files, from ch2_p1.tif to ch2_p5.tif
 
     """
-  expect_output(book, names, CommandResult { exit_code: 1, stdout })
+  expect_output(names, stdout, exit_code: 1, book: book)
 }
 
 test "a whole batch exits with 0, though it has a cover and starts at 301" with scenarios {
   book = "b17_#: i-iii\nb17_p#: 301-308 lacks 303-304, 307\nextra: cover.tif\n"
-  names = "cover.tif b17_i.tif b17_ii.tif b17_iii.tif b17_p301.tif b17_p302.tif b17_p305.tif "
-    + "b17_p306.tif b17_p308.tif"
+  names = listed(
+    "cover.tif b17_i.tif b17_ii.tif b17_iii.tif b17_p301.tif b17_p302.tif b17_p305.tif "
+      + "b17_p306.tif b17_p308.tif"
+  )
   stdout = """
     9 files: 8 in 2 runs, 1 unplaced. 0 gaps found.
 
@@ -131,13 +126,15 @@ test "a whole batch exits with 0, though it has a cover and starts at 301" with 
       pages 301 to 308 in 5 files, from b17_p301.tif to b17_p308.tif, checked against the book
 
     """
-  expect_output(book, names, CommandResult { stdout })
+  expect_output(names, stdout, exit_code: 0, book: book)
 }
 
 test "missing extras and unused sections come last under their headings" with scenarios {
   book = "extra: back.tif\nb17_index#: 1-4\nb17_p#: 1-4\nb17_#: I-III\nextra: cover.tif\n"
-  names = "cover.tif spine.tif b17_i.tif b17_ii.tif b17_iii.tif b17_p1.tif b17_p2.tif "
-    + "b17_p3.tif b17_plate2.tif b17_plate3.tif b17_plate4.tif"
+  names = listed(
+    "cover.tif spine.tif b17_i.tif b17_ii.tif b17_iii.tif b17_p1.tif b17_p2.tif "
+      + "b17_p3.tif b17_plate2.tif b17_plate3.tif b17_plate4.tif"
+  )
   stdout = """
     11 files: 9 in 3 runs, 2 unplaced. 2 gaps found.
 
@@ -164,5 +161,5 @@ test "missing extras and unused sections come last under their headings" with sc
       pages 2 to 4 in 3 files, from b17_plate2.tif to b17_plate4.tif
 
     """
-  expect_output(book, names, CommandResult { exit_code: 1, stdout })
+  expect_output(names, stdout, exit_code: 1, book: book)
 }

@@ -1,18 +1,7 @@
 // These tests make up batches whose names are easy to misread, and check that the pages that are
 // left without an original are the ones that were really lost. What follows from there is proved.
-import ./batches { batch, pages }
+import ./batches { Few, Flags, Several, lacking, pages }
 import ./roman { Roman }
-import ./runs
-
-// Returns the pages that have no original in the run that has this file, from 1 to its last.
-fn lacking(names: [Text], file: Str) -> List<Int> {
-  layout = runs.infer(batch(names.join(" ")))
-  expect layout.unplaced == []
-  run = layout.runs.first_where(each => each.scans.any(scan => scan.file.name == file))
-    else panic("the file is one of the names")
-  pages(run.unit.position(1, :front), run.last().position)
-    .filter(page => not run.scans.any(scan => scan.position == page and not scan.is_rescan))
-}
 
 // All that tells the names of a batch's first part from those of its second.
 type Difference = padding | format | punctuation | folder_padding | trailing_counter
@@ -33,9 +22,6 @@ fn Difference.files(self, first: [Int], second: [Int]) -> List<Text> {
   for page in second { names.push(@file(false, page, shot: names.size + 1)) }
   names
 }
-
-type Few = Int where 0 <= it <= 3
-type Several = Int where 1 <= it <= 12
 
 // By NOTES.md, the two have to share the front's last page, or its last three if the body lost its
 // very start. Otherwise the names are just those of one run whose style changes.
@@ -83,8 +69,6 @@ table Endings | original: Str | rescan: Str {
   takes       | "_take1"      | "_take3"
   bare_takes  | "-1"          | "-2"
 }
-
-type Flags = List<Bool> where it.size <= 12
 
 // By NOTES.md, the originals have to be common enough to tell which ending is theirs.
 test "a rescan that ends unlike the originals doesn't stand in for one" (

@@ -1,9 +1,18 @@
 // These tests run the real main, with the real strverscmp, on a simulated machine.
-import server/scenarios { CommandResult, run_command }
+import server/scenarios { CommandResult, run_command, write_file }
 import ./libc { Libc }
 
 pub fn with_tool(scene: fn()) {
   scenarios.run(main, autostart: false, files: [("list", "p10.tif\np9.tif\n")], scene)
+}
+
+// Gives the names to the real main, with any description, and checks all that it prints.
+pub fn expect_output(names: [Text], stdout: Str, exit_code: u8, book: Str = "", args: Str = "") {
+  with_tool(() => {
+    write_file("book.txt", book)
+    all_args = if book.is_empty() { args } else { "--book book.txt {args}" }
+    expect run_command(all_args, input: names.join("\n")) == CommandResult { exit_code, stdout }
+  })
 }
 
 fn refusal(exit_code: u8, message: Str) -> CommandResult {
@@ -72,9 +81,9 @@ test "there's no report if strverscmp contradicts itself" with scenarios {
 test "a description that can't be used is refused" with scenarios {
   with_tool(() => {
     expect run_command("--book book list") == refusal(2, `"book": no such file or folder`)
-    scenarios.write_file("book", "extra: cover.tif\n")
+    write_file("book", "extra: cover.tif\n")
     expect run_command("--book book list") == refusal(2, "the description has no section")
-    scenarios.write_file("book", "extra: cover.tif\n\np#: 1-3 lacks 4\n")
+    write_file("book", "extra: cover.tif\n\np#: 1-3 lacks 4\n")
     expect run_command("--book book", input: "p1.tif\np2.tif\np3.tif\n")
       == refusal(2, "line 3 of the description: what a section lacks has to be inside its range")
   })
@@ -82,7 +91,7 @@ test "a description that can't be used is refused" with scenarios {
 
 test "a description is read as any editor saves it, and can match any name" with scenarios {
   with_tool(() => {
-    scenarios.write_file("book", concat(["\u{feff}caf", [0xe9], "#: 7-8\r\n\r\n"]))
+    write_file("book", concat(["\u{feff}caf", [0xe9], "#: 7-8\r\n\r\n"]))
     for (accent, exit_code) in [(u8(0xe9), 0), (0xe8, 1)] {
       input = concat(["caf", [accent], "7\ncaf", [accent], "8\n"])
       expect run_command("--book book", input).exit_code == exit_code

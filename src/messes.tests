@@ -43,12 +43,13 @@ fn names_in(mess: Mess) -> List<Text> {
   mess.map(((head, number, tail)) => "{head.text}{number.text}{tail.text}")
 }
 
-fn report_on(names: [Text]) -> Text { run_command("--files", input: names.join("\n")).stdout }
+// Returns all that the real main prints, with every file listed.
+fn printed_for(names: [Text]) -> Text { run_command("--files", input: names.join("\n")).stdout }
 
 test "every name is printed once, in a run or as unplaced" (mess: Mess) with scenarios {
   with_tool(() => {
     names = names_in(mess)
-    text = report_on(names)
+    text = printed_for(names)
     var shown = lines_under("Unplaced:", text).map(line => "{line.cut(':').0}")
     for line in lines_under("Runs:", text) {
       if line.cut(':').1 is some(files) {
@@ -69,7 +70,7 @@ test "rescanning any of the files changes no gap" (mess: Mess, picks: Picks) wit
   with_tool(() => {
     names = names_in(mess)
     rescans = picks.map(pick => "rescans/{names[Int(pick) % names.size]}")
-    expect lines_under("Missing:", report_on(names + rescans))
-      == lines_under("Missing:", report_on(names))
+    expect lines_under("Missing:", printed_for(names + rescans))
+      == lines_under("Missing:", printed_for(names))
   })
 }

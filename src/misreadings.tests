@@ -1,18 +1,11 @@
 // These batches are easy to read in a way that passes a lost page, or that sends the operator to
 // the wrong place. Each kind has the whole report on a small batch, and then made-up books.
-import server/scenarios { CommandResult, run_command, write_file }
-import ./batches { pages }
-import ./main { with_tool }
-import ./report { places, report_on }
+import server/scenarios { run_command, write_file }
+import ./batches { Copies, EarlyLosses, Few, Several, Start, Width, kept, pages }
+import ./main { expect_output, with_tool }
+import ./report { expect_read_as_if_labeled, places, report_on }
 import ./roman { Roman }
-
-fn expect_held_back(names: [Text], stdout: Str, book: Str = "") {
-  with_tool(() => {
-    write_file("book.txt", book)
-    args = if book.is_empty() { "" } else { "--book book.txt" }
-    expect run_command(args, input: names.join("\n")) == CommandResult { exit_code: 1, stdout }
-  })
-}
+import ./wording { gaps_among, late_start_before, skip_between }
 
 test "thumbnails are a run of their own in a volume that starts at 301" with scenarios {
   names = [301, 302, 303, 306, 307, 308].map(page => "p{page}.tif")
@@ -36,43 +29,13 @@ test "thumbnails are a run of their own in a volume that starts at 301" with sce
       pages 301 to 308 in 8 files, from p301_thumb.jpg to p308_thumb.jpg
 
     """
-  expect_held_back(names, stdout, book: "p#.tif: 301-308\n")
-}
-
-type Few = Int where 0 <= it <= 3
-type Several = Int where 1 <= it <= 12
-type Start = Int where 1 <= it <= 1200
-type Flags = List<Bool> where it.size <= 10
-
-// Returns the numbers from `first` to `last`, less any of the ten after the first that were lost.
-fn kept(first: Int, last: Int, are_lost: Flags) -> List<Int> {
-  pages(first, last).filter(number => are_lost.get(number - first - 1) != true)
-}
-
-// Returns the lines that tell of the holes in one run's pages.
-fn gaps_in(scanned: [Int], name: fn(Int) -> Text, is_roman: Bool = false) -> List<Text> {
-  var lines = List<Text>()
-  for at in 1..scanned.size {
-    (first, last) = (scanned[at - 1] + 1, scanned[at] - 1)
-    if first > last { continue }
-    ends = [first, last].map(page => if is_roman { roman.text(Roman(page)) } else { "{page}" })
-    lost = if first == last { "page {ends[0]}" } else { "pages {ends.join(" to ")}" }
-    lines.push("{lost}, between {name(first - 1)} and {name(last + 1)}")
-  }
-
-  lines
-}
-
-table Copies | ending: Str {
-  thumbnails | "_thumb.jpg"
-  jpegs      | ".jpg"
-  again      | "_again.tif"
+  expect_output(names, stdout, exit_code: 1, book: "p#.tif: 301-308\n")
 }
 
 test "wherever a volume starts, a full set of copies hides none of its lost pages" (
   copies: Copies,
   start: Start,
-  are_lost: Flags,
+  are_lost: EarlyLosses,
   is_end_lost: Bool,
 ) {
   end = start + 59
@@ -80,7 +43,7 @@ test "wherever a volume starts, a full set of copies hides none of its lost page
   names =
     masters.map(page => "p{page}.tif") + pages(start, end).map(page => "p{page}{copies.ending}")
   report = report_on(names.join(" "))
-  expect report.missing == gaps_in(masters, page => "p{page}.tif")
+  expect report.missing == gaps_among(masters, page => "p{page}.tif")
   expect report.runs.size == 2
 }
 
@@ -137,13 +100,7 @@ test "a third take of one page doesn't hide a lost leaf" with scenarios {
       page 3: 003_take1.tif, 003_take3.tif
 
     """
-  expect_held_back(names, stdout)
-}
-
-// The names have PG where a label could go.
-fn expect_read_as_if_labeled(names: [Text]) {
-  labeled = names.join(" ")
-  expect report_on(labeled.replace("PG", "")).text() == report_on(labeled).text().replace("PG", "")
+  expect_output(names, stdout, exit_code: 1)
 }
 
 // How many further takes each page has. The list repeats for as long as it's needed.
@@ -152,7 +109,7 @@ type Retakes = List<Few> where 1 <= it.size <= 8
 test "however many takes its pages have, a book is read as it is with a label" (
   start: Start,
   retakes: Retakes,
-  are_lost: Flags,
+  are_lost: EarlyLosses,
 ) {
   (word, tail) = each(("_take", ""), ("_v", ""), ("-Take_", ""), ("_version", "_600dpi"))
   expect_read_as_if_labeled(kept(start, start + 19, are_lost).flat_map(page => {
@@ -205,7 +162,7 @@ test "three volumes that are named after the page are three runs" with scenarios
       pages 1 to 12 in 10 files, from 001_vol3.tif to 012_vol3.tif
 
     """
-  expect_held_back(names, stdout)
+  expect_output(names, stdout, exit_code: 1)
 }
 
 // What follows the page in each of a volume's names.
@@ -221,7 +178,7 @@ fn Volumes.file(self, volume: Int, page: Int) -> Text {
   }
 }
 
-type FurtherVolumes = List<(Few, Flags)> where 2 <= it.size <= 6
+type FurtherVolumes = List<(Few, EarlyLosses)> where 2 <= it.size <= 6
 
 test "each volume that's named after the page is a run, with just its own lost pages" (
   naming: Volumes,
@@ -231,21 +188,13 @@ test "each volume that's named after the page is a run, with just its own lost p
   for at, (extra, are_lost) in further {
     scanned = kept(1, 12 + extra, are_lost)
     names.extend(scanned.map(page => naming.file(at + 2, page)))
-    expected.extend(gaps_in(scanned, page => naming.file(at + 2, page)))
+    expected.extend(gaps_among(scanned, page => naming.file(at + 2, page)))
   }
 
   // By README.md, volumes that keep just two files for each page may be read as repeats.
   names.extend(pages(1, 14).map(page => naming.file(further.size + 2, page)))
   expect places(names.join(" ")).sorted() == expected.sorted()
   expect report_on(names.join(" ")).runs.size == further.size + 2
-}
-
-fn skip_between(before: Str, after: Str) -> Text {
-  "pages may be missing between {before} and {after}, where another number skips"
-}
-
-fn late_start_before(file: Str) -> Text {
-  "pages may be missing before {file}, where another number starts late"
 }
 
 test "a whole volume that's lost before the last is doubtful" (naming: Volumes, earlier: Few) {
@@ -322,7 +271,7 @@ test "each of many deeds of two pages is a run" with scenarios {
       pages 1 to 3 in 2 files, from deed9_p1.tif to deed9_p3.tif
 
     """
-  expect_held_back(names, stdout)
+  expect_output(names, stdout, exit_code: 1)
 }
 
 table Items | word: Str | label: Str {
@@ -346,11 +295,11 @@ test "however many short items there are, each is a run with just its own lost p
   last = dozens * 12 + count + 1
   names =
     items.of_two_pages(pages(1, last - 1)) + [items.file(last, 1), items.file(last, lost_count + 2)]
-  expect places(names.join(" ")) == gaps_in([1, lost_count + 2], page => items.file(last, page))
+  expect places(names.join(" ")) == gaps_among([1, lost_count + 2], page => items.file(last, page))
   expect report_on(names.join(" ")).runs.size == last
 }
 
-test "each stretch of short items that's lost is doubtful" (items: Items, are_lost: Flags) {
+test "each stretch of short items that's lost is doubtful" (items: Items, are_lost: EarlyLosses) {
   scanned = kept(1, 16, are_lost)
 
   // By NOTES.md, a word has to name the items if one of them is long.
@@ -417,7 +366,7 @@ test "each letter of one leaf in its own folder is a run" with scenarios {
       leaf 1 in 2 files, from letter5/f1r.tif to letter5/f1v.tif
 
     """
-  expect_held_back(names, stdout)
+  expect_output(names, stdout, exit_code: 1)
 }
 
 // What was scanned of an item of one leaf.
@@ -442,7 +391,7 @@ test "items of one leaf have the same places to recheck as when one has a second
   expect report_on(names.join(" ")).repeats == []
 }
 
-test "one letter's page is never a repeat of another's" (are_lost: Flags, has_counter: Bool) {
+test "one letter's page is never a repeat of another's" (are_lost: EarlyLosses, has_counter: Bool) {
   letters = kept(1, 12, are_lost)
   names = letters.flat_map(letter => {
     files: List<Text> = if has_counter {
@@ -477,17 +426,15 @@ test "a counter that's one ahead of the page doesn't make spreads" with scenario
       pages 1 to 8 in 7 files, from p001-0002.tif to p008-0009.tif
 
     """
-  expect_held_back(names, stdout)
+  expect_output(names, stdout, exit_code: 1)
 }
-
-type Width = Int where 1 <= it <= 4
 
 // An underscore never makes a spread. By README.md, most pairs have to overlap, so 30 pages follow
 // the losses.
 test "a counter at any distance from the page is read the same after a hyphen" (
   lead: Few,
   widths: (Width, Width),
-  are_lost: Flags,
+  are_lost: EarlyLosses,
   repeated: Several,
 ) {
   (head, again) = each(("p", "_rescan"), ("vol2/page_", "_again"))
@@ -533,7 +480,7 @@ test "a padded second shot of page 1 doesn't pass for page 2" with scenarios {
       page 5: p005.tif, p005-002.tif
 
     """
-  expect_held_back(names, stdout)
+  expect_output(names, stdout, exit_code: 1)
 }
 
 test "however its shots are padded, a page doesn't stand in for the next" (
@@ -573,7 +520,7 @@ test "Roman pages may be padded with zeros, and rescans may be in reshoots" with
       page 5: bk_0005.tif, reshoots/bk_0005.tif
 
     """
-  expect_held_back(names, stdout)
+  expect_output(names, stdout, exit_code: 1)
 }
 
 test "the l of fol is no part of a numeral" {
@@ -597,14 +544,14 @@ test "Roman pages are read from i, with any label and padding" (
   label: Label,
   width: Width,
   length: FrontLength,
-  are_lost: Flags,
+  are_lost: EarlyLosses,
 ) {
   front =
     List.filled_by(length, at => "{label.text}{roman.text(Roman(at + 1)).pad_start(width, '0')}")
   scanned = kept(1, length, are_lost)
   body = pages(1, 9).map(page => "{label.text}{page.zero_pad(width)}")
   report = report_on((scanned.map(page => front[page - 1]) + body).join(" "))
-  expect report.missing == gaps_in(scanned, page => front[page - 1], is_roman: true)
+  expect report.missing == gaps_among(scanned, page => front[page - 1], is_roman: true)
   expect report.doubtful + report.unplaced + report.misorders == []
 }
 

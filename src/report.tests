@@ -9,6 +9,12 @@ pub fn places(names: Str) -> List<Text> {
   report.missing + report.doubtful + report.unplaced
 }
 
+// The names have PG where a label could go.
+pub fn expect_read_as_if_labeled(names: [Text]) {
+  labeled = names.join(" ")
+  expect report_on(labeled.replace("PG", "")).text() == report_on(labeled).text().replace("PG", "")
+}
+
 test "each gap names the files on either side" {
   expect places("p1 p3 p4 p10") == ["page 2, between p1 and p3", "pages 5 to 9, between p4 and p10"]
 }

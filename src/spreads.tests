@@ -1,18 +1,10 @@
-import server/scenarios { CommandResult, run_command, write_file }
-import ./batches { pages }
-import ./main { with_tool }
+import server/scenarios
+import ./batches { listed, pages }
+import ./main { expect_output }
 import ./report { places, report_on }
 
-// Runs the real main. The names have spaces between them.
-fn expect_output(args: Str, list: Str, expected: CommandResult, book: Str = "") {
-  with_tool(() => {
-    write_file("book.txt", book)
-    expect run_command(args, input: list.replace(" ", "\n")) == expected
-  })
-}
-
 test "a spread is one file, and is listed under both its pages" with scenarios {
-  list = "p001.tif p002.tif p003.tif p004-005.tif p006.tif"
+  names = listed("p001.tif p002.tif p003.tif p004-005.tif p006.tif")
   stdout = """
     5 files: 5 in 1 run, 0 unplaced. 0 gaps found.
 
@@ -30,11 +22,11 @@ test "a spread is one file, and is listed under both its pages" with scenarios {
         page 6: p006.tif
 
     """
-  expect_output("--files", list, CommandResult { stdout })
+  expect_output(names, stdout, exit_code: 0, args: "--files")
 }
 
 test "a rescan of a spread repeats both its pages" with scenarios {
-  list = "p001.tif p002-003.tif p004-005.tif p004-005_rescan.tif p006-007.tif p008.tif"
+  names = listed("p001.tif p002-003.tif p004-005.tif p004-005_rescan.tif p006-007.tif p008.tif")
   stdout = """
     6 files: 6 in 1 run, 0 unplaced. 0 gaps found.
 
@@ -50,11 +42,11 @@ test "a rescan of a spread repeats both its pages" with scenarios {
       page 5: p004-005.tif, p004-005_rescan.tif
 
     """
-  expect_output("", list, CommandResult { stdout })
+  expect_output(names, stdout, exit_code: 0)
 }
 
 test "a pattern's # stands for both numbers" with scenarios {
-  list = "p97-98.tif p99-100.tif p101-102.tif"
+  names = listed("p97-98.tif p99-100.tif p101-102.tif")
   stdout = """
     3 files: 3 in 1 run, 0 unplaced. 1 gap found.
 
@@ -65,16 +57,11 @@ test "a pattern's # stands for both numbers" with scenarios {
       pages 97 to 102 in 3 files, from p97-98.tif to p101-102.tif, checked against the book
 
     """
-  expect_output(
-    "--book book.txt",
-    list,
-    CommandResult { exit_code: 1, stdout },
-    book: "p#.tif: 97-103\n",
-  )
+  expect_output(names, stdout, exit_code: 1, book: "p#.tif: 97-103\n")
 }
 
 test "each page of a spread is checked against the book on its own" with scenarios {
-  list = "p010-011.tif p012-013.tif p014-015.tif p016-017.tif"
+  names = listed("p010-011.tif p012-013.tif p014-015.tif p016-017.tif")
   stdout = """
     4 files: 4 in 1 run, 0 unplaced. 0 gaps found.
 
@@ -86,16 +73,11 @@ test "each page of a spread is checked against the book on its own" with scenari
       pages 10 to 17 in 4 files, from p010-011.tif to p016-017.tif, checked against the book
 
     """
-  expect_output(
-    "--book book.txt",
-    list,
-    CommandResult { exit_code: 1, stdout },
-    book: "p#: 10-15 lacks 13\n",
-  )
+  expect_output(names, stdout, exit_code: 1, book: "p#: 10-15 lacks 13\n")
 }
 
 test "other pairs of numbers aren't spreads" with scenarios {
-  list = "p010.tif p011.tif p012-014.tif p015.tif p016_017.tif p018.tif p019.tif"
+  names = listed("p010.tif p011.tif p012-014.tif p015.tif p016_017.tif p018.tif p019.tif")
   stdout = """
     7 files: 7 in 1 run, 0 unplaced. 2 gaps found.
 
@@ -111,12 +93,7 @@ test "other pairs of numbers aren't spreads" with scenarios {
       pages 10 to 19 in 7 files, from p010.tif to p019.tif, checked against the book
 
     """
-  expect_output(
-    "--book book.txt",
-    list,
-    CommandResult { exit_code: 1, stdout },
-    book: "p#: 10-19\n",
-  )
+  expect_output(names, stdout, exit_code: 1, book: "p#: 10-19\n")
 }
 
 test "a spread may have any padding, or Roman numerals" {
@@ -171,7 +148,7 @@ test "names with sides aren't spreads" {
 }
 
 test "a gap between spreads that have no label names them both" with scenarios {
-  list = "bk_001.tif bk_002-003.tif bk_004-005.tif bk_008-009.tif bk_010-011.tif"
+  names = listed("bk_001.tif bk_002-003.tif bk_004-005.tif bk_008-009.tif bk_010-011.tif")
   stdout = """
     5 files: 5 in 1 run, 0 unplaced. 1 gap found.
 
@@ -186,11 +163,12 @@ test "a gap between spreads that have no label names them both" with scenarios {
       pages 1 to 11 in 5 files, from bk_001.tif to bk_010-011.tif
 
     """
-  expect_output("", list, CommandResult { exit_code: 1, stdout })
+  expect_output(names, stdout, exit_code: 1)
 }
 
 test "a spread stands for its page in a doubt and at an end" with scenarios {
-  list = "fm_i.tif fm_ii-iii.tif fm_iv-v.tif fm_vii.tif p002-003.tif p004-005.tif p006-007.tif"
+  names =
+    listed("fm_i.tif fm_ii-iii.tif fm_iv-v.tif fm_vii.tif p002-003.tif p004-005.tif p006-007.tif")
   stdout = """
     7 files: 7 in 2 runs, 0 unplaced. 1 gap found.
 
@@ -210,7 +188,7 @@ test "a spread stands for its page in a doubt and at an end" with scenarios {
       pages 2 to 7 in 3 files, from p002-003.tif to p006-007.tif
 
     """
-  expect_output("", list, CommandResult { exit_code: 1, stdout })
+  expect_output(names, stdout, exit_code: 1)
 }
 
 test "a spread that has no label is found beside other numbers" {

@@ -1,31 +1,14 @@
 // These tests are of names that have two numbers. Each naming has the whole report on a small
 // batch, and then made-up books whose places to recheck are compared with what was really lost.
-import server/scenarios { CommandResult, run_command }
-import ./batches { pages }
-import ./main { with_tool }
-import ./report { places, report_on }
+import server/scenarios
+import ./batches { Few, Several, pages, tiffs }
+import ./main { expect_output }
+import ./report { expect_read_as_if_labeled, places, report_on }
 import ./roman { Roman }
-
-fn expect_output(stems: Str, exit_code: u8, stdout: Str) {
-  input = stems.words().map(stem => "{stem}.tif\n").join("")
-  with_tool(() => {
-    expect run_command("", input: input) == CommandResult { exit_code, stdout }
-  })
-}
-
-fn doubt(before: Str, after: Str) -> Text {
-  "pages may be missing between {before} and {after}, where another number skips"
-}
-
-fn gap(first: Int, last: Int, before: Str, after: Str) -> Text {
-  lost = if first == last { "page {first}" } else { "pages {first} to {last}" }
-  "{lost}, between {before} and {after}"
-}
-
-type Few = Int where 0 <= it <= 3
-type Several = Int where 1 <= it <= 12
+import ./wording { gap_between, skip_between }
 
 test "a skip beside an unbroken counter is doubtful" with scenarios {
+  names = tiffs("text_01_0001 text_02_0002 text_03_0003 text_06_0004 text_07_0005")
   stdout = """
     5 files: 5 in 1 run, 0 unplaced. 0 gaps found.
 
@@ -40,10 +23,11 @@ test "a skip beside an unbroken counter is doubtful" with scenarios {
       pages 1 to 5 in 5 files, from text_01_0001.tif to text_07_0005.tif
 
     """
-  expect_output("text_01_0001 text_02_0002 text_03_0003 text_06_0004 text_07_0005", 1, stdout)
+  expect_output(names, stdout, exit_code: 1)
 }
 
 test "a counter's value that a rescan took isn't skipped" with scenarios {
+  names = tiffs("01_1 02_2 03_2_redo 04_3 05_4 06_5")
   stdout = """
     6 files: 6 in 1 run, 0 unplaced. 0 gaps found.
 
@@ -58,10 +42,11 @@ test "a counter's value that a rescan took isn't skipped" with scenarios {
       page 2: 02_2.tif, 03_2_redo.tif
 
     """
-  expect_output("01_1 02_2 03_2_redo 04_3 05_4 06_5", 0, stdout)
+  expect_output(names, stdout, exit_code: 0)
 }
 
 test "a camera's counter may skip" with scenarios {
+  names = tiffs("img4311_1 img4312_2 img4313_3 img4315_4 img4316_5")
   stdout = """
     5 files: 5 in 1 run, 0 unplaced. 0 gaps found.
 
@@ -73,7 +58,7 @@ test "a camera's counter may skip" with scenarios {
       pages 1 to 5 in 5 files, from img4311_1.tif to img4316_5.tif
 
     """
-  expect_output("img4311_1 img4312_2 img4313_3 img4315_4 img4316_5", 0, stdout)
+  expect_output(names, stdout, exit_code: 0)
 }
 
 // How many pages or sections were lost, and how many pages were then kept.
@@ -95,7 +80,11 @@ test "each loss beside a counter is told once, whichever number is read as the p
         before = names[names.size - 1]
         is_sure = is_counter_first or were_lost_pages_shot
         expected.push(
-          if is_sure { gap(last + 1, page - 1, before, name) } else { doubt(before, name) }
+          if is_sure {
+            gap_between(last + 1, page - 1, before, name)
+          } else {
+            skip_between(before, name)
+          }
         )
       }
 
@@ -112,15 +101,16 @@ test "a number isn't watched beside a label or a Roman page, or if it doesn't ke
 }
 
 test "a watched number may follow the page, and two that skip together get one line" {
-  expect places("1r_1 1v_2 2r_3 2v_6") == [doubt("2r_3", "2v_6")]
-  expect places("1_1_1 2_2_2 3_3_3 6_6_4") == [doubt("3_3_3", "6_6_4")]
+  expect places("1r_1 1v_2 2r_3 2v_6") == [skip_between("2r_3", "2v_6")]
+  expect places("1_1_1 2_2_2 3_3_3 6_6_4") == [skip_between("3_3_3", "6_6_4")]
 }
 
 test "a rescan accounts for only the value that it has" {
-  expect places("1_1 2_2 3_2_redo 5_3 6_4") == [doubt("2_2", "5_3")]
+  expect places("1_1 2_2 3_2_redo 5_3 6_4") == [skip_between("2_2", "5_3")]
 }
 
 test "a skip among files that count as one page is doubtful" with scenarios {
+  names = tiffs("deed1_p1 deed2_p1 deed3_p1 deed4_p1 deed5_p1 deed6_p1 deed7_p1 deed7_p3")
   stdout = """
     8 files: 8 in 1 run, 0 unplaced. 0 gaps found.
 
@@ -138,11 +128,7 @@ test "a skip among files that count as one page is doubtful" with scenarios {
       page 7: deed7_p1.tif, deed7_p3.tif
 
     """
-  expect_output(
-    "deed1_p1 deed2_p1 deed3_p1 deed4_p1 deed5_p1 deed6_p1 deed7_p1 deed7_p3",
-    1,
-    stdout,
-  )
+  expect_output(names, stdout, exit_code: 1)
 }
 
 // How many pages a deed lost before each that it kept, after its first.
@@ -159,7 +145,7 @@ test "each page lost from inside an item is told, whatever the items are called"
   for lost_count in losses {
     page = last + lost_count + 1
     names.push("{stem}{page}")
-    if lost_count > 0 { expected.push(doubt("{stem}{last}", "{stem}{page}")) }
+    if lost_count > 0 { expected.push(skip_between("{stem}{last}", "{stem}{page}")) }
     last = page
   }
 
@@ -169,13 +155,15 @@ test "each page lost from inside an item is told, whatever the items are called"
 test "a rescan neither hides nor makes a skip inside an item" {
   deeds = pages(1, 12).map(deed => "deed{deed}_p1").join(" ")
   (stem, again) = ("deed{each(5, 12)}_p", each("_rescan", "(2)", "_again"))
-  expect places("{deeds} {stem}2{again} {stem}3") == [doubt("{stem}1", "{stem}3")]
-  expect places("{deeds} {stem}2{again} {stem}4") == [doubt("{stem}2{again}", "{stem}4")]
-  expect places("{deeds} {stem}1{again} {stem}3 {stem}3{again}") == [doubt("{stem}1", "{stem}3")]
+  expect places("{deeds} {stem}2{again} {stem}3") == [skip_between("{stem}1", "{stem}3")]
+  expect places("{deeds} {stem}2{again} {stem}4") == [skip_between("{stem}2{again}", "{stem}4")]
+  expect places("{deeds} {stem}1{again} {stem}3 {stem}3{again}")
+    == [skip_between("{stem}1", "{stem}3")]
   expect places("{deeds} {stem}2 {stem}2{again} {stem}3").is_empty()
 }
 
 test "a skipped chapter is doubtful" with scenarios {
+  names = tiffs("ch1_p1 ch1_p2 ch2_p1 ch2_p2 ch4_p1 ch4_p2")
   stdout = """
     6 files: 6 in 3 runs, 0 unplaced. 0 gaps found.
 
@@ -194,7 +182,7 @@ test "a skipped chapter is doubtful" with scenarios {
       pages 1 to 2 in 2 files, from ch4_p1.tif to ch4_p2.tif
 
     """
-  expect_output("ch1_p1 ch1_p2 ch2_p1 ch2_p2 ch4_p1 ch4_p2", 1, stdout)
+  expect_output(names, stdout, exit_code: 1)
 }
 
 // The sections are padded in turn, and may have plates, so the report doesn't list like runs
@@ -210,7 +198,7 @@ test "each lost section is told, between the files on either side" (
     number += lost_count + 1
     stem = "{item}{number.zero_pad(at % 3 + 1)}"
     if lost_count > 0 {
-      expected.push(doubt(names[names.size - 1], "{stem}{label}1"))
+      expected.push(skip_between(names[names.size - 1], "{stem}{label}1"))
     }
 
     names.extend(pages(1, page_count).map(page => "{stem}{label}{page}"))
@@ -223,12 +211,12 @@ test "each lost section is told, between the files on either side" (
 test "a run that carries on through chapters is compared by its last" {
   book = "ch1_p1 ch1_p2 ch2_p3 ch2_p4 ch3_p5 ch3_p6 {each("", "ch1_pi ch1_pii")}"
   expect places("{book} ch4_p1 ch4_p2").is_empty()
-  expect places("{book} ch5_p1 ch5_p2") == [doubt("ch3_p6", "ch5_p1")]
+  expect places("{book} ch5_p1 ch5_p2") == [skip_between("ch3_p6", "ch5_p1")]
 }
 
 test "a section's number may follow the page, and its pages may be in other numerals" {
-  expect places("p1_vol1 p2_vol1 p1_vol3 p2_vol3") == [doubt("p2_vol1", "p1_vol3")]
-  expect places("ch1_pi ch1_pii ch3_p1 ch3_p2") == [doubt("ch1_pii", "ch3_p1")]
+  expect places("p1_vol1 p2_vol1 p1_vol3 p2_vol3") == [skip_between("p2_vol1", "p1_vol3")]
+  expect places("ch1_pi ch1_pii ch3_p1 ch3_p2") == [skip_between("ch1_pii", "ch3_p1")]
 }
 
 test "a number may skip between runs if no word names it, or if the names differ otherwise" {
@@ -237,6 +225,7 @@ test "a number may skip between runs if no word names it, or if the names differ
 }
 
 test "a bare page that starts over before a counter is whole" with scenarios {
+  names = tiffs("1_01 2_02 3_03 1_04 2_05 3_06 4_07")
   stdout = """
     7 files: 7 in 2 runs, 0 unplaced. 0 gaps found.
 
@@ -250,10 +239,11 @@ test "a bare page that starts over before a counter is whole" with scenarios {
       pages 1 to 4 in 4 files, from 1_04.tif to 4_07.tif
 
     """
-  expect_output("1_01 2_02 3_03 1_04 2_05 3_06 4_07", 0, stdout)
+  expect_output(names, stdout, exit_code: 0)
 }
 
 test "a bare page that starts over after Roman pages shows its own gap" with scenarios {
+  names = tiffs("i_01 ii_02 iii_03 1_04 2_05 3_06 5_07 6_08")
   stdout = """
     8 files: 8 in 2 runs, 0 unplaced. 1 gap found.
 
@@ -270,7 +260,7 @@ test "a bare page that starts over after Roman pages shows its own gap" with sce
       pages i to iii in 3 files, from i_01.tif to iii_03.tif
 
     """
-  expect_output("i_01 ii_02 iii_03 1_04 2_05 3_06 5_07 6_08", 1, stdout)
+  expect_output(names, stdout, exit_code: 1)
 }
 
 // What tells a book's sections apart, besides the counter.
@@ -331,8 +321,7 @@ test "a bare page that starts over before a counter is read as if it had a label
     }
   }
 
-  labeled = names.join(" ")
-  expect report_on(labeled.replace("PG", "")).text() == report_on(labeled).text().replace("PG", "")
+  expect_read_as_if_labeled(names)
 }
 
 test "each volume may have its own counter, and a date may come before it" {
@@ -343,7 +332,7 @@ test "each volume may have its own counter, and a date may come before it" {
 
 test "a few second shots don't make a chapter's pages pass for a counter" {
   book = "1_01 1_02 1_03 1_04 1_05 1_06 2_01 2_03 2_04 2_05 2_06"
-  expect places("{book} 2_03(2) 1_04(2) 2_05(2)") == [gap(2, 2, "2_01", "2_03")]
+  expect places("{book} 2_03(2) 1_04(2) 2_05(2)") == [gap_between(2, 2, "2_01", "2_03")]
   expect places("{book} 2_03(2) 1_04(2) 2_05(2) 2_02_rescan")
     == ["page 2: only what may be a rescan or an insert, 2_02_rescan"]
 }
@@ -355,6 +344,7 @@ test "the last number stays the page if it's labeled or broken, or follows a cha
 }
 
 test "a body may begin in the minute when the front matter ended" with scenarios {
+  names = tiffs("0901_p1 0901_p2 0902_p3 0902_p4 0902_p1 0903_p2 0903_p3 0904_p4 0904_p5")
   stdout = """
     9 files: 9 in 2 runs, 0 unplaced. 0 gaps found.
 
@@ -368,11 +358,7 @@ test "a body may begin in the minute when the front matter ended" with scenarios
       pages 1 to 5 in 5 files, from 0902_p1.tif to 0904_p5.tif
 
     """
-  expect_output(
-    "0901_p1 0901_p2 0902_p3 0902_p4 0902_p1 0903_p2 0903_p3 0904_p4 0904_p5",
-    0,
-    stdout,
-  )
+  expect_output(names, stdout, exit_code: 0)
 }
 
 // How many pages a section has in the minute when it begins, and in the minute when it ends.
@@ -391,7 +377,7 @@ test "sections that share a minute neither make nor hide a gap" (paces: Paces, h
     names.extend(pages(opening + 7, opening + 6 + closing).map(page => "{minutes[2]}{page}"))
     if has_losses {
       lost = opening + 2
-      expected.push(gap(lost, lost, "{minutes[1]}{lost - 1}", "{minutes[1]}{lost + 1}"))
+      expected.push(gap_between(lost, lost, "{minutes[1]}{lost - 1}", "{minutes[1]}{lost + 1}"))
     }
   }
 
@@ -406,12 +392,13 @@ test "one minute after another may each end a run and begin the next" {
 
 test "a number isn't shared if it has a label, or if the fit isn't exact" {
   expect places("ch1_p1 ch1_p2 ch2_p3 ch2_p4 ch2_p1 ch3_p2 ch3_p3")
-    .has(gap(2, 2, "ch2_p1", "ch2_p3"))
-  expect places("0901_p1 0901_p2 0902_p4 0902_p1 0903_p2").has(gap(2, 3, "0902_p1", "0902_p4"))
+    .has(gap_between(2, 2, "ch2_p1", "ch2_p3"))
+  expect places("0901_p1 0901_p2 0902_p4 0902_p1 0903_p2")
+    .has(gap_between(2, 3, "0902_p1", "0902_p4"))
   expect places("0901_p1 0901_p2 0902_p3 0902_p1 {each("0903_p3", "")}")
-    .has(gap(2, 2, "0902_p1", "0902_p3"))
+    .has(gap_between(2, 2, "0902_p1", "0902_p3"))
   expect places("0901_p1 0901_p2 0901_p3 0901_p4 0902_p5 0902_p1 0902_p3 0903_p4")
-    .has(gap(4, 4, "0902_p3", "0902_p5"))
+    .has(gap_between(4, 4, "0902_p3", "0902_p5"))
 }
 
 test "a minute that begins on the back of a leaf doesn't make a false fit" {

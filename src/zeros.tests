@@ -1,6 +1,6 @@
 import ./batches { batch, lines_under }
-import ./report { Report }
-import ./runs
+import ./report { report_on }
+import ./wording { gaps_among }
 
 // Pages are drawn from around the places where a number gains a digit.
 table Region    | start: Int {
@@ -19,11 +19,9 @@ fn numbered(pages: Pages) -> Map<Text, Int> {
   Map.of(widths.entry_list(), entry => ("p{entry.key.zero_pad(entry.value)}.tif", entry.key))
 }
 
-fn report_on(files: [File]) -> Text { Report(runs.infer(files), false).text() }
-
-fn warnings_about(files: [File]) -> List<Text> {
+fn warnings_about(names: Str) -> List<Text> {
   heading = "Leading zeros put these out of order, so they were read by number:"
-  lines_under(heading, report_on(files))
+  lines_under(heading, report_on(names).text())
 }
 
 test "there's a warning at each place where strverscmp's order goes back, and no other" (
@@ -37,7 +35,7 @@ test "there's a warning at each place where strverscmp's order goes back, and no
     if numbers[first] > numbers[second] { expected.push("{first} sorts before {second}") }
   }
 
-  expect warnings_about(files) == expected.sorted()
+  expect warnings_about(numbers.keys().join(" ")) == expected.sorted()
 }
 
 test "a run that's padded to one width gets no warning, even if it outgrows it" (
@@ -45,27 +43,18 @@ test "a run that's padded to one width gets no warning, even if it outgrows it" 
   width: Width,
 ) {
   numbers = numbered(pages.map(((region, offset, _)) => (region, offset, width)))
-  expect warnings_about(batch(numbers.keys().join(" "))) == []
+  expect warnings_about(numbers.keys().join(" ")) == []
 }
 
 test "however the pages are padded, the gaps are those between their numbers" (pages: Pages) {
   numbers = numbered(pages)
-  in_order = numbers.entry_list().sorted_by(entry => entry.value)
-  var expected = List<Text>()
-  for at in 1..in_order.size {
-    (before, after) = (in_order[at - 1], in_order[at])
-    (low, high) = (before.value + 1, after.value - 1)
-    if low > high { continue }
-    lost = if low == high { "page {low}" } else { "pages {low} to {high}" }
-    expected.push("{lost}, between {before.key} and {after.key}")
-  }
-
-  expect lines_under("Missing:", report_on(batch(numbers.keys().join(" ")))) == expected.sorted()
+  name_of = Map.of(numbers.entry_list(), entry => (entry.value, entry.key))
+  expect lines_under("Missing:", report_on(numbers.keys().join(" ")).text())
+    == gaps_among(name_of.keys().sorted(), number => name_of[number]).sorted()
 }
 
 test "zeros are noticed in each section, on leaves, and in a rescan's name" {
-  expect warnings_about(batch("a9 a010 b9 b010"))
-    == ["a010 sorts before a9", "b010 sorts before b9"]
-  expect warnings_about(batch("f9r f9v f010r f010v")) == ["f010v sorts before f9r"]
-  expect warnings_about(batch("p1 p2 p02_redo")) == ["p02_redo sorts before p1"]
+  expect warnings_about("a9 a010 b9 b010") == ["a010 sorts before a9", "b010 sorts before b9"]
+  expect warnings_about("f9r f9v f010r f010v") == ["f010v sorts before f9r"]
+  expect warnings_about("p1 p2 p02_redo") == ["p02_redo sorts before p1"]
 }
