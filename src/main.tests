@@ -64,7 +64,8 @@ test "the list comes from a file or standard input, as any editor saves it" with
 test "a list that can't be used is refused" with scenarios {
   with_tool(() => {
     expect run_command("x") == refusal(2, `"x": no such file or folder`)
-    expect run_command("", input: "\n \n") == refusal(2, "the list has no filenames")
+    expect run_command("", input: each("\n \n", "\n  \n"))
+      == refusal(2, "the list has no filenames")
     expect run_command("", input: "p1.tif\np\02.tif\n")
       == refusal(2, "line 2 has a zero byte. Save the list as UTF-8 text")
   })

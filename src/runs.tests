@@ -1,4 +1,6 @@
-import ./batches { batch }
+import server/scenarios
+import ./batches { batch, listed }
+import ./main { expect_output }
 
 // Returns each run's files in page order, and then the unplaced files.
 fn layout_of(names: Str) -> Text {
@@ -60,4 +62,28 @@ test "a rescan goes to the section that has its style" {
 
 test "a rescan that has outgrown its padding goes to the section that comes nearest to it" {
   expect layout_of("01 02 03 1 2 3 4 5 6 7 8 9 10_redo") == "01 02 03 | 1 2 3 4 5 6 7 8 9 10_redo"
+}
+
+test "the report says why each unplaced file is in no run" with scenarios {
+  names =
+    listed("cover.tif f1r.tif f1v.tif f2.tif f2r.tif f2v.tif map_1890.tif x3_redo.tif f3r.xml")
+  stdout = """
+    9 files: 4 in 1 run, 5 unplaced. 0 gaps found.
+
+    Unplaced:
+      cover.tif: it has no page number
+      f2.tif: it doesn't say which side of the leaf it is
+      f3r.xml: it isn't named like an image
+      map_1890.tif: no other file is numbered in step with it
+      x3_redo.tif: no other file is numbered in step with it
+
+    Pages lost from the end of a run leave no gap, and nor does a whole lost run.
+    Check in the book what comes after:
+      f2v.tif (leaf 2 back)
+
+    Runs:
+      leaves 1 to 2 in 4 files, from f1r.tif to f2v.tif
+
+    """
+  expect_output(names, stdout, exit_code: 1)
 }

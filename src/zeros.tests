@@ -1,4 +1,6 @@
-import ./batches { batch, lines_under }
+import server/scenarios
+import ./batches { batch, lines_under, tiffs }
+import ./main { expect_output }
 import ./report { report_on }
 import ./wording { gaps_among }
 
@@ -57,4 +59,26 @@ test "zeros are noticed in each section, on leaves, and in a rescan's name" {
   expect warnings_about("a9 a010 b9 b010") == ["a010 sorts before a9", "b010 sorts before b9"]
   expect warnings_about("f9r f9v f010r f010v") == ["f010v sorts before f9r"]
   expect warnings_about("p1 p2 p02_redo") == ["p02_redo sorts before p1"]
+}
+
+test "the report tells of a gap, and of the zeros that upset the order" with scenarios {
+  names = tiffs("p1 p2 p03 p05 p06")
+  stdout = """
+    5 files: 5 in 1 run, 0 unplaced. 1 gap found.
+
+    Missing:
+      page 4, between p03.tif and p05.tif
+
+    Pages lost from the end of a run leave no gap, and nor does a whole lost run.
+    Check in the book what comes after:
+      p06.tif (page 6)
+
+    Runs:
+      pages 1 to 6 in 5 files, from p1.tif to p06.tif
+
+    Leading zeros put these out of order, so they were read by number:
+      p06.tif sorts before p1.tif
+
+    """
+  expect_output(names, stdout, exit_code: 1)
 }
