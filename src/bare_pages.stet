@@ -47,7 +47,7 @@ fn further_shots(group: [Size], readings: [Reading], later: [List<Int>]) -> List
 }
 
 fn pages_in(shots: [Shot]) -> List<Series> {
-  var originals = shots.filter(shot => not shot.reading.is_rescan).sorted_by(shot => shot.count)
+  var originals = shots.filter(shot => not shot.reading.is_marked()).sorted_by(shot => shot.count)
 
   // A shot may be saved twice, as in two formats.
   originals.dedup_by(shot => (shot.count, shot.reading.prefix[..], shot.reading.number))

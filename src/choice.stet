@@ -118,8 +118,8 @@ fn Behavior.sections_over(self, size: Int) -> Int {
 
 fn behavior_of(readings: [Reading]) -> Behavior {
   // Rescans repeat their pages' numbers, and would make a counter look more like the page.
-  has_originals = readings.any(reading => not reading.is_rescan)
-  originals = readings.filter(reading => not (has_originals and reading.is_rescan))
+  has_originals = readings.any(reading => not reading.is_marked())
+  originals = readings.filter(reading => not (has_originals and reading.is_marked()))
   var places =
     originals.map(reading => (reading.section, reading.place(), reading.last_place())).sorted()
   places.dedup()
@@ -140,6 +140,7 @@ fn behavior_of(readings: [Reading]) -> Behavior {
     counts_upward: steps_up(places) * 2 > places.size or are_roman_pages(originals),
     // This still holds if every page was shot twice.
     keeps_up_with_counter: steps_up(shots) * 3 > shots.size
+      and has_originals
       and counters.find(originals) is not none,
     section_sizes: sections.map(section => names.count_numbers(section)).sorted(),
     mostly_starts_over: sections.count(section => section.any(each => each.number <= 1)) * 2

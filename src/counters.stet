@@ -7,8 +7,7 @@ const min_shots = 3  // Two numbers that differ are as likely to be two volumes.
 pub type Counter { at: Size, first_shot: Int, first_page: PageNumber, last_page: PageNumber }
 
 // Finds a number, other than the page, that's different in nearly every one of the originals.
-pub fn find(readings: [Reading]) -> Counter? {
-  originals = readings.filter(reading => not reading.is_rescan)
+pub fn find(originals: [Reading]) -> Counter? {
   if originals.size < min_shots { return none }
 
   others = originals.map(reading => reading.other_numbers())

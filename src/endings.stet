@@ -1,41 +1,18 @@
-// Notices the rescans and inserts that have no word to say so, such as p12b, p12-2 and p12 (1).
+// Finds the endings that are odd in a run, as those of p12b and p12_plate are among names like p12.
 import ./names { Reading, Side }
 
 data Ending { side: Side?, words: List<Text> }
 
-// Beside p1, names such as p1-2 and "p1 (2)" are further shots, however many pages have them. A
-// longer number may be a date or a counter, so that's only a shot if plain names are as common.
-pub fn mark_further_shots(take originals: List<Reading>) -> List<Reading> {
-  var counts = Map<List<Text>, Int>()
-  for reading in originals {
-    counts.increment(names.pattern_of(reading.tail_without_side()))
-  }
+pub type Odd { endings: Set<Ending>, has_takes: Bool }
 
-  for edit reading in originals {
-    tail = reading.tail_without_side()
-    last = tail.last() else continue
-    plain_count = counts.get(names.pattern_of(tail[..tail.size - 1])) else continue
-    if last[0].is_digit() and (last.size == 1 or plain_count >= counts[names.pattern_of(tail)]) {
-      reading.is_rescan = true
-    }
-  }
-
-  originals
-}
-
-// Takes the files of a run, or of one side of its leaves. A name that ends unlike most of them is
-// marked as a rescan, so that it can't pass for the page's original.
-pub fn mark_odd(take readings: List<Reading>) -> List<Reading> {
-  originals = readings.filter(reading => not reading.is_rescan)
+// Takes the originals of a run, or of one side of its leaves.
+pub fn find_odd(originals: [Reading]) -> Odd {
   has_takes = originals.count(reading => is_first_take(reading.tail)) * 2 > originals.size
   groups = originals.group_by(reading => ending_of(reading, has_takes))
-  odd = odd_endings(groups)
-  for edit reading in readings {
-    if odd.has(ending_of(reading, has_takes)) { reading.is_rescan = true }
-  }
-
-  readings
+  Odd { endings: odd_endings(groups), has_takes }
 }
+
+pub fn Odd.has(self, reading: Reading) -> Bool { @endings.has(ending_of(reading, @has_takes)) }
 
 // Two endings can both be right, as in 1_left 2_right, if each is common, they share no page, and
 // neither just adds to the other.

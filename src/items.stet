@@ -1,11 +1,12 @@
 // Finds the places to recheck among volumes or short items, whose numbers count upward as pages do.
 import ./names { Item, Place, Reading }
+import ./rescans { Member }
 
 // The indexes of the runs on either side of a place to recheck.
 pub data Break { earlier: Int?, later: Int }
 
 // A run's index and its files, with the items that it begins and ends in.
-pub data ItemRun { at: Int, first: Item, last: Item, readings: [Reading] }
+pub data ItemRun { at: Int, first: Item, last: Item, members: [Member] }
 
 // Takes runs that are named alike, in order. Their items may start over, as in another box.
 pub fn breaks(runs: [ItemRun]) -> List<Break> {
@@ -67,14 +68,17 @@ data Contents {
 }
 
 fn Contents.new(runs: [ItemRun]) -> Contents {
-  readings = runs.flat_map(run => copy run.readings)
-  unmarked = readings.filter(reading => reading.marks.is_empty())
+  members = runs.flat_map(run => copy run.members)
+
+  // A copy has a form of its own, whichever role its run gave it.
+  unmarked = members.filter(member => not member.reading.is_marked())
+  pages = members.map(member => member.reading.last_page())
   Contents {
     first_run: runs[0].at,
     last_run: runs[runs.size - 1].at,
-    forms: Set.of(unmarked.flat_map(reading => forms_of(reading))),
-    originals: Set.of(names.original_places(readings)),
-    last_page: names.pages_of(readings).keys().max() else panic("a run has a file"),
+    forms: Set.of(unmarked.flat_map(member => forms_of(member.reading))),
+    originals: Set.of(rescans.original_places(members)),
+    last_page: pages.max() else panic("a run has a file"),
   }
 }
 

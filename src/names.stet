@@ -86,7 +86,6 @@ pub data Reading {
   section: List<Int>,  // The numbers that # stands for in the series
   number: PageNumber,
   side: Side?,
-  is_rescan: Bool,
   marks: List<Text>,  // The words that say it's a rescan, in lower case
   prefix: Text,       // The name up to the number, as it's written
   digits: Text,       // The number as it's written, in lower case
@@ -96,6 +95,9 @@ pub data Reading {
   second_digits: Text? = none,  // In a spread, the next page's number. `tail` comes after it.
   item: Item? = none,
 }
+
+// Whether its name says that it's a rescan. rescans.stet finds those that have no such word.
+pub fn Reading.is_marked(self) -> Bool { not @marks.is_empty() }
 
 pub fn Reading.is_spread(self) -> Bool { @second_digits is not none }
 
@@ -226,12 +228,6 @@ pub fn pages_of(readings: [Reading]) -> Set<PageNumber> {
   Set.of(readings.flat_map(reading => reading.pages()))
 }
 
-// Returns each place that has an original, in order.
-pub fn original_places(readings: [Reading]) -> List<Place> {
-  originals = readings.filter(reading => not reading.is_rescan)
-  Set.of(originals.flat_map(reading => [reading.place(), reading.last_place()])).keys().sorted()
-}
-
 // A stretch of letters or of digits, in lower case.
 data Token { text: Text, start: Size, end: Size, number: PageNumber? }
 
@@ -263,7 +259,6 @@ pub fn readings(file: File, title_words: [Text] = []) -> List<Reading> {
         section: before.filter_map(each => each.number.map(value => Int(value))),
         number: numeral.number,
         side: numeral.side else side_after(token, tokens[at + 1..]),
-        is_rescan: not marks.is_empty(),
         marks,
         prefix: stem[..tokens[first].start],
         digits: stem[tokens[first].start..token.end].lower_ascii(),

@@ -3,7 +3,7 @@ fn summary(name: Str) -> Text {
   found = readings(File { rank: 0, name }) catch reason { return reason.name }
   found
     .map(reading => {
-      mark = if reading.is_rescan { " again" } else { "" }
+      mark = if reading.is_marked() { " again" } else { "" }
       "{reading.series.words.join(" ")}: {reading.number}{mark}"
     })
     .join(", ")

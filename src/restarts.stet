@@ -1,9 +1,7 @@
 // Finds where the numbering starts over within one series. Left as one run, two sections would fill
 // each other's gaps.
-import ./endings
-import ./names { PageNumber, Place, Reading }
-
-const max_overlap = 2  // An operator who comes back to a book may shoot the last leaf again.
+import ./names { PageNumber, Reading }
+import ./rescans { Member }
 
 // With more than this, what follows the page is more likely a time of day or an id, and it's chance
 // which files share a strand.
@@ -14,14 +12,18 @@ const max_few_repeats = 9
 // All that two names in a series can differ by, apart from their numbers, padding and sides.
 data Style { prefix: List<u8>, tail: List<Text>, extension: Text, has_side: Bool }
 
-// Takes the originals of a series, and returns those of each of its runs.
-pub fn split(originals: [Reading]) -> List<List<Reading>> {
+// Takes the unmarked files of a series, and returns those of each of its runs.
+pub fn split(unmarked: [Reading]) -> List<List<Member>> {
   // Just a few items may be chapters or minutes, and carry on from each other.
-  originals
+  unmarked
     .group_by(reading => if reading.item?.kind == :one_of_several { none } else { reading.item })
     .values()
     .flat_map(item => split_by_section(item))
-    .flat_map(stretch => split_by_style(endings.mark_further_shots(stretch)))
+    .flat_map(stretch => {
+      var runs = split_by_style(rescans.find_further_shots(stretch))
+      rescans.find_late_retakes(edit runs)
+      runs
+    })
 }
 
 // The files that have the same numbers before their page numbers.
@@ -38,6 +40,11 @@ fn Section.last_image(self) -> PageNumber { @readings[@readings.size - 1].number
 
 fn Section.is_one_image(self) -> Bool { @first == @last_image() }
 
+fn Section.has_several_places(self) -> Bool {
+  first = @readings[0].place()
+  @readings.any(reading => reading.place() != first or reading.last_place() != first)
+}
+
 // Whether they differ only in numbers that have no label, such as a time.
 fn Section.is_labeled_like(self, other: Section) -> Bool {
   @readings[0].labeled_section() == other.readings[0].labeled_section()
@@ -45,8 +52,8 @@ fn Section.is_labeled_like(self, other: Section) -> Bool {
 
 // A number before the page may be a chapter, a date or a scanner's counter. Where it changes, the
 // page numbers show whether they carry on.
-fn split_by_section(originals: [Reading]) -> List<List<Reading>> {
-  in_order = originals.sorted_by(reading => (reading.section, reading.number))
+fn split_by_section(unmarked: [Reading]) -> List<List<Reading>> {
+  in_order = unmarked.sorted_by(reading => (reading.section, reading.number))
   uncut = in_order.chunks_by(reading => reading.section).map(readings => Section(readings))
   sections = cut_at_restarts(uncut)
 
@@ -135,7 +142,7 @@ fn all_start_over(sections: [Section]) -> Bool {
 // Whether sections of one page or leaf are something more than a counter's shots. They are if a
 // label says so, or if they're folders that hold both sides.
 fn are_items(sections: [Section]) -> Bool {
-  has_leaves = sections.any(section => names.original_places(section.readings).size > 1)
+  has_leaves = sections.any(section => section.has_several_places())
   for at in 1..sections.size {
     is_new_folder = sections[at - 1].readings[0].folder() != sections[at].readings[0].folder()
     if sections[at - 1].is_labeled_like(sections[at]) and not (has_leaves and is_new_folder) {
@@ -173,112 +180,88 @@ fn is_detour(earlier: Section, rest: [Section]) -> Bool {
 
 // Tells a change of style partway through, as in p98 p99 p0100, from a new section, as in p01 p02
 // p001 p002.
-fn split_by_style(originals: [Reading]) -> List<List<Reading>> {
+fn split_by_style(members: [Member]) -> List<List<Member>> {
   var runs = List<Group>()
-  all = strands(originals)
-  first = originals.map(reading => reading.number).min() else panic("a stretch has a file")
-  for strand in all {
-    own = Group { readings: strand, pages: names.pages_of(strand) }
-
-    // One image isn't a section, even if it's a spread.
-    may_start = names.count_numbers(strand) > 1 and strand.any(reading => not reading.is_rescan)
+  all = strands(members)
+  has_few_strands = all.size <= max_strands
+  first = members.map(member => member.reading.number).min() else panic("there's a file")
+  for strand in take all {
+    var own = Group(strand)
+    may_start = own.may_start_a_run()
     if runs.find_where(run => not (may_start and starts_over(own, run, first))) is some(at) {
       edit run = runs[at]
-      run.readings.extend(
-        if all.size > max_strands { strand } else { mark_stand_ins(strand, run.readings) }
-      )
+      if has_few_strands { rescans.find_stand_ins(edit own.members, run.members) }
       run.pages.add_all(own.pages)
+      run.members.append(own.members)
     } else {
       runs.push(own)
     }
   }
 
-  end = originals.filter(each => not is_retake(each)).map(each => each.last_place()).max()
-  runs.map(run => mark_retakes_after(end, run.readings))
-}
-
-// v2 may be a second volume, which can be longer than the first.
-fn is_retake(reading: Reading) -> Bool { reading.is_later_take() and reading.tail.has("take") }
-
-// Later takes may be a run of their own. Where it goes on past the first takes, those were lost.
-fn mark_retakes_after(end: Place?, take run: List<Reading>) -> List<Reading> {
-  if not run.all(reading => is_retake(reading)) { return run }
-  for edit reading in run {
-    if end is some(last) and reading.place() > last { reading.is_rescan = true }
-  }
-
-  run
+  runs.map(run => run.members)
 }
 
 // The files of a strand or a run, and the pages that they have.
-data Group { readings: List<Reading>, pages: Set<PageNumber> }
+data Group { members: List<Member>, pages: Set<PageNumber> }
 
-fn Group.ending_size(self) -> Size { plain_tail(@readings[0]).size }
+fn Group.new(take members: List<Member>) -> Group {
+  pages = Set.of(members.flat_map(member => member.reading.pages()))
+  Group { members, pages }
+}
+
+// One image isn't a section, even if it's a spread, and nor are further shots.
+fn Group.may_start_a_run(self) -> Bool {
+  @members.any(member => member.reading.number != @members[0].reading.number)
+    and @members.any(member => member.is_original())
+}
+
+fn Group.ending_size(self) -> Size { plain_tail(@members[0]).size }
 
 fn Group.last_page(self) -> PageNumber { @pages.keys().max() else panic("a group has a page") }
 
-// A strand that joins a run takes over from it, or hands over to it. But one that mostly repeats
-// the run, or ends on a page that the run has, may be rescans or a short section. So where it fills
-// a hole in the run, it counts as rescans.
-fn mark_stand_ins(take strand: List<Reading>, run: [Reading]) -> List<Reading> {
-  (own, others) = (names.original_places(strand), names.original_places(run))
-  if others.is_empty() { return strand }
-
-  taken = Set.of(others)
-  overlap = own.reversed().find_where(place => not taken.has(place)) else own.size
-  if overlap == 0 and own.count(place => taken.has(place)) * 2 < own.size { return strand }
-
-  for edit reading in strand {
-    // After a long overlap, the run has more likely lost its opening than changed its style.
-    is_past_start = overlap > max_overlap or others[0] <= reading.place()
-    if is_past_start and reading.last_place() <= others[others.size - 1] {
-      reading.is_rescan = true
-    }
-  }
-
-  strand
-}
-
 // Groups the files by style, padding and pass, with the most originals first.
-fn strands(originals: [Reading]) -> List<List<Reading>> {
-  marks_fronts = originals.any(reading => reading.side == :front)
+fn strands(members: [Member]) -> List<List<Member>> {
+  marks_fronts = members.any(member => member.reading.side == :front)
 
   // Within one section, the digits before the page can differ only by padding, as in 1/ and 01/.
-  is_one_section = originals.all(reading => reading.section == originals[0].section)
-  by_style = originals.group_by(reading => Style {
-    prefix: reading.file.name[..reading.start()].bytes.filter(
-      byte => is_one_section or not byte.is_digit()
-    ),
-    tail: names.pattern_of(plain_tail(reading)),
-    extension: reading.extension,
-    has_side: marks_fronts and reading.side is not none,
+  is_one_section = members.all(member => member.reading.section == members[0].reading.section)
+  by_style = members.group_by(member => {
+    reading = member.reading
+    Style {
+      prefix: reading.file.name[..reading.start()].bytes.filter(
+        byte => is_one_section or not byte.is_digit()
+      ),
+      tail: names.pattern_of(plain_tail(member)),
+      extension: reading.extension,
+      has_side: marks_fronts and reading.side is not none,
+    }
   })
 
   by_style.values()
     .flat_map(alike => split_by_padding(alike))
     .flat_map(alike => split_by_pass(alike))
-    .sorted_by(strand => (-strand.count(reading => not reading.is_rescan), strand[0].tail.size))
+    .sorted_by(strand => (-strand.count(each => each.is_original()), strand[0].reading.tail.size))
 }
 
 // A further shot has its original's style, once its number is dropped.
-fn plain_tail(reading: Reading) -> List<Text> {
-  var tail = reading.tail_without_side()
-  if reading.is_rescan { _ = tail.pop() }
+fn plain_tail(member: Member) -> List<Text> {
+  var tail = member.reading.tail_without_side()
+  if member.role == :further_shot { _ = tail.pop() }
   tail
 }
 
 // 100 has no zeros to show its padding, so it goes with the padding that came nearest to it: with
 // 099 sooner than with 12, and with 99 sooner than with 012.
-fn split_by_padding(alike: [Reading]) -> List<List<Reading>> {
-  var by_width = Map<Size, List<Reading>>(), highest = Map<Size, PageNumber>()
-  for reading in alike.sorted_by(reading => reading.number) {
-    width = reading.padding()
+fn split_by_padding(alike: [Member]) -> List<List<Member>> {
+  var by_width = Map<Size, List<Member>>(), highest = Map<Size, PageNumber>()
+  for member in alike.sorted_by(member => member.reading.number) {
+    width = member.reading.padding()
       else highest.keys()
-        .filter(each => each <= reading.digits.size)
+        .filter(each => each <= member.reading.digits.size)
         .max_by(each => (highest[each], each))
       else 1
-    by_width.get_or_insert(width, []).push(reading)
-    highest[width] = reading.number
+    highest[width] = member.reading.number
+    by_width.get_or_insert(width, []).push(member)
   }
 
   by_width.values()
@@ -286,12 +269,12 @@ fn split_by_padding(alike: [Reading]) -> List<List<Reading>> {
 
 // A number after the page may be a date or a scanner's counter. Taken in that order, the files make
 // a new pass through the numbers wherever the page falls.
-fn split_by_pass(alike: [Reading]) -> List<List<Reading>> {
-  in_order = alike.sorted_by(reading => (names.numbers_in(plain_tail(reading)), reading.number))
-  var passes = List<List<Reading>>()
-  for at, reading in in_order {
-    if at == 0 or reading.number < in_order[at - 1].number { passes.push([]) }
-    passes[passes.size - 1].push(reading)
+fn split_by_pass(alike: [Member]) -> List<List<Member>> {
+  in_order = alike.sorted_by(each => (names.numbers_in(plain_tail(each)), each.reading.number))
+  var passes = List<List<Member>>()
+  for at, member in in_order {
+    if at == 0 or member.reading.number < in_order[at - 1].reading.number { passes.push([]) }
+    passes[passes.size - 1].push(member)
   }
 
   passes
@@ -313,12 +296,11 @@ fn starts_over(strand: Group, run: Group, first_page: PageNumber) -> Bool {
 // gaps, or leave a lost last page untold. Any others may be all that's left of the masters.
 fn Group.is_like_rescans_of(self, run: Group) -> Bool {
   is_few = @pages.size <= max_few_repeats
-  are_retakes = @readings.all(reading => reading.is_later_take())
+  are_retakes = @members.all(member => member.reading.is_later_take())
   if are_retakes or @ending_size() > run.ending_size() {
-    ((is_few or are_retakes) and @readings.size < run.readings.size)
-      or @last_page() > run.last_page()
+    ((is_few or are_retakes) and @members.size < run.members.size) or @last_page() > run.last_page()
   } else {
-    is_few and @readings.size * 2 <= run.readings.size
+    is_few and @members.size * 2 <= run.members.size
   }
 }
 

@@ -1,10 +1,10 @@
 // Works out the numbering runs in a batch.
 import ./counters { Counter }
-import ./endings
 import ./gaps { Scan }
 import ./names { Numerals, Reading, Reason, Side, Surroundings }
 import ./numerals
 import ./order { File }
+import ./rescans { Member }
 import ./restarts
 import ./roman { Roman }
 import ./sides { Unit }
@@ -107,40 +107,41 @@ fn is_numbering(series: [Reading]) -> Bool {
   }
 }
 
-// The runs are drawn from the originals alone, so that a rescan can't start, split or join one.
+// The runs are drawn from the unmarked files alone, so that a marked rescan can't start, split or
+// join one.
 fn Layout.add_series(edit self, series: [Reading]) {
-  groups = restarts.split(series.filter(reading => not reading.is_rescan))
-  group_counters = groups.map(group => counters.find(group))
+  groups = restarts.split(series.filter(reading => not reading.is_marked()))
+  group_counters = groups.map(group => counters.find(rescans.originals(group)))
   var with_rescans = copy groups
-  for rescan in series.filter(reading => reading.is_rescan) {
+  for rescan in series.filter(reading => reading.is_marked()) {
     if home_of(rescan, groups, group_counters) is some(at) {
-      with_rescans[at].push(rescan)
+      with_rescans[at].push(Member { reading: rescan, role: :marked })
     } else {
       @unplaced.push(Unplaced { file: rescan.file, reason: :stray_rescan })
     }
   }
 
-  for group in with_rescans { @add_run(group) }
+  for group in take with_rescans { @add_run(group) }
 }
 
-// A rescan goes with the original in its section whose name is most like its own.
-fn home_of(rescan: Reading, groups: [List<Reading>], group_counters: [Counter?]) -> Size? {
+// A marked rescan goes with the file in its section whose name is most like its own.
+fn home_of(rescan: Reading, groups: [List<Member>], group_counters: [Counter?]) -> Size? {
   var home: Size? = none, best = (false, false, (0, 0), false, false, 0)
   for at, group in groups {
     counter = group_counters[at]
     fit = counter?.fit(rescan) else (0, 0)
-    for original in group {
+    for member in group {
+      other = member.reading
       is_same_section =
-        counter?.is_same_section(original, rescan) else (original.section == rescan.section)
-      if not is_same_section or original.item != rescan.item { continue }
-      distance =
-        max(max(original.number - rescan.last_page(), rescan.number - original.last_page()), 0)
+        counter?.is_same_section(other, rescan) else (other.section == rescan.section)
+      if not is_same_section or other.item != rescan.item { continue }
+      distance = max(max(other.number - rescan.last_page(), rescan.number - other.last_page()), 0)
       likeness = (
-        original.may_be_padded_like(rescan),
-        original.tail == rescan.tail,
+        other.may_be_padded_like(rescan),
+        other.tail == rescan.tail,
         fit,
         distance == 0,
-        original.prefix == rescan.prefix and original.extension == rescan.extension,
+        other.prefix == rescan.prefix and other.extension == rescan.extension,
         -distance,
       )
       if home is none or likeness > best {
@@ -153,30 +154,30 @@ fn home_of(rescan: Reading, groups: [List<Reading>], group_counters: [Counter?])
   home
 }
 
-fn Layout.add_run(edit self, readings: [Reading]) {
-  originals = readings.filter(reading => not reading.is_rescan)
+fn Layout.add_run(edit self, take members: List<Member>) {
+  readings = members.map(member => member.reading)
+  originals = rescans.originals(members)
   unit = sides.unit_of(originals)
 
   // Some bureaus mark only the backs, as in f12 and f12v.
   marks_fronts = originals.any(reading => reading.side == :front)
-  var by_side = Map<Side, List<Reading>>()
-  for reading in readings {
-    if unit == :leaf and marks_fronts and reading.side is none {
-      @unplaced.push(Unplaced { file: reading.file, reason: :no_side })
+  var by_side = Map<Side, List<Member>>()
+  for member in take members {
+    if unit == :leaf and marks_fronts and member.reading.side is none {
+      @unplaced.push(Unplaced { file: member.reading.file, reason: :no_side })
     } else {
-      side = if unit == :leaf and reading.side == :back { Side.back } else { :front }
-      by_side.get_or_insert(side, []).push(reading)
+      side = if unit == :leaf and member.reading.side == :back { Side.back } else { :front }
+      by_side.get_or_insert(side, []).push(member)
     }
   }
 
   var placed = List<Placed>()
-  for side, one_side in by_side {
-    for reading in endings.mark_odd(sides.mark_out_of_turn(spreads.mark_possible_shots(one_side))) {
-      placed.push(place(reading, unit, side))
-    }
+  for side, edit one_side in by_side {
+    rescans.find_within_side(edit one_side)
+    for member in one_side { placed.push(place(member, unit, side)) }
   }
 
-  placed.sort_by(each => (each.position, each.reading.is_rescan, each.reading.file.rank))
+  placed.sort_by(each => (each.position, each.role != :original, each.reading.file.rank))
   @runs.push(Run {
     numerals: readings[0].series.numerals,
     unit,
@@ -188,14 +189,18 @@ fn Layout.add_run(edit self, readings: [Reading]) {
   })
 }
 
-fn place(reading: Reading, unit: Unit, side: Side) -> Placed {
+fn place(member: Member, unit: Unit, side: Side) -> Placed {
+  claim result.reading == member.reading and result.role == member.role
+
   // A spread is at its own number and the next, and any other file is at just its own.
-  claim result.reading == reading and unit.number_at(result.position) == reading.number
+  claim unit.number_at(result.position) == member.reading.number
   claim match result.second_position {
-    none => not reading.is_spread()
-    some(position) => reading.is_spread() and unit.number_at(position) == reading.number + 1
+    none => not member.reading.is_spread()
+    some(position) =>
+      member.reading.is_spread() and unit.number_at(position) == member.reading.number + 1
   }
 
+  reading = member.reading
   position = unit.position(reading.number, side)
   second_position = if reading.is_spread() {
     unit.position(reading.last_page(), side)
@@ -203,7 +208,7 @@ fn place(reading: Reading, unit: Unit, side: Side) -> Placed {
     none
   }
 
-  Placed { reading, position, second_position }
+  Placed { reading, role: member.role, position, second_position }
 }
 
 fn scans_of(placed: [Placed]) -> List<Scan> {
@@ -222,7 +227,7 @@ fn scans_of(placed: [Placed]) -> List<Scan> {
   claim every scan in result {
     any each in placed {
       scan.file == each.reading.file
-        and scan.is_rescan == each.reading.is_rescan
+        and scan.is_rescan == (each.role != :original)
         and if scan.is_second_page {
           each.second_position == scan.position
         } else {
@@ -236,7 +241,7 @@ fn scans_of(placed: [Placed]) -> List<Scan> {
     scan = Scan {
       file: each.reading.file,
       position: each.position,
-      is_rescan: each.reading.is_rescan,
+      is_rescan: each.role != :original,
     }
 
     scans.push(scan)

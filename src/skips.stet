@@ -4,12 +4,13 @@ import ./gaps { Position }
 import ./items { Break, ItemRun }
 import ./names { Reading }
 import ./order { File }
+import ./rescans { Member, Role }
 
 // There's no file before a number that skips its first values.
 pub data Skip { before: File?, after: File }
 
-// A file of a run, and where it is in that run. Only a spread has a second position.
-pub data Placed { reading: Reading, position: Position, second_position: Position? }
+// A file of a run, with its final role and where it is. Only a spread has a second position.
+pub data Placed { reading: Reading, role: Role, position: Position, second_position: Position? }
 
 // Takes the files of one run, in page order.
 pub fn within(run: [Placed]) -> List<Skip> {
@@ -24,7 +25,7 @@ fn beside_pages(run: [Placed]) -> List<Skip> {
   if series.numerals != :arabic or series.is_labeled() { return [] }
 
   originals = run
-    .filter(each => not each.reading.is_rescan)
+    .filter(each => each.role == :original)
     .sorted_by(each => (each.position, each.reading.other_numbers()))
   first = originals.first() else return []
   others = originals.map(each => each.reading.other_numbers())
@@ -81,8 +82,8 @@ fn inside_page(readings: [Reading]) -> List<Skip> {
   plainest = labeled.map(reading => reading.tail.size).min() else return []
   var by_place = Map<Size, List<Part>>()
   for reading in labeled {
-    // The run takes most of an item's later pages for rescans, so this goes by the name alone.
-    is_rescan = not reading.marks.is_empty() or reading.tail.size > plainest
+    // The run takes most of an item's later pages for rescans, so this ignores their roles.
+    is_rescan = reading.is_marked() or reading.tail.size > plainest
     labels = reading.other_labels()
     for at, number in reading.other_numbers() {
       if labels[at] != :page { continue }
@@ -119,16 +120,16 @@ fn among_parts(take parts: List<Part>) -> List<Skip> {
 }
 
 // A file from a run's first section and one from its last, since a run can carry on through
-// several. `placed` has its files, with every rescan marked.
-pub type Extent { first: Reading, last: Reading, placed: List<Reading> }
+// several. `members` has all its files.
+pub type Extent { first: Reading, last: Reading, members: List<Member> }
 
-// Takes the files of one run.
+// Takes the files of one run. It was drawn from the unmarked ones, whatever their roles are now.
 pub fn Extent.new(readings: [Reading], placed: [Placed]) -> Extent {
-  unmarked = readings.filter(reading => reading.marks.is_empty())
+  unmarked = readings.filter(reading => not reading.is_marked())
   Extent {
-    first: unmarked.min_by(reading => section_of(reading)) else panic("a run has an original"),
-    last: unmarked.max_by(reading => section_of(reading)) else panic("a run has an original"),
-    placed: placed.map(each => each.reading),
+    first: unmarked.min_by(reading => section_of(reading)) else panic("a run has such a file"),
+    last: unmarked.max_by(reading => section_of(reading)) else panic("a run has such a file"),
+    members: placed.map(each => Member { reading: each.reading, role: each.role }),
   }
 }
 
@@ -163,7 +164,7 @@ pub fn between(runs: [Extent]) -> List<Break> {
       at,
       first: try runs[at].first.item,
       last: try runs[at].last.item,
-      readings: runs[at].placed,
+      members: runs[at].members,
     })))
   }
 

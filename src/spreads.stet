@@ -106,7 +106,7 @@ fn next_number(reading: Reading) -> Int? {
   }
 }
 
-fn hyphen_number(reading: Reading) -> Int? {
+pub fn hyphen_number(reading: Reading) -> Int? {
   if reading.file.name.get(reading.end()) == '-' { next_number(reading) } else { none }
 }
 
@@ -166,12 +166,12 @@ fn Naming.rules_out(self, candidate: Reading) -> Bool {
 // by a number with no label have to agree.
 fn counted_pairs(readings: [Reading]) -> List<Reading> {
   pairs = readings.group_by(each => each.section).values().flat_map(each => overlapping_pairs(each))
-  all = readings.filter(each => each.is_spread() and not each.is_rescan)
+  all = readings.filter(each => each.is_spread() and not each.is_marked())
   originals = all.group_by(each => each.labeled_section())
   pairs.group_by(pair => pair.labeled_section()).values().flat_map(found => {
     kinds = Set.of(found.map(pair => kind_of(pair)))
     alike = originals[found[0].labeled_section()].count(each => kinds.has(kind_of(each)))
-    if found.count(pair => not pair.is_rescan) * 2 > alike { found } else { [] }
+    if found.count(pair => not pair.is_marked()) * 2 > alike { found } else { [] }
   })
 }
 
@@ -188,14 +188,14 @@ fn overlapping_pairs(section: [Reading]) -> List<Reading> {
     .filter(alike => {
       adds_to_ending = alike[0].tail.first_items(largest[0].tail.size) == largest[0].tail
       mostly_overlap(alike)
-        or (adds_to_ending and (alike[0].is_rescan or alike.size * 2 < largest.size))
+        or (adds_to_ending and (alike[0].is_marked() or alike.size * 2 < largest.size))
     })
     .flat_map(alike => alike.filter(reading => reading.is_spread()))
 }
 
 // Marked rescans can't show this by themselves.
 fn mostly_overlap(alike: [Reading]) -> Bool {
-  pairs = alike.filter(reading => reading.is_spread() and not reading.is_rescan)
+  pairs = alike.filter(reading => reading.is_spread() and not reading.is_marked())
   by_number = pairs.group_by(pair => Int(pair.number))
   overlapping = pairs.filter(pair => [pair.number - 1, pair.number + 1].any(number => {
     by_number.get(number) is some(neighbors)
@@ -219,18 +219,4 @@ fn count_by_chance(candidates: [Reading], pairs: [Reading]) -> Size {
 // Names with the same numbers count once, so that rescanning them changes nothing.
 fn count_different(readings: [Reading]) -> Size {
   Set.of(readings.map(each => (each.section, each.number, next_number(each)))).size
-}
-
-// Takes the files of one run. Beside p1, p1-2 may be just a second shot of page 1, and so may p2-3
-// be a third beside p2-2. These count as rescans, so that they can't hide the loss of the next
-// page.
-pub fn mark_possible_shots(take readings: List<Reading>) -> List<Reading> {
-  singles = readings.filter(reading => reading.marks.is_empty() and not reading.is_spread())
-  shots = Set.of(singles.map(reading => (reading.number, hyphen_number(reading) else 1)))
-  for edit reading in readings {
-    if not reading.is_spread() or reading.series.numerals == :roman { continue }
-    if shots.has((reading.number, reading.last_page() - 1)) { reading.is_rescan = true }
-  }
-
-  readings
 }

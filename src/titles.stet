@@ -6,10 +6,10 @@ import ./names { Reading }
 // read again, since their other rescan words may still be real marks.
 pub fn find_words(all_series: [List<Reading>]) -> List<Text>? {
   original_count = all_series.sum(series => {
-    series.sum(reading => if reading.is_rescan { 0 } else { reading.pages().size })
+    series.sum(reading => if reading.is_marked() { 0 } else { reading.pages().size })
   })
 
-  marked = all_series.filter(series => series.all(reading => reading.is_rescan))
+  marked = all_series.filter(series => series.all(reading => reading.is_marked()))
   book = try marked.max_by(series => names.pages_of(series).size)
   if names.pages_of(book).size <= original_count { return none }
 
