@@ -3,6 +3,7 @@
 import ./bare_pages
 import ./counters
 import ./names { Item, PageNumber, Place, Reading, Series }
+import ./takes
 
 data Behavior {
   distinct_numbers: Size,
@@ -55,7 +56,7 @@ fn after_sections(readings: [Reading], behaviors: Map<Series, Behavior>) -> List
 // returns the page that comes before it.
 fn page_before(rival: Reading, readings: [Reading], behaviors: Map<Series, Behavior>) -> Reading? {
   later = behaviors[rival.series]
-  is_named = rival.series.names_a_take() or rival.series.names_a_division()
+  is_named = takes.are_counted_by(rival.series) or rival.series.names_a_division()
 
   // After a counter, each section has just one value.
   if not is_named or later.sections_over(1) == 0 { return none }
@@ -66,7 +67,7 @@ fn page_before(rival: Reading, readings: [Reading], behaviors: Map<Series, Behav
     // In map3_part2, the part may well be the page.
     margin = if reading.follows_a_word() { 3 } else { 1 }
     reading.start() < rival.start()
-      and not (reading.series.names_a_section() or reading.series.names_a_take())
+      and not (reading.series.names_a_section() or takes.are_counted_by(reading.series))
       and earlier.counts_upward
       and earlier.distinct_numbers >= later.distinct_numbers * margin
   })

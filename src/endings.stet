@@ -1,5 +1,6 @@
 // Finds the endings that are odd in a run, as those of p12b and p12_plate are among names like p12.
 import ./names { Reading, Side }
+import ./takes
 
 data Ending { side: Side?, words: List<Text> }
 
@@ -7,7 +8,7 @@ pub type Odd { endings: Set<Ending>, has_takes: Bool }
 
 // Takes the originals of a run, or of one side of its leaves.
 pub fn find_odd(originals: [Reading]) -> Odd {
-  has_takes = originals.count(reading => is_first_take(reading.tail)) * 2 > originals.size
+  has_takes = originals.count(reading => takes.is_first(reading)) * 2 > originals.size
   groups = originals.group_by(reading => ending_of(reading, has_takes))
   Odd { endings: odd_endings(groups), has_takes }
 }
@@ -45,15 +46,9 @@ fn Ending.adds_a_word_to(self, plain: Ending) -> Bool {
     and @words[..plain.words.size] == plain.words
 }
 
-// As in p7-1 and p7_v1, but not p7_vol1 or p7_2027-3-1
-fn is_first_take(tail: [Text]) -> Bool {
-  tail.last() == "1"
-    and (tail.size == 1 or tail[tail.size - 2] is "v" | "ver" | "version" | "take" | "shot")
-}
-
 // Where most names are first takes, a later take has another ending.
 fn ending_of(reading: Reading, has_takes: Bool) -> Ending {
   var words = names.pattern_of(reading.tail)
-  if has_takes and is_first_take(reading.tail) { words[words.size - 1] = "1" }
+  if has_takes and takes.is_first(reading) { words[words.size - 1] = "1" }
   Ending { side: reading.side, words }
 }

@@ -24,9 +24,6 @@ const division_labels: List<Text> = [
 const section_labels: List<Text> =
   division_labels + ["letter", "item", "doc", "document", "article", "issue", "tract"]
 
-// "shot" isn't one of these, since roll1_shot2 may well be a page.
-const take_labels: List<Text> = ["v", "ver", "version", "take"]
-
 // Each of these may also end with an s.
 const rescan_words: List<Text> = [
   "rescan", "rescanned", "redo", "retake", "reshoot", "reshot", "copy", "dup", "duplicate",
@@ -68,8 +65,6 @@ pub fn Series.names_a_section(self) -> Bool {
 pub fn Series.names_a_division(self) -> Bool {
   @words.last() is some(word) and division_labels.has(word)
 }
-
-pub fn Series.names_a_take(self) -> Bool { @words.last() is some(word) and take_labels.has(word) }
 
 // A number that counts upward as pages do, but counts things with pages of their own.
 pub data Item { kind: ItemKind, number: PageNumber }
@@ -201,11 +196,6 @@ fn label_named(word: Str) -> Label {
 pub fn Reading.division(self) -> Text? {
   at = try @tail.find_where(word => division_labels.has(word))
   try @tail.get(at + 1)
-}
-
-pub fn Reading.is_later_take(self) -> Bool {
-  at = @tail.find_last_where(word => take_labels.has(word)) else return false
-  @tail.get(at + 1)?.to_int() is some(number) and number > 1
 }
 
 pub fn numbers_in(tail: [Text]) -> List<Int> { tail.filter_map(word => word.to_int()) }

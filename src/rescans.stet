@@ -11,6 +11,7 @@ import ./endings
 import ./names { Place, Reading }
 import ./sides
 import ./spreads
+import ./takes
 
 const max_overlap = 2  // An operator who comes back to a book may shoot the last leaf again.
 
@@ -21,7 +22,7 @@ pub type Role =
   | marked         // p5_rescan
   | further_shot   // "p5 (2)", among names like p5
   | stand_in       // p007, in a hole among p1 to p9
-  | late_retake    // p9_take2, where the first takes end at p8
+  | late_take      // p9_take2, where the first takes end at p8
   | possible_shot  // The spread p1-2, beside p1
   | out_of_turn    // 4r, after 3r
   | odd_ending     // p5b, among names like p5
@@ -99,27 +100,24 @@ pub fn find_stand_ins(edit strand: [Member], run: [Member]) {
 }
 
 // The third waits until every strand has its run, since it only applies to a run of nothing but
-// retakes. It takes the runs that differ just by style.
+// later takes. It takes the runs that differ just by style.
 //
-// Where the retakes go on past all the other files, their first takes were lost.
-pub fn find_late_retakes(edit runs: [List<Member>]) {
+// Where those takes go on past all the other files, their first takes were lost.
+pub fn find_late_takes(edit runs: [List<Member>]) {
   end = runs
       .flat_map(run => run.filter_map(member => {
-        if is_retake(member.reading) { none } else { member.reading.last_place() }
+        if takes.is_surely_later(member.reading) { none } else { member.reading.last_place() }
       }))
       .max()
     else return
 
   for edit run in runs {
-    if not run.all(member => is_retake(member.reading)) { continue }
+    if not run.all(member => takes.is_surely_later(member.reading)) { continue }
     for edit member in run {
-      if member.reading.place() > end { member.demote(:late_retake) }
+      if member.reading.place() > end { member.demote(:late_take) }
     }
   }
 }
-
-// v2 may be a second volume, which can be longer than the first.
-fn is_retake(reading: Reading) -> Bool { reading.is_later_take() and reading.tail.has("take") }
 
 // The last three compare a file with the rest of its run, or of its side in a run of leaves. So
 // they wait until the originals so far have shown whether it has leaves. The surest sign comes

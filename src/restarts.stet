@@ -2,6 +2,7 @@
 // each other's gaps.
 import ./names { PageNumber, Reading }
 import ./rescans { Member }
+import ./takes
 
 // With more than this, what follows the page is more likely a time of day or an id, and it's chance
 // which files share a strand.
@@ -21,7 +22,7 @@ pub fn split(unmarked: [Reading]) -> List<List<Member>> {
     .flat_map(item => split_by_section(item))
     .flat_map(stretch => {
       var runs = split_by_style(rescans.find_further_shots(stretch))
-      rescans.find_late_retakes(edit runs)
+      rescans.find_late_takes(edit runs)
       runs
     })
 }
@@ -296,9 +297,10 @@ fn starts_over(strand: Group, run: Group, first_page: PageNumber) -> Bool {
 // gaps, or leave a lost last page untold. Any others may be all that's left of the masters.
 fn Group.is_like_rescans_of(self, run: Group) -> Bool {
   is_few = @pages.size <= max_few_repeats
-  are_retakes = @members.all(member => member.reading.is_later_take())
-  if are_retakes or @ending_size() > run.ending_size() {
-    ((is_few or are_retakes) and @members.size < run.members.size) or @last_page() > run.last_page()
+  are_later_takes = @members.all(member => takes.is_later(member.reading))
+  if are_later_takes or @ending_size() > run.ending_size() {
+    ((is_few or are_later_takes) and @members.size < run.members.size)
+      or @last_page() > run.last_page()
   } else {
     is_few and @members.size * 2 <= run.members.size
   }
