@@ -1,6 +1,85 @@
-// Finds the places to recheck among volumes or short items, whose numbers count upward as pages do.
-import ./names { Item, Place, Reading }
+// An item is a volume, a deed or the like, whose number counts upward as pages do, though it has
+// pages of its own. This module finds the items, keeps them apart, and says where one may be lost.
+import ./behavior { Behaviors }
+import ./names { PageNumber, Place, Reading }
 import ./rescans { Member }
+
+pub data Item { kind: Kind, number: PageNumber }
+
+// - A `volume` follows the page, as in 001_vol3.
+// - Items are `all_short`, as in deed9_p1, if they far outnumber the pages of even the longest.
+// - They're `mostly_short` if they only far outnumber the pages of most. Those may be just chapters
+//   or minutes, which can carry on from each other and start at any number.
+//
+// A skip is doubtful in every kind. Only items that are all short are expected to be of one length,
+// and to start over in each box or volume.
+pub table Kind | is_own_run: Bool | starts_at_one: Bool | is_uniform: Bool | starts_over: Bool {
+  volume       | true             | true                | false            | false
+  all_short    | true             | true                | true             | true
+  mostly_short | false            | false               | false            | false
+}
+
+// Takes a page that has a take or a volume after it, and all the readings of its name. Returns the
+// page with its volume, if it has one.
+pub fn in_volume(page: Reading, readings: [Reading], behaviors: Behaviors) -> Reading {
+  volume = readings.first_where(reading => {
+    reading.start() > page.start()
+      and reading.series.names_a_division()
+      and behaviors[reading.series].counts_upward
+  })
+
+  Reading { ..page, item: volume.map(reading => Item { kind: :volume, number: reading.number }) }
+}
+
+// Takes the readings of one name, of which the one at `best` behaves most like a page. Returns the
+// page, with its short item if it has one.
+pub fn in_short_item(readings: [Reading], best: Size, behaviors: Behaviors) -> Reading {
+  // Items that are all short vary so much more than their pages that they pass for the page.
+  seeming = readings[best]
+  later = readings[best + 1..]
+  if later.last_where(page => counts_short_items(seeming, page, behaviors)) is some(page) {
+    return Reading { ..page, item: Item { kind: :all_short, number: seeming.number } }
+  }
+
+  // Otherwise it's less sure, so the items have to count upward after a word of their own.
+  item = readings[..best].last_where(reading => {
+    counts_short_items(reading, seeming, behaviors)
+      and behaviors[reading.series].counts_upward
+      and reading.series.words.last() is some(word)
+      and word != "#"
+  }) else return seeming
+
+  Reading { ..seeming, item: Item { kind: :mostly_short, number: item.number } }
+}
+
+// Whether at least half the items have over one page, and at most a third as many as there are
+// items.
+fn counts_short_items(item: Reading, page: Reading, behaviors: Behaviors) -> Bool {
+  if item.series.is_labeled() or not page.series.is_labeled() { return false }
+  items = behaviors[item.series]
+  pages = behaviors[page.series]
+  short_count = pages.sections_over(1) - pages.sections_over(items.total / 3)
+  pages.mostly_starts_over
+    and not items.has_both_sides
+    and short_count * 2 >= max(items.total, pages.section_sizes.size)
+}
+
+// Items can only divide a series if each of its files is in one.
+pub fn settle(edit series: [Reading]) {
+  if series.all(reading => reading.item is not none) { return }
+  for edit reading in series { reading.item = none }
+}
+
+// Divides the files of a series into those that may share a run.
+pub fn separate(series: [Reading]) -> List<List<Reading>> {
+  series
+    .group_by(reading => if reading.item?.kind.is_own_run == true { reading.item } else { none })
+    .values()
+}
+
+// Whether the item's number is expected to change where a section's does, as it does from
+// vol1/deed9 to vol3/deed1. That then doesn't excuse a skip in the section's.
+pub fn change_with_section(reading: Reading) -> Bool { reading.item?.kind.starts_over == true }
 
 // The indexes of the runs on either side of a place to recheck.
 pub data Break { earlier: Int?, later: Int }
@@ -21,11 +100,11 @@ pub fn breaks(runs: [ItemRun]) -> List<Break> {
     }
 
     first = runs[start].first
-    if first.kind != :one_of_several and first.number > 1 {
+    if first.kind.starts_at_one and first.number > 1 {
       found.push(Break { earlier: none, later: runs[start].at })
     }
 
-    if first.kind == :one_of_many { found.append(after_short_items(runs[start..at + 1])) }
+    if first.kind.is_uniform { found.append(after_short_items(runs[start..at + 1])) }
     start = at + 1
   }
 

@@ -1,4 +1,5 @@
 // Finds the ways to read a page number out of one filename.
+import ./items { Item }
 import ./order { File }
 import ./roman { Roman }
 
@@ -65,14 +66,6 @@ pub fn Series.names_a_section(self) -> Bool {
 pub fn Series.names_a_division(self) -> Bool {
   @words.last() is some(word) and division_labels.has(word)
 }
-
-// A number that counts upward as pages do, but counts things with pages of their own.
-pub data Item { kind: ItemKind, number: PageNumber }
-
-pub type ItemKind =
-  | volume          // It follows the page, as in 001_vol3.
-  | one_of_many     // As in deed9_p1, where the deeds far outnumber the pages of the longest
-  | one_of_several  // The same, where they only far outnumber the pages of most
 
 // A name, with one of its numbers taken as the page.
 pub data Reading {
@@ -378,12 +371,6 @@ fn roman_with_side(word: Str) -> Numeral? {
   if roman.parse(word) is some(number) { return Numeral { numerals: :roman, number } }
   stem = try (word.strip_suffix("r") else word.strip_suffix("v"))
   Numeral { numerals: :roman, number: try roman.parse(stem), side: side_named(word[stem.size..]) }
-}
-
-// Items can only divide a series if each of its files is in one.
-pub fn settle_items(edit series: [Reading]) {
-  if series.all(reading => reading.item is not none) { return }
-  for edit reading in series { reading.item = none }
 }
 
 // Finds the sides that only the other names in the series can show.

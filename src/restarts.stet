@@ -1,5 +1,6 @@
 // Finds where the numbering starts over within one series. Left as one run, two sections would fill
 // each other's gaps.
+import ./items
 import ./names { PageNumber, Reading }
 import ./rescans { Member }
 import ./takes
@@ -15,16 +16,11 @@ data Style { prefix: List<u8>, tail: List<Text>, extension: Text, has_side: Bool
 
 // Takes the unmarked files of a series, and returns those of each of its runs.
 pub fn split(unmarked: [Reading]) -> List<List<Member>> {
-  // Just a few items may be chapters or minutes, and carry on from each other.
-  unmarked
-    .group_by(reading => if reading.item?.kind == :one_of_several { none } else { reading.item })
-    .values()
-    .flat_map(item => split_by_section(item))
-    .flat_map(stretch => {
-      var runs = split_by_style(rescans.find_further_shots(stretch))
-      rescans.find_late_takes(edit runs)
-      runs
-    })
+  items.separate(unmarked).flat_map(item => split_by_section(item)).flat_map(stretch => {
+    var runs = split_by_style(rescans.find_further_shots(stretch))
+    rescans.find_late_takes(edit runs)
+    runs
+  })
 }
 
 // The files that have the same numbers before their page numbers.
@@ -137,12 +133,12 @@ fn all_start_over(sections: [Section]) -> Bool {
 
   starting = sections.count(section => section.first <= 1)
   starting > max(following, 1)
-    and (sections.any(section => not section.is_one_image()) or are_items(sections))
+    and (sections.any(section => not section.is_one_image()) or are_more_than_shots(sections))
 }
 
 // Whether sections of one page or leaf are something more than a counter's shots. They are if a
 // label says so, or if they're folders that hold both sides.
-fn are_items(sections: [Section]) -> Bool {
+fn are_more_than_shots(sections: [Section]) -> Bool {
   has_leaves = sections.any(section => section.has_several_places())
   for at in 1..sections.size {
     is_new_folder = sections[at - 1].readings[0].folder() != sections[at].readings[0].folder()

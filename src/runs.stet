@@ -1,6 +1,7 @@
 // Works out the numbering runs in a batch.
 import ./counters { Counter }
 import ./gaps { Scan }
+import ./items
 import ./names { Numerals, Reading, Reason, Side, Surroundings }
 import ./numerals
 import ./order { File }
@@ -53,7 +54,7 @@ fn propose(files: [File]) -> Layout {
   var layout = Layout { runs: [], unplaced: batch.unreadable }
   for edit series in batch.series {
     names.find_sides(edit series)
-    names.settle_items(edit series)
+    items.settle(edit series)
     if is_numbering(series) {
       layout.add_series(series)
     } else {

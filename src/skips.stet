@@ -171,18 +171,17 @@ pub fn between(runs: [Extent]) -> List<Break> {
   breaks.keys()
 }
 
-// Whether a section's number skips, while every other number before the page stays the same. The
-// number of one of many items may change too.
+// Whether a section's number skips, while every other number before the page stays the same.
 fn skips_a_section(earlier: Reading, later: Reading) -> Bool {
   (from, to) = (section_of(earlier), section_of(later))
-  has_items = earlier.item?.kind == :one_of_many
   for at, low in from {
     high = to.get(at) else break
     if high == low { continue }
     if high - low <= 1 { return false }
     return at >= earlier.section.size
       or (earlier.other_labels()[at] == :section
-        and (has_items or earlier.section[at + 1..] == later.section[at + 1..]))
+        and (items.change_with_section(earlier)
+          or earlier.section[at + 1..] == later.section[at + 1..]))
   }
 
   false
