@@ -9,8 +9,8 @@
 // that draw the runs, and the last three need a finished run.
 import ./endings
 import ./names { Place, Reading }
+import ./shapes
 import ./sides
-import ./spreads
 import ./takes
 
 const max_overlap = 2  // An operator who comes back to a book may shoot the last leaf again.
@@ -134,7 +134,7 @@ fn find_possible_shots(edit members: [Member]) {
   shots = Set.of(members.filter_map(member => {
     reading = member.reading
     if reading.is_marked() or reading.is_spread() { return none }
-    (reading.number, spreads.hyphen_number(reading) else 1)
+    (reading.number, shapes.hyphen_number(reading) else 1)
   }))
 
   for edit member in members {

@@ -1,4 +1,5 @@
 // Works out the numbering runs in a batch.
+import ./choice
 import ./counters { Counter }
 import ./gaps { Scan }
 import ./items
@@ -94,7 +95,7 @@ fn read_batch(files: [File], title_words: [Text]) -> Batch {
     options.push(readings)
   }
 
-  pages = spreads.choose(numerals.settle(options))
+  pages = choice.choose(spreads.settle(numerals.settle(options)))
   Batch { series: pages.group_by(reading => reading.series).values(), unreadable }
 }
 
