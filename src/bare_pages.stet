@@ -1,6 +1,7 @@
 // Finds the page numbers that have no label, but show themselves by starting over before a
 // scanner's unbroken counter, as in 1_01 2_02 1_03.
 import ./names { Reading, Series }
+import ./numbering
 
 // A reading, and a later number in its name that may be the counter's.
 data Shot { reading: read Reading, count: Int }
@@ -86,7 +87,7 @@ fn counts_up_and_starts_over(shots: [Shot]) -> Bool {
 type Step = rises | starts_over | stays_at_one | other
 
 fn step(earlier: Reading, later: Reading) -> Step {
-  if names.is_step_up(earlier.last_place(), later.place()) { return :rises }
+  if numbering.is_step_up(earlier.last_place(), later.place()) { return :rises }
   if later.number != 1 { return :other }
   is_same_section = earlier.series == later.series and earlier.section == later.section
   if is_same_section and earlier.number == 1 { :stays_at_one } else { :starts_over }

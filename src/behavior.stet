@@ -1,6 +1,7 @@
 // Measures how each number in the names behaves across the batch, to show which is the page.
 import ./counters
 import ./names { PageNumber, Place, Reading, Series }
+import ./numbering
 
 pub data Behavior {
   distinct_numbers: Size,
@@ -43,7 +44,7 @@ fn behavior_of(readings: [Reading]) -> Behavior {
   Behavior {
     // Without a label, a pair such as 1914-1915 doesn't vary just by having two numbers.
     distinct_numbers: if readings[0].series.is_labeled() {
-      names.pages_of(readings).size
+      numbering.pages_of(readings).size
     } else {
       numbers.size
     },
@@ -53,15 +54,15 @@ fn behavior_of(readings: [Reading]) -> Behavior {
     keeps_up_with_counter: steps_up(shots) * 3 > shots.size
       and has_unmarked
       and counters.find(unmarked) is not none,
-    section_sizes: sections.map(section => names.count_numbers(section)).sorted(),
+    section_sizes: sections.map(section => numbering.count_numbers(section)).sorted(),
     mostly_starts_over: sections.count(section => section.any(each => each.number <= 1)) * 2
       > sections.size,
-    total: sections.sum(section => names.count_numbers(section)),
+    total: sections.sum(section => numbering.count_numbers(section)),
     is_like_counter: numbers[numbers.size - 1] - numbers[0] + 1 == numbers.size
       and Set.of(readings.map(reading => (reading.section, reading.number))).size == numbers.size,
     has_both_sides: has_side(readings, "r", "recto") and has_side(readings, "v", "verso"),
     has_spreads: unmarked.any(reading => reading.is_spread())
-      and names.count_numbers(unmarked) * 4 > unmarked.size * 3,
+      and numbering.count_numbers(unmarked) * 4 > unmarked.size * 3,
   }
 }
 
@@ -69,7 +70,7 @@ fn behavior_of(readings: [Reading]) -> Behavior {
 fn are_roman_pages(readings: [Reading]) -> Bool {
   readings[0].series.numerals == :roman
     and readings.size > 1
-    and names.count_numbers(readings) * 4 > readings.size * 3
+    and numbering.count_numbers(readings) * 4 > readings.size * 3
     and readings.any(reading => reading.digits.size > 1)
 }
 
@@ -85,7 +86,7 @@ fn steps_up(places: [(List<Int>, Place, Place)]) -> Int {
   for at in 1..places.size {
     (_, _, earlier) = places[at - 1]
     (_, later, _) = places[at]
-    if names.is_step_up(earlier, later) { count += 1 }
+    if numbering.is_step_up(earlier, later) { count += 1 }
   }
 
   count

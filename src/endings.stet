@@ -1,5 +1,6 @@
 // Finds the endings that are odd in a run, as those of p12b and p12_plate are among names like p12.
 import ./names { Reading, Side }
+import ./numbering
 import ./takes
 
 data Ending { side: Side?, words: List<Text> }
@@ -29,9 +30,9 @@ fn odd_endings(groups: Map<Ending, List<Reading>>) -> Set<Ending> {
       .filter(entry => not odd.has(entry.key))
       .max_by(entry => { (entry.value.size, -entry.key.words.size) })
     else return odd
-  usual_numbers = names.pages_of(usual.value)
+  usual_numbers = numbering.pages_of(usual.value)
   for ending, group in groups {
-    repeats_a_page = names.pages_of(group).any(page => usual_numbers.has(page))
+    repeats_a_page = numbering.pages_of(group).any(page => usual_numbers.has(page))
     if ending != usual.key and (is_rare(group, usual.value) or repeats_a_page) { odd.add(ending) }
   }
 

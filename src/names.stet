@@ -5,8 +5,6 @@ import ./roman { Roman }
 
 const max_number = 999_999_999_999_999_999  // Longer strings of digits are read as words.
 
-const max_step = 3  // Numbers still count upward if a leaf is lost here and there.
-
 const max_path_bytes = 4096  // Linux's PATH_MAX
 
 const image_extensions: List<Text> = [
@@ -104,9 +102,6 @@ pub fn Reading.place(self) -> Place { (@number, @side == :back) }
 
 pub fn Reading.last_place(self) -> Place { (@last_page(), @side == :back) }
 
-// Whether pages that count upward could go from the one place to the other.
-pub fn is_step_up(from: Place, to: Place) -> Bool { from < to and to.0 - from.0 <= max_step }
-
 // All that a name has on either side of its page number, as it's written.
 pub data Surroundings { before: Text, after: Text }
 
@@ -200,15 +195,6 @@ pub fn Reading.tail_without_side(self) -> List<Text> {
 // Puts # for each number, since a date, a time or a counter changes from name to name.
 pub fn pattern_of(tail: [Text]) -> List<Text> {
   tail.map(word => if word[0].is_digit() { "#" } else { word })
-}
-
-// A spread has one number here, though it has two pages.
-pub fn count_numbers(readings: [Reading]) -> Size {
-  Set.of(readings.map(reading => reading.number)).size
-}
-
-pub fn pages_of(readings: [Reading]) -> Set<PageNumber> {
-  Set.of(readings.flat_map(reading => reading.pages()))
 }
 
 // A stretch of letters or of digits, in lower case.
@@ -371,56 +357,6 @@ fn roman_with_side(word: Str) -> Numeral? {
   if roman.parse(word) is some(number) { return Numeral { numerals: :roman, number } }
   stem = try (word.strip_suffix("r") else word.strip_suffix("v"))
   Numeral { numerals: :roman, number: try roman.parse(stem), side: side_named(word[stem.size..]) }
-}
-
-// Finds the sides that only the other names in the series can show.
-pub fn find_sides(edit series: [Reading]) {
-  find_roman_backs(edit series)
-  find_numbered_sides(edit series)
-}
-
-// Beside "ir", "iv" is the back of leaf i and not the number 4. That doesn't go for a section that
-// has pages such as "iii", and no such fronts of its own.
-fn find_roman_backs(edit series: [Reading]) {
-  if series[0].series.numerals != :roman { return }
-  with_fronts = sections_where(series, reading => reading.digits.ends_with("r"))
-  with_pages =
-    sections_where(series, reading => reading.side is none and not reading.digits.ends_with("v"))
-  if with_fronts.is_empty() { return }
-
-  for edit reading in series {
-    is_among_pages = with_pages.has(reading.section) and not with_fronts.has(reading.section)
-    if reading.side is not none or reading.is_spread() or is_among_pages { continue }
-    numeral = roman.text(Roman(reading.number))
-    if numeral.strip_suffix("v") is some(stem) and roman.parse(stem) is some(leaf) {
-      reading.number = leaf
-      reading.side = :back
-    }
-  }
-}
-
-fn sections_where(series: [Reading], holds: fn(Reading) -> Bool) -> Set<List<Int>> {
-  Set.of(series.filter(reading => holds(reading)).map(reading => reading.section))
-}
-
-// Beside 12_r2, the v in 12_v2 is a side and not a version.
-fn find_numbered_sides(edit series: [Reading]) {
-  if not has_numbered_sides(series) { return }
-  for edit reading in series { reading.side = reading.side else numbered_side(reading) }
-}
-
-pub fn has_numbered_sides(series: [Reading]) -> Bool {
-  sides = series.filter_map(reading => numbered_side(reading))
-  sides.has(:front) and sides.has(:back)
-}
-
-// With a number, these letters are more likely a paper size or an aperture, as in A4 and f8.
-pub fn numbered_side(reading: Reading) -> Side? {
-  if reading.side is not none { return none }
-  reading.tail
-    .filter(word => word is not "a" | "b" | "f")
-    .filter_map(word => side_named(word))
-    .first()
 }
 
 pub table side_named(word: Str) -> Side? {

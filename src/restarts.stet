@@ -2,6 +2,7 @@
 // each other's gaps.
 import ./items
 import ./names { PageNumber, Reading }
+import ./numbering
 import ./rescans { Member }
 import ./takes
 
@@ -103,7 +104,7 @@ fn exact_cuts(before: Section, rest: [Section]) -> List<(Section, Section)> {
 
     at = section.readings.partition_point(reading => reading.number <= earlier.last)
     (lower, higher) = (Section(section.readings[..at]), Section(section.readings[at..]))
-    is_unbroken = names.pages_of(lower.readings).size == lower.last
+    is_unbroken = numbering.pages_of(lower.readings).size == lower.last
     if not (is_unbroken and carries_straight_on(earlier, higher)) { break }
     cuts.push((higher, lower))
   }

@@ -4,6 +4,7 @@ import ./counters { Counter }
 import ./gaps { Scan }
 import ./items
 import ./names { Numerals, Reading, Reason, Side, Surroundings }
+import ./numbering
 import ./numerals
 import ./order { File }
 import ./rescans { Member }
@@ -54,7 +55,7 @@ fn propose(files: [File]) -> Layout {
 
   var layout = Layout { runs: [], unplaced: batch.unreadable }
   for edit series in batch.series {
-    names.find_sides(edit series)
+    sides.settle(edit series)
     items.settle(edit series)
     if is_numbering(series) {
       layout.add_series(series)
@@ -100,7 +101,7 @@ fn read_batch(files: [File], title_words: [Text]) -> Batch {
 }
 
 fn is_numbering(series: [Reading]) -> Bool {
-  varies = names.count_numbers(series) > 1
+  varies = numbering.count_numbers(series) > 1
   match series[0].series.numerals {
     // A number that never changes, as in map_1890.tif, is only a page if it's labeled as one.
     :arabic => varies or series[0].series.is_labeled()

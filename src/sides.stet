@@ -1,9 +1,62 @@
-// Decides whether a run numbers its pages or its leaves.
+// Finds the sides that one name can't show by itself, and decides whether a run numbers its pages
+// or its leaves.
 import ./gaps { Position }
 import ./names { PageNumber, Place, Reading, Side }
+import ./numbering
+import ./roman { Roman }
 
 // With fewer numbers than this, every leaf could have lost a side by chance.
-const min_numbered_sides = 4
+const min_own_numbers = 4
+
+// Finds the sides that only the other names in the series can show.
+pub fn settle(edit series: [Reading]) {
+  find_roman_backs(edit series)
+  find_numbered_sides(edit series)
+}
+
+// Beside "ir", "iv" is the back of leaf i and not the number 4. That doesn't go for a section that
+// has pages such as "iii", and no such fronts of its own.
+fn find_roman_backs(edit series: [Reading]) {
+  if series[0].series.numerals != :roman { return }
+  with_fronts = sections_where(series, reading => reading.digits.ends_with("r"))
+  with_pages =
+    sections_where(series, reading => reading.side is none and not reading.digits.ends_with("v"))
+  if with_fronts.is_empty() { return }
+
+  for edit reading in series {
+    is_among_pages = with_pages.has(reading.section) and not with_fronts.has(reading.section)
+    if reading.side is not none or reading.is_spread() or is_among_pages { continue }
+    numeral = roman.text(Roman(reading.number))
+    if numeral.strip_suffix("v") is some(stem) and roman.parse(stem) is some(leaf) {
+      reading.number = leaf
+      reading.side = :back
+    }
+  }
+}
+
+fn sections_where(series: [Reading], holds: fn(Reading) -> Bool) -> Set<List<Int>> {
+  Set.of(series.filter(reading => holds(reading)).map(reading => reading.section))
+}
+
+// Beside 12_r2, the v in 12_v2 is a side and not a version.
+fn find_numbered_sides(edit series: [Reading]) {
+  if not has_numbered_sides(series) { return }
+  for edit reading in series { reading.side = reading.side else numbered_side(reading) }
+}
+
+pub fn has_numbered_sides(series: [Reading]) -> Bool {
+  sides = series.filter_map(reading => numbered_side(reading))
+  sides.has(:front) and sides.has(:back)
+}
+
+// With a number, these letters are more likely a paper size or an aperture, as in A4 and f8.
+pub fn numbered_side(reading: Reading) -> Side? {
+  if reading.side is not none { return none }
+  reading.tail
+    .filter(word => word is not "a" | "b" | "f")
+    .filter_map(word => names.side_named(word))
+    .first()
+}
 
 pub type Unit =
   | page
@@ -12,7 +65,7 @@ pub type Unit =
 
 pub fn unit_of(originals: [Reading]) -> Unit {
   with_sides = originals.filter(reading => reading.side is not none)
-  most_have_sides = names.count_numbers(with_sides) * 2 > names.pages_of(originals).size
+  most_have_sides = numbering.count_numbers(with_sides) * 2 > numbering.pages_of(originals).size
   if not most_have_sides and not marks_only_versos(with_sides) { return :page }
   if have_own_numbers(with_sides.map(reading => reading.place())) { return :page }
 
@@ -25,7 +78,7 @@ pub fn unit_of(originals: [Reading]) -> Unit {
 // just a few marks are only believed if they say "verso".
 fn marks_only_versos(with_sides: [Reading]) -> Bool {
   versos = with_sides.filter(reading => reading.tail.last() is some(word) and word is "v" | "verso")
-  names.count_numbers(versos) > 1 and with_sides.all(reading => reading.side == :back)
+  numbering.count_numbers(versos) > 1 and with_sides.all(reading => reading.side == :back)
 }
 
 // In 1r 2v 3r 4v, each side has a number of its own. Takes the places of the names that have a
@@ -35,7 +88,7 @@ pub fn have_own_numbers(places: [Place]) -> Bool {
   not fronts.is_empty()
     and not backs.is_empty()
     and not fronts.has_any(backs)
-    and fronts.size + backs.size >= min_numbered_sides
+    and fronts.size + backs.size >= min_own_numbers
 }
 
 fn numbers_on(places: [Place], are_backs: Bool) -> Set<PageNumber> {

@@ -4,6 +4,7 @@ import ./choice
 import ./names { Reading, Series }
 import ./overlaps
 import ./shapes { Shape, count_different, hyphen_number, next_number, shape_of }
+import ./sides
 
 // Takes the possible readings of each file, from left to right. Where a spread shows which is the
 // page, just that one is kept.
@@ -120,7 +121,7 @@ fn Naming.new(readings: [Reading], candidates: [Reading]) -> Naming {
     has_versos: others.any(
       reading => reading.side is not none and reading.tail.first() is some("r" | "v")
     ),
-    has_numbered_sides: names.has_numbered_sides(readings),
+    has_numbered_sides: sides.has_numbered_sides(readings),
   }
 }
 
@@ -132,7 +133,7 @@ fn Naming.rules_out(self, candidate: Reading) -> Bool {
   has_own_shot = hyphen_number(candidate) is not none and @shapes.has(shape_of(candidate))
   ((fits_shots or @counted.has(candidate.file.rank)) and not has_own_shot)
     or (@has_versos and candidate.second_digits == "v")
-    or (@has_numbered_sides and names.numbered_side(candidate) is not none)
+    or (@has_numbered_sides and sides.numbered_side(candidate) is not none)
 }
 
 // The names that can't be spreads, by what they suggest about a candidate such as 4-5.

@@ -1,5 +1,6 @@
 // Tells a rescan word in a book's own title, as in copy_book/p1, from one that marks a rescan.
 import ./names { Reading }
+import ./numbering
 
 // A series that has no originals, but more pages than the batch has originals, is the book itself.
 // Returns its commonest rescan word, as many times as the title has it. The names then have to be
@@ -10,8 +11,8 @@ pub fn find_words(all_series: [List<Reading>]) -> List<Text>? {
   })
 
   marked = all_series.filter(series => series.all(reading => reading.is_marked()))
-  book = try marked.max_by(series => names.pages_of(series).size)
-  if names.pages_of(book).size <= original_count { return none }
+  book = try marked.max_by(series => numbering.pages_of(series).size)
+  if numbering.pages_of(book).size <= original_count { return none }
 
   // For each word, how often it's in each of the names that have it
   var counts = Map<Text, List<Size>>()
