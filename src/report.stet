@@ -106,16 +106,16 @@ pub fn Report.text(self) -> Text {
   placed = @file_count - @unplaced.size
   "{@file_count.with_noun("file", "files")}: {placed.with_commas()} in {@run_count.with_noun("run", "runs")}, "
     + "{@unplaced.size.with_commas()} unplaced. {@missing.size.with_noun("gap", "gaps")} found.\n"
-    + section("Missing:", @missing)
-    + section("Doubtful:", @doubtful)
-    + section("Unplaced:", @unplaced)
-    + section("{end_warning}\nCheck in the book what comes after:", @ends)
-    + section("Runs:", @runs)
-    + section("Scanned more than once, and counted once:", @repeats)
-    + section("Leading zeros put these out of order, so they were read by number:", @misorders)
+    + paragraph("Missing:", @missing)
+    + paragraph("Doubtful:", @doubtful)
+    + paragraph("Unplaced:", @unplaced)
+    + paragraph("{end_warning}\nCheck in the book what comes after:", @ends)
+    + paragraph("Runs:", @runs)
+    + paragraph("Scanned more than once, and counted once:", @repeats)
+    + paragraph("Leading zeros put these out of order, so they were read by number:", @misorders)
 }
 
-fn section(heading: Str, lines: [Text]) -> Text {
+fn paragraph(heading: Str, lines: [Text]) -> Text {
   claim every line in lines { result.contains(item(line)) }
   claim if not lines.is_empty() { result.contains(heading) }
 

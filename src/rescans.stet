@@ -6,7 +6,7 @@
 //
 // Six passes find the roles, in the order that they have here. Each takes the earlier ones' rescans
 // for granted, and none turns a rescan back into an original. The first three go with the steps
-// that draw the runs, and the last three need a finished run.
+// of `runs.draw_runs`, and the last three need a finished run.
 import ./endings
 import ./names { Place, Reading }
 import ./shapes

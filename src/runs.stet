@@ -13,6 +13,7 @@ import ./roman { Roman }
 import ./sides { Unit }
 import ./skips { Extent, Placed, Skip }
 import ./spreads
+import ./styles
 import ./titles
 import ./zeros { Misorder }
 
@@ -113,7 +114,7 @@ fn is_numbering(series: [Reading]) -> Bool {
 // The runs are drawn from the unmarked files alone, so that a marked rescan can't start, split or
 // join one.
 fn Layout.add_series(edit self, series: [Reading]) {
-  groups = restarts.split(series.filter(reading => not reading.is_marked()))
+  groups = draw_runs(series.filter(reading => not reading.is_marked()))
   group_counters = groups.map(group => counters.find(rescans.originals(group)))
   var with_rescans = copy groups
   for rescan in series.filter(reading => reading.is_marked()) {
@@ -125,6 +126,15 @@ fn Layout.add_series(edit self, series: [Reading]) {
   }
 
   for group in take with_rescans { @add_run(group) }
+}
+
+// Splits the files by item, then by the numbers before their pages, and then by style.
+fn draw_runs(unmarked: [Reading]) -> List<List<Member>> {
+  items.separate(unmarked).flat_map(item => restarts.split(item)).flat_map(stretch => {
+    var runs = styles.split(rescans.find_further_shots(stretch))
+    rescans.find_late_takes(edit runs)
+    runs
+  })
 }
 
 // A marked rescan goes with the file in its section whose name is most like its own.
