@@ -2,6 +2,11 @@
 import ./counters
 import ./names { PageNumber, Place, Reading, Series }
 import ./numbering
+import ./shares
+
+// A page keeps up with a counter if it takes fewer shots than this to rise, on average. That still
+// holds if every page was shot twice.
+const shots_per_step = 3
 
 pub data Behavior {
   distinct_numbers: Size,
@@ -41,6 +46,7 @@ fn behavior_of(readings: [Reading]) -> Behavior {
     .sorted()
   numbers = Set.of(readings.map(reading => reading.number)).keys().sorted()
   sections = unmarked.group_by(reading => reading.section).values()
+  starting_count = sections.count(section => section.any(each => each.number <= 1))
   Behavior {
     // Without a label, a pair such as 1914-1915 doesn't vary just by having two numbers.
     distinct_numbers: if readings[0].series.is_labeled() {
@@ -49,28 +55,30 @@ fn behavior_of(readings: [Reading]) -> Behavior {
       numbers.size
     },
     lowest: numbers[0],
-    counts_upward: steps_up(places) * 2 > places.size or are_roman_pages(unmarked),
-    // This still holds if every page was shot twice.
-    keeps_up_with_counter: steps_up(shots) * 3 > shots.size
+    counts_upward: shares.is_over_half(steps_up(places), places.size) or are_roman_pages(unmarked),
+    keeps_up_with_counter: steps_up(shots) * shots_per_step > shots.size
       and has_unmarked
       and counters.find(unmarked) is not none,
     section_sizes: sections.map(section => numbering.count_numbers(section)).sorted(),
-    mostly_starts_over: sections.count(section => section.any(each => each.number <= 1)) * 2
-      > sections.size,
+    mostly_starts_over: shares.is_over_half(starting_count, sections.size),
     total: sections.sum(section => numbering.count_numbers(section)),
     is_like_counter: numbers[numbers.size - 1] - numbers[0] + 1 == numbers.size
       and Set.of(readings.map(reading => (reading.section, reading.number))).size == numbers.size,
     has_both_sides: has_side(readings, "r", "recto") and has_side(readings, "v", "verso"),
     has_spreads: unmarked.any(reading => reading.is_spread())
-      and numbering.count_numbers(unmarked) * 4 > unmarked.size * 3,
+      and are_nearly_all_different(unmarked),
   }
+}
+
+fn are_nearly_all_different(readings: [Reading]) -> Bool {
+  shares.is_nearly_all(numbering.count_numbers(readings), readings.size)
 }
 
 // Numerals that are nearly all different are pages, however far apart, unless they may be letters.
 fn are_roman_pages(readings: [Reading]) -> Bool {
   readings[0].series.numerals == :roman
     and readings.size > 1
-    and numbering.count_numbers(readings) * 4 > readings.size * 3
+    and are_nearly_all_different(readings)
     and readings.any(reading => reading.digits.size > 1)
 }
 
@@ -80,7 +88,7 @@ fn has_side(readings: [Reading], letter: Str, word: Str) -> Bool {
   })
 }
 
-// Each item has the numbers that order a file, and then its first and last places.
+// Each entry has the numbers that order a file, and then its first and last places.
 fn steps_up(places: [(List<Int>, Place, Place)]) -> Int {
   var count = 0
   for at in 1..places.size {
@@ -92,16 +100,21 @@ fn steps_up(places: [(List<Int>, Place, Place)]) -> Int {
   count
 }
 
-// Counts the sections in which it has more values than this.
-pub fn Behavior.sections_over(self, size: Int) -> Int {
-  @section_sizes.size - @section_sizes.partition_point(each => each <= size)
+pub fn Behavior.varies_in_a_section(self) -> Bool {
+  @section_sizes.last() is some(longest) and longest > 1
 }
 
-// Whether this counts the shots of those pages. It does if it has just a few more numbers than they
-// have, since a chapter's number would have far fewer.
+// Counts the sections in which it has several values, but those are far outnumbered by this many.
+pub fn Behavior.short_sections(self, many: Int) -> Int {
+  several = @section_sizes[@section_sizes.partition_point(size => size <= 1)..]
+  several.partition_point(size => shares.far_outnumbers(many, size))
+}
+
+// Whether this counts the shots of those pages. It does if they have nearly as many numbers as it
+// has, since a chapter's number would have far fewer.
 pub fn Behavior.counts_shots_of(self, page: Behavior) -> Bool {
   @is_like_counter
     and page.lowest <= @lowest
     and page.distinct_numbers < @distinct_numbers
-    and page.distinct_numbers * 4 > @distinct_numbers * 3
+    and shares.is_nearly_all(page.distinct_numbers, @distinct_numbers)
 }

@@ -4,6 +4,7 @@ import ./bare_pages
 import ./behavior { Behaviors }
 import ./items
 import ./names { Reading, Series }
+import ./shares
 import ./takes
 
 // Takes the possible readings of each file, from left to right, and returns one for each file.
@@ -45,17 +46,22 @@ fn page_before(rival: Reading, readings: [Reading], behaviors: Behaviors) -> Rea
   is_named = takes.are_counted_by(rival.series) or rival.series.names_a_division()
 
   // After a counter, each section has just one value.
-  if not is_named or later.sections_over(1) == 0 { return none }
+  if not is_named or not later.varies_in_a_section() { return none }
 
   readings.last_where(reading => {
     earlier = behaviors[reading.series]
 
     // In map3_part2, the part may well be the page.
-    margin = if reading.follows_a_word() { 3 } else { 1 }
+    has_enough_values = if reading.follows_a_word() {
+      shares.far_outnumbers(earlier.distinct_numbers, later.distinct_numbers)
+    } else {
+      earlier.distinct_numbers >= later.distinct_numbers
+    }
+
     reading.start() < rival.start()
       and not (reading.series.names_a_section() or takes.are_counted_by(reading.series))
       and earlier.counts_upward
-      and earlier.distinct_numbers >= later.distinct_numbers * margin
+      and has_enough_values
   })
 }
 
@@ -65,7 +71,7 @@ fn best(readings: [Reading], behaviors: Behaviors, starting_over: Set<Series>) -
 
   // A label or a side is believed unless its number hardly varies, as when p2_041.tif is in part 2.
   for at, each in reverse seen {
-    varies = each.distinct_numbers > 1 and each.distinct_numbers * 3 > most
+    varies = each.distinct_numbers > 1 and not shares.far_outnumbers(most, each.distinct_numbers)
     is_named = readings[at].series.is_labeled() or each.has_both_sides
     if is_named and (varies or each.keeps_up_with_counter) { return at }
   }

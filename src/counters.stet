@@ -1,5 +1,6 @@
 // Follows a scanner's counter, which gives every shot a number of its own, even a rescan.
 import ./names { PageNumber, Reading }
+import ./shares
 
 const min_shots = 3  // Two numbers that differ are as likely to be two volumes.
 
@@ -14,7 +15,7 @@ pub fn find(originals: [Reading]) -> Counter? {
   pages = originals.flat_map(reading => reading.pages()).sorted()
   for at in 0..others[0].size {
     shots = Set.of(others.filter_map(numbers => numbers.get(at))).keys().sorted()
-    if shots.size * 4 > originals.size * 3 {
+    if shares.is_nearly_all(shots.size, originals.size) {
       return Counter {
         at,
         first_shot: shots[0],

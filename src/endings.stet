@@ -1,6 +1,7 @@
 // Finds the endings that are odd in a run, as those of p12b and p12_plate are among names like p12.
 import ./names { Reading, Side }
 import ./numbering
+import ./shares
 import ./takes
 
 data Ending { side: Side?, words: List<Text> }
@@ -9,7 +10,8 @@ pub type Odd { endings: Set<Ending>, has_takes: Bool }
 
 // Takes the originals of a run, or of one side of its leaves.
 pub fn find_odd(originals: [Reading]) -> Odd {
-  has_takes = originals.count(reading => takes.is_first(reading)) * 2 > originals.size
+  first_takes = originals.count(reading => takes.is_first(reading))
+  has_takes = shares.is_over_half(first_takes, originals.size)
   groups = originals.group_by(reading => ending_of(reading, has_takes))
   Odd { endings: odd_endings(groups), has_takes }
 }
@@ -39,7 +41,9 @@ fn odd_endings(groups: Map<Ending, List<Reading>>) -> Set<Ending> {
   odd
 }
 
-fn is_rare(group: [Reading], beside: [Reading]) -> Bool { group.size * 2 <= beside.size }
+fn is_rare(group: [Reading], beside: [Reading]) -> Bool {
+  not shares.is_over_half(group.size, beside.size)
+}
 
 fn Ending.adds_a_word_to(self, plain: Ending) -> Bool {
   @words.get(plain.words.size) is some(added)

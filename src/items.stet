@@ -3,6 +3,7 @@
 import ./behavior { Behaviors }
 import ./names { PageNumber, Place, Reading }
 import ./rescans { Member }
+import ./shares
 
 pub data Item { kind: Kind, number: PageNumber }
 
@@ -52,16 +53,15 @@ pub fn in_short_item(readings: [Reading], best: Size, behaviors: Behaviors) -> R
   Reading { ..seeming, item: Item { kind: :mostly_short, number: item.number } }
 }
 
-// Whether at least half the items have over one page, and at most a third as many as there are
-// items.
+// Whether at least half the items have over one page, and the items far outnumber those pages.
 fn counts_short_items(item: Reading, page: Reading, behaviors: Behaviors) -> Bool {
   if item.series.is_labeled() or not page.series.is_labeled() { return false }
   items = behaviors[item.series]
   pages = behaviors[page.series]
-  short_count = pages.sections_over(1) - pages.sections_over(items.total / 3)
+  item_count = max(items.total, pages.section_sizes.size)
   pages.mostly_starts_over
     and not items.has_both_sides
-    and short_count * 2 >= max(items.total, pages.section_sizes.size)
+    and shares.is_at_least_half(pages.short_sections(items.total), item_count)
 }
 
 // Items can only divide a series if each of its files is in one.
@@ -126,7 +126,7 @@ fn after_short_items(runs: [ItemRun]) -> List<Break> {
   var found = List<Break>()
   for form, having in holders {
     last = having[having.size - 1]
-    if having.size * 2 <= last + 1 { continue }
+    if not shares.is_over_half(having.size, last + 1) { continue }
     for at in 0..last {
       if items[at].lacks_without_gap(form) {
         found.push(Break { earlier: items[at].last_run, later: items[at + 1].first_run })

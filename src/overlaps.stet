@@ -8,6 +8,7 @@
 //   are otherwise the same, and most of those have to overlap.
 import ./names { Reading }
 import ./shapes { Shape, count_different, shape_of }
+import ./shares
 
 // Counts the candidates that overlap another in their section, as 1-2 does beside 2-3, or begin as
 // one of the other pairs does, as 1-2 does beside 1-3.
@@ -34,7 +35,8 @@ pub fn find_counted(readings: [Reading]) -> List<Reading> {
   pairs.group_by(pair => pair.labeled_section()).values().flat_map(found => {
     kinds = Set.of(found.map(pair => kind_of(pair)))
     alike = unmarked[found[0].labeled_section()].count(each => kinds.has(kind_of(each)))
-    if found.count(pair => not pair.is_marked()) * 2 > alike { found } else { [] }
+    agreeing = found.count(pair => not pair.is_marked())
+    if shares.is_over_half(agreeing, alike) { found } else { [] }
   })
 }
 
@@ -50,8 +52,8 @@ fn overlapping_pairs(section: [Reading]) -> List<Reading> {
   groups
     .filter(alike => {
       adds_to_ending = alike[0].tail.first_items(largest[0].tail.size) == largest[0].tail
-      mostly_overlap(alike)
-        or (adds_to_ending and (alike[0].is_marked() or alike.size * 2 < largest.size))
+      are_rescans = alike[0].is_marked() or not shares.is_at_least_half(alike.size, largest.size)
+      mostly_overlap(alike) or (adds_to_ending and are_rescans)
     })
     .flat_map(alike => alike.filter(reading => reading.is_spread()))
 }
@@ -65,5 +67,5 @@ fn mostly_overlap(alike: [Reading]) -> Bool {
       and neighbors.any(each => each.may_be_padded_like(pair))
   }))
 
-  count_different(overlapping) * 2 > count_different(alike)
+  shares.is_over_half(count_different(overlapping), count_different(alike))
 }

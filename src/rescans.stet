@@ -10,6 +10,7 @@
 import ./endings
 import ./names { Place, Reading }
 import ./shapes
+import ./shares
 import ./sides
 import ./takes
 
@@ -88,7 +89,8 @@ pub fn find_stand_ins(edit strand: [Member], run: [Member]) {
 
   taken = Set.of(others)
   overlap = own.reversed().find_where(place => not taken.has(place)) else own.size
-  if overlap == 0 and own.count(place => taken.has(place)) * 2 < own.size { return }
+  repeats_run = shares.is_at_least_half(own.count(place => taken.has(place)), own.size)
+  if overlap == 0 and not repeats_run { return }
 
   for edit member in strand {
     // After a long overlap, the run has more likely lost its opening than changed its style.

@@ -4,6 +4,7 @@ import ./gaps { Position }
 import ./names { PageNumber, Place, Reading, Side }
 import ./numbering
 import ./roman { Roman }
+import ./shares
 
 // With fewer numbers than this, every leaf could have lost a side by chance.
 const min_own_numbers = 4
@@ -65,7 +66,8 @@ pub type Unit =
 
 pub fn unit_of(originals: [Reading]) -> Unit {
   with_sides = originals.filter(reading => reading.side is not none)
-  most_have_sides = numbering.count_numbers(with_sides) * 2 > numbering.pages_of(originals).size
+  most_have_sides =
+    shares.is_over_half(numbering.count_numbers(with_sides), numbering.pages_of(originals).size)
   if not most_have_sides and not marks_only_versos(with_sides) { return :page }
   if have_own_numbers(with_sides.map(reading => reading.place())) { return :page }
 

@@ -5,6 +5,7 @@ import ./items { Break, ItemRun }
 import ./names { Reading }
 import ./order { File }
 import ./rescans { Member, Role }
+import ./shares
 
 // There's no file before a number that skips its first values.
 pub data Skip { before: File?, after: File }
@@ -58,7 +59,7 @@ fn mostly_rises_by_one(values: [Int?]) -> Bool {
     if values[at - 1] is some(low) and values[at] is some(high) and high - low == 1 { rises += 1 }
   }
 
-  rises * 2 > values.size - 1
+  shares.is_over_half(rises, values.size - 1)
 }
 
 // The values that some file has, each with how many are below it.

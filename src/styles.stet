@@ -2,13 +2,14 @@
 // files of one style are a strand, which either joins a run or starts its own.
 import ./names { PageNumber }
 import ./rescans { Member }
+import ./shares
 import ./takes
 
 // With more than this, what follows the page is more likely a time of day or an id, and it's chance
 // which files share a strand.
 const max_strands = 8
 
-const max_few_repeats = 9
+const max_few_repeats = 9  // A strand with more pages than this may be a set of copies.
 
 // All that two names in a series can differ by, apart from their numbers, padding and sides.
 data Style { prefix: List<u8>, tail: List<Text>, extension: Text, has_side: Bool }
@@ -118,8 +119,7 @@ fn split_by_pass(alike: [Member]) -> List<List<Member>> {
 // A new section covers most numbers from 1 to its last, and mostly repeats those already taken.
 // Rescans are scattered, and a change of padding brings new numbers.
 fn starts_over(strand: Group, run: Group, first_page: PageNumber) -> Bool {
-  size = strand.pages.size
-  if strand.pages.count(page => run.pages.has(page)) * 2 < size { return false }
+  if not strand.repeats(run) { return false }
   if strand.covers_most_from(1) { return true }
 
   // Copies of a volume that starts late begin where it does. But no section starts over there, so
@@ -136,10 +136,14 @@ fn Group.is_like_rescans_of(self, run: Group) -> Bool {
     ((is_few or are_later_takes) and @members.size < run.members.size)
       or @last_page() > run.last_page()
   } else {
-    is_few and @members.size * 2 <= run.members.size
+    is_few and not shares.is_over_half(@members.size, run.members.size)
   }
 }
 
+fn Group.repeats(self, run: Group) -> Bool {
+  shares.is_at_least_half(@pages.count(page => run.pages.has(page)), @pages.size)
+}
+
 fn Group.covers_most_from(self, first: PageNumber) -> Bool {
-  @pages.all(page => page - first + 1 < @pages.size * 2)
+  @pages.all(page => shares.is_over_half(@pages.size, page - first + 1))
 }
