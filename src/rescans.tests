@@ -1,0 +1,54 @@
+// Rescans, with or without a word that marks them.
+import server/scenarios
+import ./batches { Several, Width, pages }
+import ./main { expect_output }
+import ./report { places }
+
+test "a padded second shot of page 1 doesn't pass for page 2" with scenarios {
+  names = ["p001-002.tif", "p005-002.tif"] + [1, 3, 4, 5, 6].map(page => "p00{page}.tif")
+  stdout = """
+    7 files: 7 in 1 run, 0 unplaced. 0 gaps found.
+
+    Doubtful:
+      page 2: only what may be a rescan or an insert, p001-002.tif
+
+    Pages lost from the end of a run leave no gap, and nor does a whole lost run.
+    Check in the book what comes after:
+      p006.tif (page 6)
+
+    Runs:
+      pages 1 to 6 in 7 files, from p001.tif to p006.tif
+
+    Scanned more than once, and counted once:
+      page 1: p001.tif, p001-002.tif
+      page 5: p005.tif, p005-002.tif
+
+    """
+  expect_output(names, stdout, exit_code: 1)
+}
+
+test "however its shots are padded, a page doesn't stand in for the next" (
+  widths: (Width, Width),
+  page: Several,
+  shots: Several,
+) {
+  stem = "p{page.zero_pad(widths.0)}"
+  names =
+    pages(1, 40).filter(number => number != page + 1).map(number => "p{number.zero_pad(widths.0)}")
+  again = pages(2, shots + 1).map(shot => "{stem}-{shot.zero_pad(widths.1)}")
+  told = places((names + again).join(" "))
+  expect told.size == 1 and told[0].split_in(ascii_set(",:")).first() == "page {page + 1}"
+}
+
+test "a whole book with a reshoots folder has no gap" {
+  book = pages(1, 39).map(page => "p{page.zero_pad(3)}.tif").join(" ")
+  expect places("{book} reshoots/p006.tif reshoots/p022.tif") == []
+}
+
+test "a word that marks a rescan does so in the plural too, wherever it is" {
+  word = each("rescan", "redo", "retake", "Reshoot", "dup", "duplicate") + each("", "s")
+  (head, tail) = each(("{word}/", ""), ("{word}_", ""), ("", "_{word}"))
+  (repeat, lone) = ("{head}p1{tail}", "{head}p4{tail}")
+  expect places("p1 p2 p3 p5 p6 {repeat} {lone}")
+    == ["page 4: only what may be a rescan or an insert, {lone}"]
+}

@@ -1,0 +1,75 @@
+// Sections, copies and rescans whose names differ only in style.
+import server/scenarios
+import ./batches { Copies, EarlyLosses, Several, Start, kept, pages }
+import ./main { expect_output }
+import ./report { report_on }
+import ./wording { gaps_among }
+
+test "thumbnails are a run of their own in a volume that starts at 301" with scenarios {
+  names = [301, 302, 303, 306, 307, 308].map(page => "p{page}.tif")
+    + pages(301, 308).map(page => "p{page}_thumb.jpg")
+  stdout = """
+    14 files: 14 in 2 runs, 0 unplaced. 1 gap found.
+
+    Missing:
+      pages 304 to 305, between p303.tif and p306.tif
+
+    Doubtful:
+      no section fits the run from p301_thumb.jpg to p308_thumb.jpg
+      pages 1 to 300 may be missing before p301_thumb.jpg
+
+    Pages lost from the end of a run leave no gap, and nor does a whole lost run.
+    Check in the book what comes after:
+      p308_thumb.jpg (page 308)
+
+    Runs:
+      pages 301 to 308 in 6 files, from p301.tif to p308.tif, checked against the book
+      pages 301 to 308 in 8 files, from p301_thumb.jpg to p308_thumb.jpg
+
+    """
+  expect_output(names, stdout, exit_code: 1, book: "p#.tif: 301-308\n")
+}
+
+test "wherever a volume starts, a full set of copies hides none of its lost pages" (
+  copies: Copies,
+  start: Start,
+  are_lost: EarlyLosses,
+  is_end_lost: Bool,
+) {
+  end = start + 59
+  masters = kept(start, if is_end_lost { start + 22 } else { end }, are_lost)
+  names =
+    masters.map(page => "p{page}.tif") + pages(start, end).map(page => "p{page}{copies.ending}")
+  report = report_on(names.join(" "))
+  expect report.missing == gaps_among(masters, page => "p{page}.tif")
+  expect report.runs.size == 2
+}
+
+type Repeats = List<Several> where it.size <= 6
+
+test "a few repeats in another style join a volume that starts late" (
+  copies: Copies,
+  start: Start,
+  repeats: Repeats,
+) {
+  names = pages(start + 21, start + 32).map(page => "p{page}.tif")
+    + Set.of(repeats).map(page => "p{start + 20 + page}{copies.ending}")
+  report = report_on(names.join(" "))
+  expect report.missing == [] and report.runs.size == 1
+}
+
+test "repeats of one side of most leaves are still just a few" {
+  leaves = pages(301, 307).map(leaf => "f{leaf}r.tif f{leaf}v.tif").join(" ")
+  expect report_on("{leaves} f302v.jpg f303r.jpg f305v.jpg f307v.jpg").missing == []
+}
+
+test "however many rescans a volume that starts late has, they don't hide its lost last page" (
+  start: Start,
+  skipped: Several,
+) {
+  end = start + 60
+  names = pages(start + 40, end - 1).map(page => "p{page}")
+    + pages(start + 41 + skipped, end).map(page => "p{page}_again")
+  expect report_on(names.join(" ")).doubtful
+    .has("page {end}: only what may be a rescan or an insert, p{end}_again")
+}
