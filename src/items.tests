@@ -1,6 +1,6 @@
 // Batches of many short items, such as deeds and letters.
 import server/scenarios
-import ./batches { Copies, EarlyLosses, Few, Several, kept, pages }
+import ./batches { Copies, EarlyLosses, Few, Several, kept, pages, tiffs }
 import ./main { expect_output }
 import ./report { places, report_on }
 import ./wording { gaps_among, late_start_before, skip_between }
@@ -211,4 +211,57 @@ test "one letter's page is never a repeat of another's" (are_lost: EarlyLosses, 
 
   // By README.md, a skipped letter isn't noticed where a counter changes too.
   expect has_counter or report.is_clean() == (letters.size == 12)
+}
+
+test "a skip among files that count as one page is doubtful" with scenarios {
+  names = tiffs("deed1_p1 deed2_p1 deed3_p1 deed4_p1 deed5_p1 deed6_p1 deed7_p1 deed7_p3")
+  stdout = """
+    8 files: 8 in 1 run, 0 unplaced. 0 gaps found.
+
+    Doubtful:
+      pages may be missing between deed7_p1.tif and deed7_p3.tif, where another number skips
+
+    Pages lost from the end of a run leave no gap, and nor does a whole lost run.
+    Check in the book what comes after:
+      deed7_p1.tif (page 7)
+
+    Runs:
+      pages 1 to 7 in 8 files, from deed1_p1.tif to deed7_p1.tif
+
+    Scanned more than once, and counted once:
+      page 7: deed7_p1.tif, deed7_p3.tif
+
+    """
+  expect_output(names, stdout, exit_code: 1)
+}
+
+// How many pages a deed lost before each that it kept, after its first.
+type Losses = List<Few> where it.size <= 4
+
+test "each page lost from inside an item is told, whatever the items are called" (
+  long_deed: Several,
+  losses: Losses,
+) {
+  (item, label) = each(("deed", "p"), ("", "page_"), ("box3_x", "fol"))
+  var names = pages(1, 16).map(deed => "{item}{deed}_{label}1")
+  var expected = List<Text>(), last = 1
+  stem = "{item}{long_deed}_{label}"
+  for lost_count in losses {
+    page = last + lost_count + 1
+    names.push("{stem}{page}")
+    if lost_count > 0 { expected.push(skip_between("{stem}{last}", "{stem}{page}")) }
+    last = page
+  }
+
+  expect places(names.join(" ")) == expected
+}
+
+test "a rescan neither hides nor makes a skip inside an item" {
+  deeds = pages(1, 12).map(deed => "deed{deed}_p1").join(" ")
+  (stem, again) = ("deed{each(5, 12)}_p", each("_rescan", "(2)", "_again"))
+  expect places("{deeds} {stem}2{again} {stem}3") == [skip_between("{stem}1", "{stem}3")]
+  expect places("{deeds} {stem}2{again} {stem}4") == [skip_between("{stem}2{again}", "{stem}4")]
+  expect places("{deeds} {stem}1{again} {stem}3 {stem}3{again}")
+    == [skip_between("{stem}1", "{stem}3")]
+  expect places("{deeds} {stem}2 {stem}2{again} {stem}3").is_empty()
 }

@@ -1,0 +1,73 @@
+// Numbering that starts over or carries on, as a chapter or a minute changes.
+import server/scenarios
+import ./batches { Few, pages, tiffs }
+import ./main { expect_output }
+import ./report { places, report_on }
+import ./wording { gap_between }
+
+test "a body may begin in the minute when the front matter ended" with scenarios {
+  names = tiffs("0901_p1 0901_p2 0902_p3 0902_p4 0902_p1 0903_p2 0903_p3 0904_p4 0904_p5")
+  stdout = """
+    9 files: 9 in 2 runs, 0 unplaced. 0 gaps found.
+
+    Pages lost from the end of a run leave no gap, and nor does a whole lost run.
+    Check in the book what comes after:
+      0902_p4.tif (page 4)
+      0904_p5.tif (page 5)
+
+    Runs:
+      pages 1 to 4 in 4 files, from 0901_p1.tif to 0902_p4.tif
+      pages 1 to 5 in 5 files, from 0902_p1.tif to 0904_p5.tif
+
+    """
+  expect_output(names, stdout, exit_code: 0)
+}
+
+// How many pages a section has in the minute when it begins, and in the minute when it ends.
+type Paces = List<(Few, Few)> where it.size <= 6
+
+// By NOTES.md, the fit has to be exact, so only a page from inside a minute is lost. The first two
+// sections always share one, since without that the minutes may be read as chapters.
+test "sections that share a minute neither make nor hide a gap" (paces: Paces, has_losses: Bool) {
+  var names = List<Text>(), expected = List<Text>()
+  sharing: Paces = [(0, 2), (1, 0)]
+  for at, (opening, closing) in sharing + paces {
+    minutes = pages(901 + at * 2, 903 + at * 2).map(minute => "{minute.zero_pad(4)}_p")
+    middle = pages(opening + 1, opening + 6).filter(page => not has_losses or page != opening + 2)
+    names.extend(pages(1, opening).map(page => "{minutes[0]}{page}"))
+    names.extend(middle.map(page => "{minutes[1]}{page}"))
+    names.extend(pages(opening + 7, opening + 6 + closing).map(page => "{minutes[2]}{page}"))
+    if has_losses {
+      lost = opening + 2
+      expected.push(gap_between(lost, lost, "{minutes[1]}{lost - 1}", "{minutes[1]}{lost + 1}"))
+    }
+  }
+
+  expect places(names.join(" ")) == expected
+}
+
+test "one minute after another may each end a run and begin the next" {
+  report = report_on("0901_p1 0901_p2 0902_p3 0902_p1 0903_p2 0903_p3 0903_p1 0904_p2")
+  expect report.is_clean()
+  expect report.ends == ["0902_p3 (page 3)", "0903_p3 (page 3)", "0904_p2 (page 2)"]
+}
+
+test "a number isn't shared if it has a label, or if the fit isn't exact" {
+  expect places("ch1_p1 ch1_p2 ch2_p3 ch2_p4 ch2_p1 ch3_p2 ch3_p3")
+    .has(gap_between(2, 2, "ch2_p1", "ch2_p3"))
+  expect places("0901_p1 0901_p2 0902_p4 0902_p1 0903_p2")
+    .has(gap_between(2, 3, "0902_p1", "0902_p4"))
+  expect places("0901_p1 0901_p2 0902_p3 0902_p1 {each("0903_p3", "")}")
+    .has(gap_between(2, 2, "0902_p1", "0902_p3"))
+  expect places("0901_p1 0901_p2 0901_p3 0901_p4 0902_p5 0902_p1 0902_p3 0903_p4")
+    .has(gap_between(4, 4, "0902_p3", "0902_p5"))
+}
+
+test "a minute that begins on the back of a leaf doesn't make a false fit" {
+  front = "0901_f1r 0901_f1v"
+  expect report_on("{front} 0902_f1r 0902_f1v 0902_f2r 0903_f2v").missing.is_empty()
+}
+
+test "a rescan in a shared minute goes to the run that has its page" {
+  expect places("0901_p1 0901_p2 0902_p3 0902_p3_redo 0902_p1 0902_p1_redo 0903_p2").is_empty()
+}
