@@ -1,6 +1,6 @@
 // Batches of many short items, such as deeds and letters.
 import server/scenarios
-import ./batches { Copies, EarlyLosses, Few, Several, kept, pages, tiffs }
+import ./batches { Copies, EarlyLosses, Few, Several, kept, lacking, pages, tiffs }
 import ./main { expect_output }
 import ./report { places, report_on }
 import ./wording { gaps_among, late_start_before, skip_between }
@@ -264,4 +264,26 @@ test "a rescan neither hides nor makes a skip inside an item" {
   expect places("{deeds} {stem}1{again} {stem}3 {stem}3{again}")
     == [skip_between("{stem}1", "{stem}3")]
   expect places("{deeds} {stem}2 {stem}2{again} {stem}3").is_empty()
+}
+
+// What's left of an item, such as a letter or a short chapter, whose pages are numbered from 1.
+table Remnant | kept: [Int] | lost: [Int] {
+  single      | [1]         | []
+  double      | [1, 2]      | []
+  lost_middle | [1, 3]      | [2]
+  lost_first  | [2, 3]      | [1]
+}
+
+type Remnants = List<Remnant> where it.size <= 24
+
+test "in a volume of short items, each has its own pages" (drawn: Remnants) {
+  items = [Remnant.single] + drawn + [Remnant.double]
+  var names = List<Text>()
+  for at, item in items {
+    names.extend(item.kept.map(page => "letter{at + 1}_p{page}.tif"))
+  }
+
+  for at, item in items {
+    expect lacking(names, "letter{at + 1}_p{item.kept[0]}.tif") == item.lost
+  }
 }

@@ -1,6 +1,6 @@
 // Rescans, with or without a word that marks them.
 import server/scenarios
-import ./batches { Several, Width, pages }
+import ./batches { Flags, Several, Width, lacking, pages }
 import ./main { expect_output }
 import ./report { places }
 
@@ -51,4 +51,29 @@ test "a word that marks a rescan does so in the plural too, wherever it is" {
   (repeat, lone) = ("{head}p1{tail}", "{head}p4{tail}")
   expect places("p1 p2 p3 p5 p6 {repeat} {lone}")
     == ["page 4: only what may be a rescan or an insert, {lone}"]
+}
+
+// How an original's name ends, and how a rescan's does.
+table Endings | original: Str | rescan: Str {
+  again       | ""            | "_again"
+  bis         | ""            | "bis"
+  numbered    | ""            | "_new_2"
+  after_size  | "_300dpi"     | "_300dpi_fixed"
+  version     | "_v1"         | "_v2"
+  takes       | "_take1"      | "_take3"
+  bare_takes  | "-1"          | "-2"
+}
+
+// By NOTES.md, the originals have to be common enough to tell which ending is theirs.
+test "a rescan that ends unlike the originals doesn't stand in for one" (
+  endings: Endings,
+  are_rescans: Flags,
+) {
+  lost = pages(2, are_rescans.size + 1).filter(page => are_rescans[page - 2])
+  original_count = if endings.original.ends_with("1") { lost.size * 2 } else { lost.size / 2 + 1 }
+  names = pages(1, max(are_rescans.size + 2, lost.size + original_count)).map(page => {
+    "p{page}{if lost.has(page) { endings.rescan } else { endings.original }}.tif"
+  })
+
+  expect lacking(names, names[0]) == lost
 }

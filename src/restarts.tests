@@ -1,6 +1,6 @@
 // Numbering that starts over or carries on, as a chapter or a minute changes.
 import server/scenarios
-import ./batches { Few, pages, tiffs }
+import ./batches { Few, Several, lacking, pages, tiffs }
 import ./main { expect_output }
 import ./report { places, report_on }
 import ./wording { gap_between }
@@ -70,4 +70,51 @@ test "a minute that begins on the back of a leaf doesn't make a false fit" {
 
 test "a rescan in a shared minute goes to the run that has its page" {
   expect places("0901_p1 0901_p2 0902_p3 0902_p3_redo 0902_p1 0902_p1_redo 0903_p2").is_empty()
+}
+
+// How many pages a chapter kept, and how many it lost from its start.
+type Chapters = List<(Several, Few)> where it.size <= 5
+
+// By NOTES.md, the chapters have to show that they carry on, so each volume's second lost nothing.
+test "volumes start over while their chapters carry on" (first: Chapters, second: Chapters) {
+  var names = List<Text>(), expected = List<(Text, List<Int>)>()
+  for volume, drawn in [first, second] {
+    var last = 0, lost = List<Int>()
+    whole: Chapters = [(2, 0), (2, 0)]
+    for chapter, (kept_count, lost_count) in whole + drawn {
+      lost.extend(pages(last + 1, last + lost_count))
+      kept = pages(last + lost_count + 1, last + lost_count + kept_count)
+      names.extend(kept.map(page => "vol{volume}/ch{chapter}_p{page}.tif"))
+      last += lost_count + kept_count
+    }
+
+    expected.push((names[names.size - 1], lost))
+  }
+
+  for (file, lost) in expected { expect lacking(names, file) == lost }
+}
+
+// How many pages are shot before the operator goes back, and how far back that is.
+type Detours = List<(Several, Several)> where it.size <= 4
+
+test "going back for a page or a leaf under a counter neither makes nor hides a gap" (
+  has_leaves: Bool,
+  detours: Detours,
+) {
+  var numbers = pages(1, 3), last = 3
+  for (count, distance) in detours {
+    numbers.extend(pages(last + 1, last + count))
+    last += count
+    numbers.push(max(last - distance, 2))
+  }
+
+  sides: List<Text> = if has_leaves { ["r", "v"] } else { [""] }
+  var names = List<Text>()
+  for number in numbers + [last + 1, last + 3] {
+    for side in sides { names.push("scan{names.size + 1}_f{number}{side}.tif") }
+  }
+
+  lost = last + 2
+  expect lacking(names, names[0])
+    == if has_leaves { pages(lost * 2, lost * 2 + 1) } else { pages(lost, lost) }
 }
