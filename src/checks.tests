@@ -1,7 +1,8 @@
-// These tests run the real main with --book.
+// Batches that are checked against a description of the book.
 import server/scenarios
 import ./batches { listed }
 import ./main { expect_output }
+import ./report { places_in }
 
 test "pages lost from either end are missing, and one that the book lacks isn't" with scenarios {
   book = "\n  p# : 1-10 lacks 6  \n"
@@ -162,4 +163,65 @@ test "missing extras and unused sections come last under their headings" with sc
 
     """
   expect_output(names, stdout, exit_code: 1, book: book)
+}
+
+test "a section only fits a run with its own kind of numerals" {
+  expect places_in("b_#: 1-2", "b_i b_ii")
+    == ["no section fits the run from b_i to b_ii", `no run fits "b_#: 1-2"`]
+}
+
+test "a run that two sections fit is reported as it is without them" {
+  expect places_in("ch2_p#: 4-5\nx#: 1\nch1_p#: 2-3", "ch1_p2 ch1_p3 ch2_p4 ch2_p5") == [
+    "page 1 may be missing before ch1_p2",
+    `can't tell which files belong to "ch2_p#: 4-5"`,
+    `no run fits "x#: 1"`,
+    `can't tell which files belong to "ch1_p#: 2-3"`,
+  ]
+  expect places_in("p#: 1-2\np#: 1-2", "p1 p2").size == 2
+}
+
+test "a section that shares one of its two runs checks neither" {
+  expect places_in("*#: 1-3\na#: 1-3", "a1 a2 b1 b2")
+    == [`can't tell which files belong to "*#: 1-3"`, `can't tell which files belong to "a#: 1-3"`]
+}
+
+test "a checked run keeps its other doubts, after the new ones" {
+  expect places_in("p#: 1-2", "p1 p1 p2 p3_redo") == [
+    "page 3: not in the book, p3_redo",
+    "page 3: only what may be a rescan or an insert, p3_redo",
+    "p1 is listed twice. If that's two sections, give each name its folder",
+  ]
+  expect places_in("f#: 1-3", "f1r f2r")
+    == ["leaf 3, after f2r", "only one side of each leaf is here, from f1r to f2r"]
+  expect places_in("*_#: 1-4", "01_1 02_2 03_3 06_4")
+    == ["pages may be missing between 03_3 and 06_4, where another number skips"]
+}
+
+test "a hole that the book has too gets no doubt about another number" {
+  expect places_in("*_#: 1-5 lacks 3", "01_1 02_2 04_4 05_5").is_empty()
+}
+
+test "a run that isn't checked may carry on from one that is" {
+  expect places_in("front#: 1-2", "front1 front2 body3 body4") == [
+    "no section fits the run from body3 to body4",
+    "pages 1 to 2 may be missing before body3, unless its numbering carries on from front2",
+  ]
+}
+
+test "an extra has to be there under its exact name" {
+  expect places_in("p#: 1-2\nextra: cover.tif", "p1 p2 Cover.tif cover_redo.tif a/cover.tif") == [
+    "cover.tif, an extra",
+    "Cover.tif: it has no page number",
+    "a/cover.tif: it has no page number",
+    "cover_redo.tif: it has no page number",
+  ]
+}
+
+test "an extra is expected, whatever left it unplaced" {
+  expect places_in("p#: 1-2\nextra: map_1890\nextra: notes.txt", "p1 p2 map_1890 notes.txt")
+    == ["map_1890: expected as an extra", "notes.txt: expected as an extra"]
+}
+
+test "an extra that was read as part of a run is there" {
+  expect places_in("p#: 1-3\nextra: p2_plate", "p1 p2 p2_plate p3").is_empty()
 }

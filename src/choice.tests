@@ -1,4 +1,5 @@
 import ./batches { batch }
+import ./report { places }
 
 // Returns the page numbers, in the order of the sorted names.
 fn pages_in(list: Str) -> Text {
@@ -20,4 +21,13 @@ test pages_in {
   "vol1_i vol1_ii vol2_i vol2_ii vol3_i vol3_ii"        => "1 2 1 2 1 2"
   "f12_1 f12_2"                                         => "1 2"
   "1_1 1_2 2_1 2_2 4_1 4_2"                             => "1 1 2 2 4 4"
+}
+
+test "a label that only a few names have doesn't take their page number away" {
+  expect places("1 2 3 4 5 6 7_p1 7_p2 8 9")
+    == ["page 7: only what may be a rescan or an insert, 7_p1 to 7_p2"]
+}
+
+test "a label that hardly varies is a part of the page, unless the number before it is an item's" {
+  expect places("1_p1 2_p1 4_p1 5_p1 6_p1 7_p1 8_p2 9_p2") == ["page 3, between 2_p1 and 4_p1"]
 }

@@ -1,5 +1,6 @@
 // Names that have a scanner's counter beside the page.
 import ./batches { Flags, Several, lacking, pages }
+import ./report { places }
 import ./roman { Roman }
 
 type Shots = Int where 0 <= it <= 2
@@ -37,4 +38,34 @@ test "however few Roman pages are kept, a counter doesn't pass for them" (are_ke
   }
 
   expect lacking(names, names[0]) == lost
+}
+
+test "a scanner's unbroken counter doesn't hide a gap in the pages" {
+  expect places("s1_p1 s2_p2 s3_p2 s4_p4 s5_p1 s6_p2") == ["page 3, between s2_p2 and s4_p4"]
+  expect places("s1_f1r s2_f1v s3_f2r s4_f2r s5_f3r s6_f3v")
+    == ["leaf 2 back, between s3_f2r and s5_f3r"]
+}
+
+test "a rescan with a counter of its own goes to the run that has its page" {
+  expect places("s1_p1 s2_p2 s3_p3 s4_p5 s5_p1 s6_p2 s7_p3 s8_p4_redo s9_p6_redo") == [
+    "page 4: only what may be a rescan or an insert, s8_p4_redo",
+    "page 6: only what may be a rescan or an insert, s9_p6_redo",
+  ]
+  expect places("v1/s1_p1 v1/s2_p2 v1/s3_p3 v2/s4_p2_redo")
+    == ["v2/s4_p2_redo: it's a rescan that matches no run"]
+}
+
+test "rescans don't make a counter pass for a page number that has no label" {
+  expect places("1_1 2_1_redo 3_2 4_2_redo 5_4 6_4_redo 7_5 8_5_redo")
+    == ["page 3, between 3_2 and 5_4"]
+}
+
+test "a counter after a page number that has no label doesn't make the count come out right" {
+  expect places("1_01 2_02 2_03 4_04 5_05 6_06") == ["page 3, between 2_02 and 4_04"]
+  expect places("1r_01 1v_02 2r_03 3r_04 3v_05") == ["leaf 2 back, between 2r_03 and 3r_04"]
+}
+
+test "Roman pages under a counter are pages, though several were lost" {
+  expect places("01_i 02_ii 03_xi 04_xii 05_1 06_2 07_3")
+    == ["pages iii to x, between 02_ii and 03_xi"]
 }

@@ -287,3 +287,9 @@ test "in a volume of short items, each has its own pages" (drawn: Remnants) {
     expect lacking(names, "letter{at + 1}_p{item.kept[0]}.tif") == item.lost
   }
 }
+
+test "a labeled page number is believed, though the items before it vary far more" {
+  letters = List.filled_by(12, at => "letter{at + 1}_p1").join(" ")
+  expect places("{letters} letter3_p2 letter7_p3 letter9_p2 letter9_p3")
+    == ["page 2, between letter7_p1 and letter7_p3"]
+}

@@ -82,3 +82,14 @@ test "a pattern's # stands for a numeral with its zeros" with scenarios {
     expect run_command("--book book.txt", input: input).exit_code == 0
   })
 }
+
+test "front matter in Roman numerals is a run of its own" {
+  expect places("b_i b_ii b_v b_vi b_ix b_1 b_2")
+    == ["pages iii to iv, between b_ii and b_v", "pages vii to viii, between b_vi and b_ix"]
+  expect places("v1_pi v1_piii v1_p1 v1_p2") == ["page ii, between v1_pi and v1_piii"]
+}
+
+test "flyleaves have Roman numerals and sides" {
+  expect places("f_ir f_iv f_iir f_iiir f_iiiv") == ["leaf ii back, between f_iir and f_iiir"]
+  expect places("i_r i_v ii_v") == ["leaf ii front, between i_v and ii_v"]
+}

@@ -118,3 +118,34 @@ test "going back for a page or a leaf under a counter neither makes nor hides a 
   expect lacking(names, names[0])
     == if has_leaves { pages(lost * 2, lost * 2 + 1) } else { pages(lost, lost) }
 }
+
+test "a section that starts over isn't lost pages, and can't fill another's gap" {
+  expect places("fm1 fm2 fm3 p0 p1 p2").is_empty()
+  expect places("fm1 fm2 fm3 p1 p3") == ["page 2, between p1 and p3"]
+}
+
+test "numbering can carry on from one chapter to the next, with a gap between them" {
+  expect places("c9_p1 c9_p2 c10_p3 c10_p4 c11_p7 c11_p8")
+    == ["pages 5 to 6, between c10_p4 and c11_p7"]
+}
+
+test "where chapters start over, one that lost its first pages doesn't carry on" {
+  expect places("c1_p1 c1_p2 c2_p1 c2_p2 c3_p4 c3_p5")
+    == ["pages 1 to 3 may be missing before c3_p4"]
+}
+
+test "a section of one page shows that sections start over" {
+  expect places("c1_p1 c2_p2 c2_p3 c3_p1 c3_p2")
+    == ["page 1 may be missing before c2_p2, unless its numbering carries on from c1_p1"]
+  expect report_on("c1_p1 c2_p1 c3_p1 c3_p2").repeats.is_empty()
+}
+
+test "front matter that starts over doesn't stop the chapters from carrying on" {
+  book = "c0_p1 c0_p2 c1_p1 c1_p2 c2_p3 c2_p4 c3_p5 c3_p6"
+  expect places(book).is_empty()
+  expect places("{book} c4_p8 c4_p9") == ["page 7, between c3_p6 and c4_p8"]
+}
+
+test "going back for one page under a counter doesn't make a gap" {
+  expect places("s1_p1 s2_p2 s3_p3 s4_p4 s5_p2 s6_p5 s7_p6").is_empty()
+}

@@ -2,7 +2,7 @@
 import server/scenarios
 import ./batches { Copies, EarlyLosses, Few, Several, Start, kept, lacking, pages }
 import ./main { expect_output }
-import ./report { report_on }
+import ./report { places, report_on }
 import ./wording { gaps_among }
 
 test "thumbnails are a run of their own in a volume that starts at 301" with scenarios {
@@ -128,4 +128,29 @@ test "a change of style loses no page, even with an overlap or with late rescans
   again: List<Int> = each([], [change], [change - 1, change], [min(one, other), max(one, other)])
   names = difference.files(pages(1, change), again + pages(change + 1, 40))
   expect lacking(names, names[names.size - 1]) == []
+}
+
+test "two formats of a long book don't fill each other's gaps, though only one is padded" {
+  tiffs = List.filled_by(120, at => "{(at + 1).zero_pad(3)}.tif")
+  jpegs = List.filled_by(120, at => "{at + 1}.jpg").filter(name => name != "110.jpg")
+  expect places((tiffs + jpegs).join(" ")) == ["page 110, between 109.jpg and 111.jpg"]
+}
+
+test "late shots aren't a section of their own where a counter or a time follows the page" {
+  expect places("p1_11 p2_12 p3_13 p4_14 p5_15 p6_16 p2_17 p6_18").is_empty()
+  expect places("p1_1658 p2_1659 p3_1700 p4_0900 p5_0901").is_empty()
+}
+
+test "a section or rescans in another style don't pass for pages that the run lost" {
+  expect places("001 002 003 004 005 006 1 6 7 8 9 10 11 12 13")
+    == ["pages 2 to 5: only what may be a rescan or an insert, 002 to 005"]
+  expect places("p1 p2 p3 p4 p5 p6 p8 p9 p001 p007")
+    == ["page 7: only what may be a rescan or an insert, p007"]
+  expect places("1/1 1/3 1/4 01/1 01/2 01/3 01/4") == ["page 2, between 1/1 and 1/3"]
+}
+
+test "times of day after the pages don't turn one repeat into doubts about other pages" {
+  shots = List.filled_by(60, at => "p{at + 1}_{900 + at % 30 * 17}").join(" ")
+  expect places("{shots} p3_970 p41_971").is_empty()
+  expect places("{shots} p14_1138").is_empty()
 }

@@ -111,3 +111,16 @@ test "shots may still be the pages, after a counter or in many rolls" {
   rolls = pages(1, 20).flat_map(roll => pages(1, 2 + roll % 3).map(shot => "{roll}_shot{shot}"))
   expect report_on(rolls.join(" ")).is_clean()
 }
+
+test "a name with an added word or a later take isn't an original, even in a short run" {
+  expect places("fm_i fm_ii_again p1 p2")
+    == ["page ii: only what may be a rescan or an insert, fm_ii_again"]
+  expect places("p1 p2b p3b p4")
+    == ["pages 2 to 3: only what may be a rescan or an insert, p2b to p3b"]
+  expect places("1_v1 2_v1 3_v2 4_v1") == ["page 3: only what may be a rescan or an insert, 3_v2"]
+}
+
+test "a volume or a date at the end of a name isn't a take" {
+  expect places("p1_vol1 p2_vol1 p3_vol1 p4_vol2").is_empty()
+  expect places("p1_2027-3-1 p2_2027-3-1 p3_2027-3-1 p4_2027-3-2").is_empty()
+}

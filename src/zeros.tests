@@ -82,3 +82,16 @@ test "the report tells of a gap, and of the zeros that upset the order" with sce
     """
   expect_output(names, stdout, exit_code: 1)
 }
+
+test "leading zeros that upset the order are noticed, and neither make nor hide a gap" {
+  report = report_on("p098 p099 p0100 p0102")
+  expect report.misorders == ["p0102 sorts before p098"]
+  expect report.missing == ["page 101, between p0100 and p0102"]
+  expect report_on("p8 p9 p010 p011").misorders == ["p011 sorts before p8"]
+}
+
+test "zeros aren't blamed when the order is right, or is upset by something else" {
+  expect report_on(
+    each("p008 p009 p10 p11", "P2 p1 p3", "viii ix", "p01 p02 p001 p002 p003")
+  ).misorders.is_empty()
+}
