@@ -31,7 +31,7 @@ test "a counter that's one ahead of the page doesn't make spreads" with scenario
   expect_output(names, stdout, exit_code: 1)
 }
 
-// An underscore never makes a spread. By README.md, most pairs have to overlap, so 30 pages follow
+// An underscore never makes a spread. By NOTES.md, most pairs have to overlap, so 30 pages follow
 // the losses.
 test "a counter at any distance from the page is read the same after a hyphen" (
   lead: Few,

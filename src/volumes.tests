@@ -60,7 +60,7 @@ test "each volume that's named after the page is a run, with just its own lost p
     expected.extend(gaps_among(scanned, page => naming.file(at + 2, page)))
   }
 
-  // By README.md, volumes that keep just two files for each page may be read as repeats.
+  // By NOTES.md, each volume is only sure to be a run if there are over two to a page on average.
   names.extend(pages(1, 14).map(page => naming.file(further.size + 2, page)))
   expect places(names.join(" ")).sorted() == expected.sorted()
   expect report_on(names.join(" ")).runs.size == further.size + 2
