@@ -1,12 +1,12 @@
 // Decides which files are the originals of their pages. A file can be a rescan in two senses:
 // - It's *marked* if a word in its name says so. That never changes, and it's all that a Reading
-//   knows, so it's what counts until the page numbers are chosen.
+//   knows, so it's what counts until the runs are drawn.
 // - In a run, its *role* may also come from how it compares with the other files. Only a Member has
 //   a role.
 //
-// Six passes find the roles, in the order that they have here. Each takes the earlier ones' rescans
-// for granted, and none turns a rescan back into an original. The first three go with the steps
-// of `runs.draw_runs`, and the last three need a finished run.
+// Six passes find the roles, in the order that they have here. None turns a rescan back into an
+// original, so those that count the originals count what the earlier ones left. The first three go
+// with the steps of `runs.draw_runs`, and the last three need a finished run.
 import ./endings
 import ./names { Place, Reading }
 import ./shapes
